@@ -1,0 +1,140 @@
+// What has happened in a heat, and the rules for what may be added to it. Nothing here reads a
+// clock or a feed, so callers pass the time in.
+
+// Marks out of ten, to two decimal places.
+pub type Points = Decimal(2)
+pub type Score = Points where 0 <= it <= 10
+
+// The limit bounds what a runaway feed can make the collector keep.
+pub type WaveNumber = Int where 1 <= it <= 999
+
+// Each surfer's waves are numbered separately, so a judge can name one without the timekeeper.
+pub data Wave { surfer: Text, number: WaveNumber }
+
+// One judge's scorecard for one wave. It holds at most one score.
+pub data Card { wave: Wave, judge: Text }
+
+pub data Lineup { surfers: Set<Text>, judges: Set<Text> }
+pub data Horn { sounded: Moment, deadline: Moment }
+
+pub type Heat {
+  pub readonly lineup: Lineup,
+  // The waves that count, and when each began.
+  pub readonly waves: Map<Wave, Moment> = Map(),
+  // The feeds race each other, so a score may be here before its wave is, or without it.
+  pub readonly scores: Map<Card, Score> = Map(),
+  pub readonly horn: Horn? = none,
+}
+  // Whatever has been accepted is never removed or changed.
+  claim every method { identical(@lineup, old @lineup) }
+  claim every method {
+    every wave, began in old @waves { @waves.get(wave) == began }
+  }
+  claim every method {
+    every card, score in old @scores { @scores.get(card) == score }
+  }
+  // After the horn, no wave is added and the deadline doesn't move.
+  claim every method {
+    if old @horn is not none { identical(@waves, old @waves) and @horn == old @horn }
+  }
+
+pub type Answer =
+  | recorded
+  | held      // a score that's kept until the timekeeper reports its wave
+  | repeated  // known already, so nothing changed
+  | refused(Refusal)
+
+pub type Refusal =
+  | unknown_surfer
+  | unknown_judge
+  | not_before_horn
+  | past_deadline
+  | already_scored(Score)
+
+pub fn Heat.new(lineup: Lineup) -> Heat { Heat { lineup } }
+
+pub fn Heat.begin_wave(edit self, wave: Wave, now: Moment) -> Answer {
+  // A surfer's wave counts if, and only if, it was begun before the horn.
+  claim @waves.has(wave)
+    == ((old @waves).has(wave) or (@horn is none and @lineup.surfers.has(wave.surfer)))
+  claim every other: Wave {
+    other == wave or @waves.has(other) == (old @waves).has(other)
+  }
+
+  claim (result is :refused(_)) == not @waves.has(wave)
+  claim identical(self, Heat { ..old self, waves: @waves })
+  claim result is :recorded or identical(self, old self)
+
+  if @waves.has(wave) { return :repeated }
+  if not @lineup.surfers.has(wave.surfer) { return :refused(:unknown_surfer) }
+  if @horn is not none { return :refused(:not_before_horn) }
+  @waves[wave] = now
+  :recorded
+}
+
+pub fn Heat.sound_horn(edit self, now: Moment, grace: Duration) -> Answer {
+  claim if old @horn is none { @horn == Horn { sounded: now, deadline: now + grace } }
+  claim identical(self, Heat { ..old self, horn: @horn })
+  claim result is :recorded or identical(self, old self)
+
+  if @horn is not none { return :repeated }
+  @horn = Horn { sounded: now, deadline: now + grace }
+  :recorded
+}
+
+pub fn Heat.add_score(edit self, card: Card, score: Score, now: Moment) -> Answer {
+  // A judge's first score for a wave that counts is taken until the deadline, horn or no horn.
+  claim if @waves.has(card.wave) and @lineup.judges.has(card.judge) {
+    @scores.has(card) or (@horn is some(horn) and now >= horn.deadline)
+  }
+
+  // No score is taken from the deadline on, and a resent one changes nothing.
+  claim if @horn is some(horn) and now >= horn.deadline { identical(self, old self) }
+  claim if (old @scores).has(card) { identical(self, old self) }
+  claim result is :refused(_) or @scores.get(card) == score
+  claim every other: Card {
+    other == card or @scores.get(other) == (old @scores).get(other)
+  }
+
+  claim identical(self, Heat { ..old self, scores: @scores })
+  claim result is :recorded | :held or identical(self, old self)
+
+  if not @lineup.judges.has(card.judge) { return :refused(:unknown_judge) }
+  has_begun = @waves.has(card.wave)
+  if not has_begun {
+    if not @lineup.surfers.has(card.wave.surfer) { return :refused(:unknown_surfer) }
+    if @horn is not none { return :refused(:not_before_horn) }
+  }
+
+  if @scores.get(card) is some(first) {
+    return if first == score { :repeated } else { :refused(:already_scored(first)) }
+  }
+
+  if @is_past_deadline(now) { return :refused(:past_deadline) }
+  @scores[card] = score
+  if has_begun { :recorded } else { :held }
+}
+
+fn Heat.is_past_deadline(self, now: Moment) -> Bool { @horn is some(horn) and now >= horn.deadline }
+
+// Returns the judges who haven't scored this wave, in the lineup's order.
+pub fn Heat.missing_judges(self, wave: Wave) -> List<Text> {
+  claim every judge: Text {
+    result.has(judge) == (@lineup.judges.has(judge) and not @scores.has(Card { wave, judge }))
+  }
+
+  @lineup.judges.keys().filter(judge => not @scores.has(Card { wave, judge }))
+}
+
+pub fn Heat.are_results_due(self, now: Moment) -> Bool {
+  claim result == (@horn is some(horn) and (now >= horn.deadline or @is_fully_scored()))
+
+  if @horn is none { return false }
+  @is_past_deadline(now) or @waves.all((wave, _) => @missing_judges(wave).is_empty())
+}
+
+pub spec fn Heat.is_fully_scored(self) -> Bool {
+  every wave, _ in @waves {
+    every judge in @lineup.judges { @scores.has(Card { wave, judge }) }
+  }
+}

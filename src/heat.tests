@@ -1,0 +1,57 @@
+import ./samples { at, card, new_heat, wave }
+
+test "a wave begun before the horn is scored after it, and one begun later isn't" {
+  var heat = new_heat()
+  expect heat.begin_wave(wave("kai", 1), at(10s)) == :recorded
+  expect heat.sound_horn(at(10s), 1m) == :recorded
+  expect heat.begin_wave(wave("lea", 1), at(10s)) == :refused(:not_before_horn)
+  expect heat.add_score(card("ann", "kai", 1), 7.5, at(20s)) == :recorded
+  expect heat.add_score(card("ann", "lea", 1), 9, at(20s)) == :refused(:not_before_horn)
+  expect heat.waves.keys() == [wave("kai", 1)]
+}
+
+test "a score that overtakes its wave is held, and counts once the wave begins" {
+  var heat = new_heat()
+  expect heat.add_score(card("bo", "kai", 1), 6, at(1s)) == :held
+  expect heat.begin_wave(wave("kai", 1), at(2s)) == :recorded
+  expect heat.missing_judges(wave("kai", 1)) == ["ann", "cy"]
+}
+
+test "a held score whose wave never begins doesn't delay the results" {
+  var heat = new_heat()
+  expect heat.add_score(card("bo", "kai", 1), 6, at(1s)) == :held
+  expect not heat.are_results_due(at(2s))
+  _ = heat.sound_horn(at(2s), 1m)
+  expect heat.are_results_due(at(2s))
+}
+
+test "what's resent changes nothing, and the first score stands" {
+  var heat = new_heat()
+  _ = heat.begin_wave(wave("kai", 1), at(1s))
+  _ = heat.add_score(card("ann", "kai", 1), 7.5, at(2s))
+  _ = heat.sound_horn(at(3s), 1m)
+  before = copy heat
+  expect heat.begin_wave(wave("kai", 1), at(4s)) == :repeated
+  expect heat.sound_horn(at(4s), 1m) == :repeated
+  expect heat.add_score(card("ann", "kai", 1), 7.5, at(4s)) == :repeated
+  expect heat.add_score(card("ann", "kai", 1), 9, at(4s)) == :refused(:already_scored(7.5))
+  expect heat == before
+}
+
+test "only the lineup takes part" {
+  var heat = new_heat()
+  expect heat.begin_wave(wave("zed", 1), at(1s)) == :refused(:unknown_surfer)
+  expect heat.add_score(card("ann", "zed", 1), 5, at(1s)) == :refused(:unknown_surfer)
+  expect heat.add_score(card("zed", "kai", 1), 5, at(1s)) == :refused(:unknown_judge)
+}
+
+test "the results are due at the last score, or at the deadline, which is too late to score" {
+  var heat = new_heat(["ann"])
+  _ = heat.begin_wave(wave("kai", 1), at(0s))
+  _ = heat.sound_horn(at(10s), 1m)
+  expect not heat.are_results_due(at(70s - 1us))
+  expect heat.are_results_due(at(70s))
+  expect heat.add_score(card("ann", "kai", 1), 5, at(70s)) == :refused(:past_deadline)
+  expect heat.add_score(card("ann", "kai", 1), 5, at(70s - 1us)) == :recorded
+  expect heat.are_results_due(at(70s - 1us))
+}
