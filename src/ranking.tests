@@ -1,0 +1,49 @@
+import ./heat { WaveNumber }
+import ./samples { at, card, new_heat, wave }
+
+test mean {
+  [7.5]        => 7.5
+  [7, 8, 8]    => 7.67
+  [7, 7, 8]    => 7.33
+  [0, 0.01]    => 0.01
+  [10, 10, 10] => 10
+}
+
+test "a wave needs scores from more than half of the judges" {
+  var heat = new_heat(["ann", "bo", "cy", "di"])
+  _ = heat.begin_wave(wave("kai", 1), at(0s))
+  for judge in ["ann", "bo"] {
+    _ = heat.add_score(card(judge, "kai", 1), 6, at(0s))
+    expect average(heat, wave("kai", 1)) is none
+  }
+
+  _ = heat.add_score(card("di", "kai", 1), 9, at(0s))
+  expect average(heat, wave("kai", 1)) == 7
+}
+
+// Ranks a heat that has one judge, and returns each surfer's place and total.
+fn places(kai: [Score], lea: [Score], mo: [Score]) -> Text {
+  var heat = new_heat(["ann"])
+  for (surfer, scores) in [("kai", kai), ("lea", lea), ("mo", mo)] {
+    for index, score in scores {
+      number = WaveNumber(index + 1)
+      _ = heat.begin_wave(wave(surfer, number), at(0s))
+      _ = heat.add_score(card("ann", surfer, number), score, at(0s))
+    }
+  }
+
+  rank(heat).map(each => "{each.place} {each.tally.surfer} {each.tally.total}").join(", ")
+}
+
+test places {
+  [5, 5, 5, 5], [2, 9, 1, 4], [10] => "1 lea 13.00, 2 mo 10.00, 3 kai 10.00"
+  [6, 6], [6, 1, 6], [6, 6, 2]     => "1 mo 12.00, 2 lea 12.00, 3 kai 12.00"
+  [], [4, 3], [3, 4]               => "1 lea 7.00, 1 mo 7.00, 3 kai 0.00"
+  [], [], []                       => "1 kai 0.00, 1 lea 0.00, 1 mo 0.00"
+}
+
+test "scores for a wave that never began earn nothing" {
+  var heat = new_heat(["ann"])
+  expect heat.add_score(card("ann", "lea", 1), 10, at(0s)) == :held
+  expect rank(heat).all(each => each.tally.total == 0)
+}
