@@ -1,0 +1,88 @@
+// The lines that a feed sends, and those that it gets back.
+import ./heat { Answer, Card, Lineup, Points, Refusal, Score, Wave, WaveNumber }
+
+// Who is at the other end of a connection, as its first line says.
+pub type Role = timekeeper | judge(Text)
+
+pub type Request = wave(Wave) | horn | score(Card, Score)
+
+// Why a line couldn't be read.
+pub table Mistake | message: Str {
+  greeting        | "expected `timekeeper`, or `judge NAME` with one of this heat's judges"
+  timekeeper      | "expected `wave SURFER NUMBER` or `horn`"
+  judge           | "expected `score SURFER NUMBER POINTS`"
+  number          | "a wave's number is from 1 to 999"
+  points          | "a score is from 0 to 10, with at most two decimal places"
+  too_long        | "the line is too long"
+  unfinished      | "the line has no end"
+}
+
+pub fn read_greeting(line: [u8], lineup: Lineup) -> Role {
+  text = line.utf8() else fail Mistake.greeting
+  match text.words().list() {
+    ["timekeeper"] => :timekeeper
+    ["judge", name] if lineup.judges.has(name) => :judge(name)
+    else => fail Mistake.greeting
+  }
+}
+
+pub fn read_request(role: Role, line: [u8]) -> Request {
+  // A judge can only score, and only in their own name. The timekeeper can't score.
+  claim if succeeds {
+    match role {
+      :timekeeper => result is :wave(_) | :horn
+      :judge(judge) => result is :score(card, _) and card.judge == judge
+    }
+  }
+
+  match role {
+    :timekeeper => read_timekeeper(line)
+    :judge(judge) => read_judge(judge, line)
+  }
+}
+
+fn read_timekeeper(line: [u8]) -> Request {
+  text = line.utf8() else fail Mistake.timekeeper
+  match text.words().list() {
+    ["wave", surfer, number] => :wave(read_wave(surfer, number))
+    ["horn"] => :horn
+    else => fail Mistake.timekeeper
+  }
+}
+
+fn read_judge(judge: Str, line: [u8]) -> Request {
+  text = line.utf8() else fail Mistake.judge
+  ["score", surfer, number, points] = text.words().list() else fail Mistake.judge
+  card = Card { wave: read_wave(surfer, number), judge }
+  :score(card, read_score(points) else fail Mistake.points)
+}
+
+fn read_wave(surfer: Str, digits: Str) -> Wave {
+  number = digits.parse_digits(10) else fail Mistake.number
+  Wave { surfer, number: WaveNumber.of(number) else fail Mistake.number }
+}
+
+fn read_score(text: Str) -> Score? { Score.of(try Points.read(text)) }
+
+pub fn answer_line(answer: Answer) -> Text {
+  match answer {
+    :recorded => "ok\n"
+    :held => "ok held\n"
+    :repeated => "ok repeated\n"
+    :refused(refusal) => refusal_line(explain(refusal))
+  }
+}
+
+pub fn Mistake.line(self) -> Text { refusal_line(@message) }
+
+fn refusal_line(reason: Str) -> Text { "refused: {reason}\n" }
+
+fn explain(refusal: Refusal) -> Text {
+  match refusal {
+    :unknown_surfer => "that surfer isn't in this heat"
+    :unknown_judge => "that judge isn't in this heat"
+    :not_before_horn => "that wave wasn't begun before the horn"
+    :past_deadline => "the deadline has passed"
+    :already_scored(first) => "you already gave that wave {first}"
+  }
+}

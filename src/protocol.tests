@@ -1,0 +1,43 @@
+import ./samples { card, new_heat, wave }
+
+test "a greeting names the timekeeper or a judge of this heat" {
+  lineup = copy new_heat().lineup
+  expect read_greeting("timekeeper", lineup) == :timekeeper
+  expect read_greeting(" judge  bo ", lineup) == :judge("bo")
+  line = each("judge zed", "judge", "judge ann bo", "horn", "POST / HTTP/1.1")
+  expect read_greeting(line, lineup) fails Mistake.greeting
+}
+
+test "the timekeeper reports waves and the horn, and nothing else" {
+  expect read_request(:timekeeper, "wave kai 999") == :wave(wave("kai", 999))
+  expect read_request(:timekeeper, "horn") == :horn
+  line = each("score kai 1 7", "horn now", "wave kai")
+  expect read_request(:timekeeper, line) fails Mistake.timekeeper
+}
+
+test "a judge can't begin a wave or sound the horn" {
+  expect read_request(:judge("ann"), each("wave kai 1", "horn")) fails Mistake.judge
+}
+
+test "any score is read as it was written" (number: WaveNumber, score: Score) {
+  expect read_request(:judge("ann"), "score kai {number} {score}")
+    == :score(card("ann", "kai", number), score)
+}
+
+test "a number that's out of range is refused, and never rounded" {
+  points = each("10.01", "-0.1", "7.555", "7,5", "nan", "99999999999999999999")
+  expect read_request(:judge("ann"), "score kai 1 {points}") fails Mistake.points
+  number = each("0", "1000", "-1", "1.0", "99999999999999999999")
+  expect read_request(:timekeeper, "wave kai {number}") fails Mistake.number
+}
+
+test "a line that isn't UTF-8 is refused" {
+  expect read_request(:judge("ann"), concat(["score ", [u8(0xff)], " 1 7"])) fails Mistake.judge
+}
+
+test answer_line {
+  :recorded                      => "ok\n"
+  :held                          => "ok held\n"
+  :repeated                      => "ok repeated\n"
+  :refused(:already_scored(7.5)) => "refused: you already gave that wave 7.50\n"
+}
