@@ -1,0 +1,128 @@
+// The connections of the timekeeper and the judges. Nothing here waits for one peer in particular,
+// so none can hold up another.
+import conns { Conns }
+import net
+import streams { LineReader }
+import tasks
+import ./heat { Answer, Lineup }
+import ./protocol { Mistake, Request, Role }
+
+const max_line_bytes = 4096
+const time_to_say_goodbye = 5s
+
+// A judge may rightly be silent for a whole heat, so there's no idle timeout.
+const limits = conns.Limits {
+  max_unsent_bytes: 4 << 20,
+  max_connections: 512,
+  idle_timeout: forever,
+  write_timeout: 1m,
+}
+
+type Peer {
+  role: Role? = none,  // until its greeting
+  unread: List<u8> = [],
+  lines: LineReader,
+  has_ended: Bool = false,
+}
+
+pub type Feeds {
+  lineup: Lineup,
+  listener: net.Conn,
+  connections: Conns<Int>,
+  peers: Map<Int, Peer> = Map(),  // in the order that they connected
+  next_id: Int = 0,
+}
+
+pub fn Feeds.new(take listener: net.Conn, lineup: Lineup) -> Feeds {
+  Feeds { lineup, listener, connections: Conns<Int>.new(limits) }
+}
+
+// Sends what's queued, until there's news from some peer or the time is up.
+pub fn Feeds.wait(edit self, limit: Duration) {
+  tasks.limit_waits(limit, () => @connections.wait_and_accept([@listener.id()]))
+  while @connections.next() is some(event) {
+    match take event {
+      :accepted(connection, _) => @admit(take connection)
+      :data(id, bytes) => if edit @peers.get(id) is some(peer) { peer.unread.extend(bytes) }
+      :read_closed(id) | :closed(id, _) => if edit @peers.get(id) is some(peer) {
+        peer.has_ended = true
+      }
+      :writable(_) => {}
+    }
+  }
+}
+
+fn Feeds.admit(edit self, take connection: net.Conn) {
+  @next_id += 1
+  if @connections.add(@next_id, connection) {
+    @peers[@next_id] = Peer { lines: LineReader.new_fail_fast(max_line_bytes) }
+  }
+}
+
+// Passes each request that has arrived to `respond`. The replies are only queued, and none leaves
+// before the next `wait` or `finish`. Older connections go first, so that the horn can't overtake a
+// wave when the timekeeper reconnects between them.
+pub fn Feeds.answer(edit self, respond: fn(Request) -> Answer) {
+  for id, edit peer in @peers {
+    replies = peer.answer(@lineup, respond)
+    if not replies.is_empty() { send(edit @connections, id, replies) }
+    if peer.has_ended { @connections.close(id) }
+  }
+
+  @peers.retain((_, peer) => not peer.has_ended)
+}
+
+fn Peer.answer(edit self, lineup: Lineup, respond: fn(Request) -> Answer) -> Text {
+  var replies = ""
+  loop {
+    reply = @answer_next_line(lineup, respond) catch Mistake(mistake) {
+      replies.add(mistake.line())
+
+      // A stranger gets no second try, or a web page could post a heat's lines to this port.
+      if @role is not none and mistake is not :too_long { continue }
+      @has_ended = true
+      break
+    }
+
+    replies.add(reply else break)
+  }
+
+  replies
+}
+
+// Returns none if no more lines have arrived.
+fn Peer.answer_next_line(edit self, lineup: Lineup, respond: fn(Request) -> Answer) -> Text? {
+  has_line = @lines.next_from_buffer(edit @unread, @has_ended) catch _ { fail Mistake.too_long }
+  if not has_line { return none }
+
+  // A connection that broke partway through "7.5" mustn't score a 7.
+  if not @lines.line_with_ending().ends_with("\n") { fail Mistake.unfinished }
+  line = @lines.line()
+  if line.trim().is_empty() { return "" }
+  if @role is some(role) {
+    return protocol.answer_line(respond(protocol.read_request(role, line)))
+  }
+
+  @role = protocol.read_greeting(line, lineup)
+  protocol.answer_line(:recorded)
+}
+
+// A peer that has fallen too far behind is cut off. It can connect again.
+fn send(edit connections: Conns<Int>, id: Int, text: Str) {
+  if connections.send(id, text) is :full { connections.abort(id) }
+}
+
+// Sends the last words to every feed, and closes the connections.
+pub fn Feeds.finish(take self, last_words: Str) {
+  for id, peer in @peers {
+    if peer.role is not none { send(edit @connections, id, last_words) }
+    @connections.close(id)
+  }
+
+  tasks.limit_waits(time_to_say_goodbye, () => {
+    while not @connections.is_empty() and not tasks.is_canceled() {
+      @connections.wait()
+      while @connections.next() is not none {}
+    }
+  })
+}
