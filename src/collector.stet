@@ -3,8 +3,9 @@ import tasks
 import ./feeds { Feeds }
 import ./heat { Answer, Heat }
 import ./protocol { Request }
+import ./reminders
 
-pub data Timing { grace: Duration }
+pub data Timing { grace: Duration, remind_every: reminders.Interval }
 
 // Tells the time by the steady clock, so that setting the machine's date can't move the deadline.
 type HeatClock { started: Moment, started_tick: MonotonicTime }
@@ -23,12 +24,22 @@ fn apply(edit heat: Heat, request: Request, now: Moment, grace: Duration) -> Ans
   }
 }
 
+// Returns when there's next something to do if no feed says anything.
+fn next_alarm(heat: Heat, timing: Timing, now: Moment) -> Moment? {
+  reminder = reminders.next_time(heat, timing.remind_every, now)
+  horn = heat.horn else return reminder
+  min(horn.deadline, reminder else horn.deadline)
+}
+
 // Returns the heat once its results are due, or none if the task is canceled first.
 pub fn collect(take heat: Heat, edit feeds: Feeds, timing: Timing) -> Heat? {
   clock = HeatClock.start()
-  var now = clock.now()
+  var now = clock.now(), reminded = now
   while not heat.are_results_due(now) {
-    feeds.wait(if heat.horn is some(horn) { horn.deadline - clock.now() } else { forever })
+    for card in reminders.due(heat, timing.remind_every, reminded, now) { feeds.remind(card) }
+    reminded = now
+
+    feeds.wait(next_alarm(heat, timing, now).map(alarm => alarm - clock.now()) else forever)
     if tasks.is_canceled() { return none }
 
     now = clock.now()

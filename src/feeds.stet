@@ -4,7 +4,7 @@ import conns { Conns }
 import net
 import streams { LineReader }
 import tasks
-import ./heat { Answer, Lineup }
+import ./heat { Answer, Card, Lineup }
 import ./protocol { Mistake, Request, Role }
 
 const max_line_bytes = 4096
@@ -105,6 +105,15 @@ fn Peer.answer_next_line(edit self, lineup: Lineup, respond: fn(Request) -> Answ
 
   @role = protocol.read_greeting(line, lineup)
   protocol.answer_line(:recorded)
+}
+
+// Queues a reminder on each connection that the card's judge has, if any.
+pub fn Feeds.remind(edit self, card: Card) {
+  for id, peer in @peers {
+    if peer.role is some(:judge(judge)) and judge == card.judge {
+      send(edit @connections, id, protocol.reminder_line(card.wave))
+    }
+  }
 }
 
 // A peer that has fallen too far behind is cut off. It can connect again.

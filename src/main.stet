@@ -7,14 +7,16 @@ import net
 import ./collector
 import ./feeds { Feeds }
 import ./heat { Heat, Lineup }
+import ./reminders
 import ./results
 
 // Collects the judges' scores for a surfing heat, and publishes the ranking after the horn.
 data Options {
-  listen: net.Address,  // where the timekeeper and the judges connect
-  surfers: Names,       // a surfer in the heat; repeat it for each
-  judges: Names,        // a judge on the panel; repeat it for each
-  grace: Grace = 2m,    // how long to wait for scores after the horn
+  listen: net.Address,                     // where the timekeeper and the judges connect
+  surfers: Names,                          // a surfer in the heat; repeat it for each
+  judges: Names,                           // a judge on the panel; repeat it for each
+  grace: Grace = 2m,                       // how long to wait for scores after the horn
+  remind_every: reminders.Interval = 15s,  // how often to ask for a missing score
 }
 
 Options is cli.Cli {
@@ -22,6 +24,7 @@ Options is cli.Cli {
   surfers as "--surfer NAME"
   judges as "--judge NAME"
   grace as "--grace DURATION"
+  remind_every as "--remind-every DURATION"
 }
 
 type Name = Text where is_name(it), "has to be one word of at most 200 bytes"
@@ -43,7 +46,7 @@ fn run(options: Options) {
   Log.line("listening on {options.listen.line_with_port(port)}")
 
   var feeds = Feeds.new(listener, lineup)
-  timing = collector.Timing { grace: options.grace }
+  timing = collector.Timing { grace: options.grace, remind_every: options.remind_every }
   finished = collector.collect(Heat.new(lineup), edit feeds, timing) else return
   text = results.text(finished)
   feeds.finish(text)

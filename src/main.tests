@@ -76,6 +76,43 @@ test "at the deadline the results name the missing judge, whatever the date or a
   })
 }
 
+test "only a slow judge is reminded, again and again, until the score comes" {
+  with_heat("--remind-every 10s", _ => {
+    _ = say("timekeeper", "wave kai 1")
+    _ = say("ann", "score kai 1 5")
+    wait(9s)
+    expect hear("bo") == ""
+    wait(1s)
+    expect hear("bo") == "remind kai 1\n"
+    expect say("bo", "score kai 1 5") == "ok\n"
+
+    _ = say("timekeeper", "horn")
+    wait(20s)
+    expect hear("cy") == "remind kai 1\n".repeat(3)
+    for who in ["timekeeper", "ann", "bo"] { expect hear(who) == "" }
+
+    close("cy")
+    expect say("cy", "judge cy") == "ok\n"
+    wait(10s)
+    expect hear("cy") == "remind kai 1\n"
+  })
+}
+
+test "a judge who never reads holds up neither the others nor the results" {
+  with_heat("--remind-every 1s", process => {
+    // Within seconds, the reminders for these waves fill the network's buffers.
+    numbers = List.filled_by(999, index => index + 1)
+    _ = say("timekeeper", numbers.map(number => "wave kai {number}").join("\n"))
+    scores = numbers.map(number => "score kai {number} 5").join("\n")
+    _ = say("ann", scores)
+    wait(10s)
+    expect say("timekeeper", "horn") == "ok\n"
+    _ = say("cy", scores)
+    expect process.wait_for_exit(66s) == 0
+    expect process.stdout().starts_with("results missing bo\nplace 1 kai 10.00")
+  })
+}
+
 test "a score that's split between packets is read whole, and one that's cut off isn't read" {
   with_heat(scene: _ => {
     _ = say("timekeeper", "wave kai 1")
@@ -107,6 +144,7 @@ test "a bad command line is refused" {
       "{lineup} --judge ann",
       "{lineup} --surfer 'two words'",
       "{lineup} --grace -1s",
+      "{lineup} --remind-every 0s",
     )
     expect run_command("--listen 127.0.0.1:8090 {options}").exit_code == 2
   })

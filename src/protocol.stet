@@ -73,6 +73,8 @@ pub fn answer_line(answer: Answer) -> Text {
   }
 }
 
+pub fn reminder_line(wave: Wave) -> Text { "remind {wave.surfer} {wave.number}\n" }
+
 pub fn Mistake.line(self) -> Text { refusal_line(@message) }
 
 fn refusal_line(reason: Str) -> Text { "refused: {reason}\n" }
