@@ -1,6 +1,7 @@
 // The event loop, which owns the heat and listens to every feed at once.
 import tasks
 import ./feeds { Feeds }
+import ./folder { Folder }
 import ./heat { Answer, Heat }
 import ./protocol { Request }
 import ./reminders
@@ -10,8 +11,10 @@ pub data Timing { grace: Duration, remind_every: reminders.Interval }
 // Tells the time by the steady clock, so that setting the machine's date can't move the deadline.
 type HeatClock { started: Moment, started_tick: MonotonicTime }
 
-fn HeatClock.start() -> HeatClock {
-  HeatClock { started: Clock.now(), started_tick: Clock.monotonic() }
+// Between runs only the date can say how much time has passed. If it has gone back, none has.
+fn HeatClock.start(heat: Heat) -> HeatClock {
+  date = Clock.now()
+  HeatClock { started: max(date, heat.latest_time() else date), started_tick: Clock.monotonic() }
 }
 
 fn HeatClock.now(self) -> Moment { @started + (Clock.monotonic() - @started_tick) }
@@ -32,8 +35,11 @@ fn next_alarm(heat: Heat, timing: Timing, now: Moment) -> Moment? {
 }
 
 // Returns the heat once its results are due, or none if the task is canceled first.
-pub fn collect(take heat: Heat, edit feeds: Feeds, timing: Timing) -> Heat? {
-  clock = HeatClock.start()
+pub fn collect(take heat: Heat, edit feeds: Feeds, folder: Folder, timing: Timing) -> Heat? {
+  // The last run may have died partway through a save, and "ok repeated" promises that it's safe.
+  folder.save(heat)
+
+  clock = HeatClock.start(heat)
   var now = clock.now(), reminded = now
   while not heat.are_results_due(now) {
     for card in reminders.due(heat, timing.remind_every, reminded, now) { feeds.remind(card) }
@@ -43,7 +49,15 @@ pub fn collect(take heat: Heat, edit feeds: Feeds, timing: Timing) -> Heat? {
     if tasks.is_canceled() { return none }
 
     now = clock.now()
-    feeds.answer(request => apply(edit heat, request, now, timing.grace))
+    var has_changed = false
+    feeds.answer(request => {
+      answer = apply(edit heat, request, now, timing.grace)
+      if answer is :recorded | :held { has_changed = true }
+      answer
+    })
+
+    // This has to come before the next wait, which sends the replies.
+    if has_changed { folder.save(heat) }
   }
 
   heat

@@ -1,5 +1,6 @@
 // What has happened in a heat, and the rules for what may be added to it. Nothing here reads a
 // clock or a feed, so callers pass the time in.
+import bytes { Bytes }
 
 // Marks out of ten, to two decimal places.
 pub type Points = Decimal(2)
@@ -37,6 +38,8 @@ pub type Heat {
   claim every method {
     if old @horn is not none { identical(@waves, old @waves) and @horn == old @horn }
   }
+
+pub Heat is Bytes { is_saved = true }
 
 pub type Answer =
   | recorded
@@ -114,6 +117,9 @@ pub fn Heat.add_score(edit self, card: Card, score: Score, now: Moment) -> Answe
   @scores[card] = score
   if has_begun { :recorded } else { :held }
 }
+
+// Returns when the last wave or the horn was reported.
+pub fn Heat.latest_time(self) -> Moment? { @horn?.sounded else @waves.values().max() }
 
 fn Heat.is_past_deadline(self, now: Moment) -> Bool { @horn is some(horn) and now >= horn.deadline }
 

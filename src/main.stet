@@ -1,4 +1,4 @@
-// heat-buzzer --listen HOST:PORT --surfer NAME... --judge NAME...
+// heat-buzzer --folder FOLDER --listen HOST:PORT --surfer NAME... --judge NAME...
 //
 // Collects one heat's waves and scores, publishes its results, and exits.
 import cli
@@ -6,12 +6,14 @@ import io
 import net
 import ./collector
 import ./feeds { Feeds }
-import ./heat { Heat, Lineup }
+import ./folder { Folder }
+import ./heat { Lineup }
 import ./reminders
 import ./results
 
 // Collects the judges' scores for a surfing heat, and publishes the ranking after the horn.
 data Options {
+  folder: cli.File,                        // where this heat is kept
   listen: net.Address,                     // where the timekeeper and the judges connect
   surfers: Names,                          // a surfer in the heat; repeat it for each
   judges: Names,                           // a judge on the panel; repeat it for each
@@ -20,6 +22,7 @@ data Options {
 }
 
 Options is cli.Cli {
+  folder as "--folder FOLDER"
   listen as "--listen HOST:PORT"
   surfers as "--surfer NAME"
   judges as "--judge NAME"
@@ -41,13 +44,15 @@ fn is_name(text: Str) -> Bool {
 
 fn run(options: Options) {
   lineup = Lineup { surfers: Set.of<Text>(options.surfers), judges: Set.of<Text>(options.judges) }
+  folder = Folder.open(options.folder.path())
+  heat = folder.load(lineup)
   listener = net.listen(options.listen.host, options.listen.port)
   port = net.LocalPort.of_conn(listener) else panic("a TCP listener has a port")
   Log.line("listening on {options.listen.line_with_port(port)}")
 
   var feeds = Feeds.new(listener, lineup)
   timing = collector.Timing { grace: options.grace, remind_every: options.remind_every }
-  finished = collector.collect(Heat.new(lineup), edit feeds, timing) else return
+  finished = collector.collect(heat, edit feeds, folder, timing) else return
   text = results.text(finished)
   feeds.finish(text)
   io.write_stdout(text)

@@ -1,16 +1,18 @@
 // These tests run the real main on a simulated machine and clock, and play the timekeeper and the
 // judges. Each connection is named after whoever makes it.
 import server/scenarios {
-  HostProcess, close, move_clock, run_command, start_command, wait, write_bytes,
+  HostProcess, power_loss, read_file_bytes, set_disk_fault, write_file, close, move_clock,
+  run_command, start_command, wait, write_bytes,
 }
 
 with scenarios
 
+const place = "--folder heat --listen 127.0.0.1:8090"
 const lineup = "--surfer kai --surfer lea --judge ann --judge bo --judge cy"
 const judges: [Str] = ["ann", "bo", "cy"]
 
 fn start_collector(options: Str = "") -> HostProcess {
-  process = start_command("--listen 127.0.0.1:8090 {lineup} {options}")
+  process = start_command("{place} {lineup} {options}")
   wait(100ms)
   process
 }
@@ -136,6 +138,69 @@ test "a judge may carry on after a mistake, but not a stranger or an endless lin
   })
 }
 
+fn restart() -> HostProcess {
+  for who in ["timekeeper", "ann", "bo", "cy"] { close(who) }
+  process = start_collector("--grace 1m")
+  connect_everyone()
+  process
+}
+
+test "after a power cut the heat carries on, with its scores, its horn and its deadline" {
+  with_heat(scene: _ => {
+    expect say("ann", "score kai 1 7") == "ok held\n"
+    expect say("timekeeper", "wave kai 1\nhorn") == "ok\nok\n"
+    power_loss()
+    wait(40s)
+
+    process = restart()
+    expect say("ann", "score kai 1 7") == "ok repeated\n"
+    expect say("timekeeper", "wave lea 1").starts_with("refused: ")
+    expect say("bo", "score kai 1 8") == "ok\n"
+    wait(18s)
+    expect process.stdout() == ""
+    wait(5s)
+    expect process.stdout().starts_with("results missing cy\nplace 1 kai 7.50")
+  })
+}
+
+test "a date that goes back between runs delays the results by one grace period at most" {
+  with_heat(scene: _ => {
+    _ = say("timekeeper", "wave kai 1\nhorn")
+    power_loss()
+    move_clock(-24h)
+    expect restart().wait_for_exit(63s) == 0
+  })
+}
+
+test "a score that can't be saved gets no ok, and stops the collector" {
+  with_heat(scene: process => {
+    _ = say("timekeeper", "wave kai 1")
+    set_disk_fault(:full)
+    expect say("ann", "score kai 1 7") == ""
+    expect process.wait_for_exit(1s) == 1
+
+    set_disk_fault(:ok)
+    _ = restart()
+    expect say("ann", "score kai 1 7") == "ok\n"
+  })
+}
+
+fn expect_failure(arguments: Str, message: Str) {
+  outcome = run_command(arguments)
+  expect outcome.exit_code == 1 and outcome.stderr.contains(message)
+}
+
+test "a folder is refused if it's in use, holds another heat or is damaged" {
+  with_heat(scene: _ => {
+    expect_failure("{place} {lineup}", "another collector is using")
+    power_loss()
+    expect_failure("{place} {lineup} --judge di", "other surfers or judges")
+    write_file("heat/heat.saved", "nonsense")
+    expect_failure("{place} {lineup}", "is damaged")
+    expect read_file_bytes("heat/heat.saved") == "nonsense".bytes
+  })
+}
+
 test "a bad command line is refused" {
   scenarios.run(main, autostart: false, () => {
     options = each(
@@ -146,6 +211,6 @@ test "a bad command line is refused" {
       "{lineup} --grace -1s",
       "{lineup} --remind-every 0s",
     )
-    expect run_command("--listen 127.0.0.1:8090 {options}").exit_code == 2
+    expect run_command("{place} {options}").exit_code == 2
   })
 }

@@ -1,0 +1,32 @@
+// The folder in which one heat is kept, so that a later run can carry on with it.
+import bytes
+import error
+import io
+import ./heat { Heat, Lineup }
+
+pub type Folder { path: Path, lock: io.Lock }
+
+// Creates the folder if it's missing, and keeps other collectors out of it.
+pub fn Folder.open(path: Path) -> Folder {
+  io.make_folders(path)
+  lock = io.lock("{path}/", 0s) catch io.Error { reason: :busy, .. } {
+    fail error.other("another collector is using {path.display()}")
+  }
+
+  Folder { path, lock }
+}
+
+fn Folder.heat_file(self) -> Path { "{@path}/heat.saved" }
+
+// Returns the heat that an earlier run left here, or else a new one.
+pub fn Folder.load(self, lineup: Lineup) -> Heat {
+  saved = io.read(@heat_file()) catch io.Error { reason: :missing, .. } { return Heat.new(lineup) }
+  heat = bytes.try_decode<Heat>(saved) else fail error.other("{@heat_file().display()} is damaged")
+  if heat.lineup != lineup {
+    fail error.other("{@path.display()} holds a heat with other surfers or judges")
+  }
+
+  heat
+}
+
+pub fn Folder.save(self, heat: Heat) { io.save(@heat_file(), bytes.encode(heat)) }
