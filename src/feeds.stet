@@ -122,7 +122,7 @@ fn send(edit connections: Conns<Int>, id: Int, text: Str) {
 }
 
 // Sends the last words to every feed, and closes the connections.
-pub fn Feeds.finish(take self, last_words: Str) {
+pub fn Feeds.finish(edit self, last_words: Str) {
   for id, peer in @peers {
     if peer.role is not none { send(edit @connections, id, last_words) }
     @connections.close(id)

@@ -17,9 +17,14 @@ pub fn Folder.open(path: Path) -> Folder {
 }
 
 fn Folder.heat_file(self) -> Path { "{@path}/heat.saved" }
+fn Folder.results_file(self) -> Path { "{@path}/results.txt" }
 
-// Returns the heat that an earlier run left here, or else a new one.
+// Returns the heat that an earlier run left here, or else a new one. Fails if its results are out.
 pub fn Folder.load(self, lineup: Lineup) -> Heat {
+  if io.exists(@results_file()) {
+    fail error.other("this heat's results are already out, in {@results_file().display()}")
+  }
+
   saved = io.read(@heat_file()) catch io.Error { reason: :missing, .. } { return Heat.new(lineup) }
   heat = bytes.try_decode<Heat>(saved) else fail error.other("{@heat_file().display()} is damaged")
   if heat.lineup != lineup {
@@ -30,3 +35,7 @@ pub fn Folder.load(self, lineup: Lineup) -> Heat {
 }
 
 pub fn Folder.save(self, heat: Heat) { io.save(@heat_file(), bytes.encode(heat)) }
+
+// The file appears whole, and is never replaced. It's also how later runs know that the heat is
+// over.
+pub fn Folder.publish(self, results: Str) { io.save_new(@results_file(), results) }

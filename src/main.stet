@@ -4,12 +4,24 @@
 import cli
 import io
 import net
+import tasks
 import ./collector
 import ./feeds { Feeds }
 import ./folder { Folder }
-import ./heat { Lineup }
+import ./heat { Heat, Lineup }
 import ./reminders
 import ./results
+
+// The results go out at most once in a run, only when they're due, and to the file first.
+claim before Folder.publish(_, _) {
+  not Folder.publish called and last Heat.are_results_due returned true
+}
+
+claim before Feeds.finish(_, text) {
+  not Feeds.finish called and Folder.publish(_, text) returned _
+}
+
+claim before io.write_stdout(_) { not io.write_stdout called and Folder.publish returned _ }
 
 // Collects the judges' scores for a surfing heat, and publishes the ranking after the horn.
 data Options {
@@ -42,6 +54,20 @@ fn is_name(text: Str) -> Bool {
   1 <= text.size <= 200 and not text.char_list().any(c => c.is_space() or c.is_unsafe_to_print())
 }
 
+fn publish(text: Str, folder: Folder, edit feeds: Feeds) {
+  // Nobody hears the results until the file is there to stop another run from announcing them.
+  folder.publish(text)
+
+  // Neither the feeds nor standard output can hold up or cancel the other.
+  (_, problem) = tasks.all(() => feeds.finish(text), () => print(text))
+  if problem is some(e) { fail e }
+}
+
+fn print(text: Str) -> io.Error? {
+  io.write_stdout(text) catch e { return e }
+  none
+}
+
 fn run(options: Options) {
   lineup = Lineup { surfers: Set.of<Text>(options.surfers), judges: Set.of<Text>(options.judges) }
   folder = Folder.open(options.folder.path())
@@ -53,9 +79,7 @@ fn run(options: Options) {
   var feeds = Feeds.new(listener, lineup)
   timing = collector.Timing { grace: options.grace, remind_every: options.remind_every }
   finished = collector.collect(heat, edit feeds, folder, timing) else return
-  text = results.text(finished)
-  feeds.finish(text)
-  io.write_stdout(text)
+  publish(results.text(finished), folder, edit feeds)
 }
 
 fn main() -> u8 {

@@ -1,8 +1,9 @@
 // These tests run the real main on a simulated machine and clock, and play the timekeeper and the
 // judges. Each connection is named after whoever makes it.
+import tasks
 import server/scenarios {
-  HostProcess, power_loss, read_file_bytes, set_disk_fault, write_file, close, move_clock,
-  run_command, start_command, wait, write_bytes,
+  HostProcess, power_loss, read_file, read_file_bytes, set_disk_fault, write_file, close,
+  move_clock, run_command, start_command, wait, write_bytes,
 }
 
 with scenarios
@@ -59,6 +60,8 @@ test "the results go out as soon as the last wave begun before the horn is fully
     expect say("cy", "score kai 1 8") == "ok\n" + results
     for who in ["timekeeper", "ann", "bo"] { expect hear(who) == results }
     expect process.wait_for_exit(5s) == 0 and process.stdout() == results
+    expect read_file("heat/results.txt") == results
+    expect_failure("{place} {lineup}", "already out")
   })
 }
 
@@ -187,7 +190,7 @@ test "a score that can't be saved gets no ok, and stops the collector" {
 
 fn expect_failure(arguments: Str, message: Str) {
   outcome = run_command(arguments)
-  expect outcome.exit_code == 1 and outcome.stderr.contains(message)
+  expect outcome.exit_code == 1 and outcome.stdout == "" and outcome.stderr.contains(message)
 }
 
 test "a folder is refused if it's in use, holds another heat or is damaged" {
@@ -198,6 +201,65 @@ test "a folder is refused if it's in use, holds another heat or is damaged" {
     write_file("heat/heat.saved", "nonsense")
     expect_failure("{place} {lineup}", "is damaged")
     expect read_file_bytes("heat/heat.saved") == "nonsense".bytes
+  })
+}
+
+test "the feeds and the file get the results even if standard output is closed" {
+  with_heat(scene: process => {
+    process.close_output()
+    expect say("timekeeper", "horn").starts_with("ok\nresults complete\n")
+    expect process.wait_for_exit(5s) == 1
+    expect read_file("heat/results.txt") is not none
+  })
+}
+
+const scripts: [(Str, Str)] = [
+  ("timekeeper", "timekeeper\nwave kai 1\nhorn\nwave lea 1\n"),
+  ("ann", "judge ann\nscore kai 1 6\nscore lea 1 9\nscore kai 1 6\n"),
+  ("bo", "judge bo\nscore kai 1 7\nscore kai 1 7\n"),
+  ("cy", "judge cy\nscore lea 1 9\nscore kai 1 9.5\n"),
+]
+
+const scripted_results =
+  "results complete\nplace 1 kai 7.50 from 7.50\nplace 2 lea 0.00\nwave kai 1 7.50\nend\n"
+
+// Has every feed connect and send its whole script at the same time, and returns what each heard.
+fn play_scripts() -> List<Text> {
+  tasks.map(scripts, ((who, script)) => {
+    // A reply waits for its save, and a simulation's disk can take over a second for those.
+    heard = write_bytes(who, script, 30s).body
+    close(who)
+    heard
+  })
+}
+
+test "feeds that race each other get the same results in any order" {
+  scenarios.run(main, autostart: false, () => {
+    process = start_collector()
+    heard = simulate(only: [], play_scripts)
+    expect heard.any(text => text.ends_with(scripted_results))
+    expect process.wait_for_exit(5s) == 0 and process.stdout() == scripted_results
+  })
+}
+
+test "whatever fails, nothing that got an ok is lost, and the results go out once" {
+  scenarios.run(main, autostart: false, () => {
+    // No fault lasts as long as this grace period.
+    first = start_collector("--grace 24h")
+    heard = simulate(play_scripts)
+    power_loss()
+
+    // Only a feed that didn't get all of its replies sends its script again.
+    second = start_collector("--grace 24h")
+    for index, (who, script) in scripts {
+      if heard[index].count("\n") < script.count("\n") { _ = send(who, script) }
+    }
+
+    _ = second.wait_for_exit(10s)
+    expect read_file("heat/results.txt") == scripted_results
+    printed = first.stdout() + second.stdout()
+    expect printed == scripted_results or printed == ""
+    if heard.any(text => text.contains("results")) { expect second.stdout() == "" }
   })
 }
 
