@@ -36,12 +36,19 @@ fn next_alarm(heat: Heat, timing: Timing, now: Moment) -> Moment? {
 
 // Returns the heat once its results are due, or none if the task is canceled first.
 pub fn collect(take heat: Heat, edit feeds: Feeds, folder: Folder, timing: Timing) -> Heat? {
+  // The results are only worked out from a heat that has been saved.
+  claim if succeeds and result is some(finished) {
+    last Folder.save(_, saved) returned _ and identical(saved, finished)
+  }
+
   // The last run may have died partway through a save, and "ok repeated" promises that it's safe.
   folder.save(heat)
 
   clock = HeatClock.start(heat)
   var now = clock.now(), reminded = now
   while not heat.are_results_due(now) {
+    invariant last Folder.save(_, saved) returned _ and identical(saved, heat)
+
     for card in reminders.due(heat, timing.remind_every, reminded, now) { feeds.remind(card) }
     reminded = now
 
@@ -50,7 +57,10 @@ pub fn collect(take heat: Heat, edit feeds: Feeds, folder: Folder, timing: Timin
 
     now = clock.now()
     var has_changed = false
+    spec before = heat
     feeds.answer(request => {
+      invariant has_changed or identical(heat, before)
+
       answer = apply(edit heat, request, now, timing.grace)
       if answer is :recorded | :held { has_changed = true }
       answer

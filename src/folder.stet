@@ -34,7 +34,8 @@ pub fn Folder.load(self, lineup: Lineup) -> Heat {
   heat
 }
 
-pub fn Folder.save(self, heat: Heat) { io.save(@heat_file(), bytes.encode(heat)) }
+// A save finishes even if a signal has asked the collector to stop.
+pub fn Folder.save(self, heat: Heat) { as_cleanup(() => io.save(@heat_file(), bytes.encode(heat))) }
 
 // The file appears whole, and is never replaced. It's also how later runs know that the heat is
 // over.

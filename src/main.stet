@@ -4,6 +4,7 @@
 import cli
 import io
 import net
+import sockets
 import tasks
 import ./collector
 import ./feeds { Feeds }
@@ -11,6 +12,9 @@ import ./folder { Folder }
 import ./heat { Heat, Lineup }
 import ./reminders
 import ./results
+
+// How long a save or the results may take after a signal.
+const time_to_stop = 10s
 
 // The results go out at most once in a run, only when they're due, and to the file first.
 claim before Folder.publish(_, _) {
@@ -78,12 +82,22 @@ fn run(options: Options) {
 
   var feeds = Feeds.new(listener, lineup)
   timing = collector.Timing { grace: options.grace, remind_every: options.remind_every }
-  finished = collector.collect(heat, edit feeds, folder, timing) else return
-  publish(results.text(finished), folder, edit feeds)
+  finished = collector.collect(heat, edit feeds, folder, timing) else {
+    Log.line("stopped mid-heat. Run the same command again to carry on")
+    return
+  }
+
+  // A signal that comes now is too late to stop the results.
+  tasks.uncanceled(forever, () => publish(results.text(finished), folder, edit feeds))
 }
 
 fn main() -> u8 {
   options = cli.read<Options>("heat-buzzer") catch e { return cli.report(e) }
-  run(options) catch e { return io.report(1, "heat-buzzer: {e}") }
-  0
+  (exit_code, received) = sockets.until_signal([:int, :term, :hup], time_to_stop, () => {
+    run(options) catch e { return io.report(1, "heat-buzzer: {e}") }
+    0
+  })
+
+  if received is some(signal) { Signals.exit_with_signal(signal) }
+  exit_code
 }

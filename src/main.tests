@@ -166,6 +166,31 @@ test "after a power cut the heat carries on, with its scores, its horn and its d
   })
 }
 
+test "a signal stops the collector without results, and the next run carries on" {
+  with_heat(scene: process => {
+    _ = say("timekeeper", "wave kai 1\nhorn")
+    for judge in ["ann", "bo"] { _ = say(judge, "score kai 1 7") }
+    process.signal(:term)
+    expect process.wait_for_exit(1s) == 143
+    expect process.stdout() == "" and process.stderr().contains("stopped mid-heat")
+    expect read_file("heat/results.txt") is none
+
+    _ = restart()
+    expect say("cy", "score kai 1 4").starts_with("ok\nresults complete\nplace 1 kai 6.00")
+  })
+}
+
+test "a signal that comes while the last change is being saved doesn't stop the results" {
+  with_heat(scene: process => {
+    set_disk_fault(:slow(500ms))
+    expect say("timekeeper", "horn") == ""
+    process.signal(:term)
+    expect process.wait_for_exit(10s) == 143
+    expect process.stdout().starts_with("results complete\n")
+    expect hear("ann") == process.stdout()
+  })
+}
+
 test "a date that goes back between runs delays the results by one grace period at most" {
   with_heat(scene: _ => {
     _ = say("timekeeper", "wave kai 1\nhorn")
