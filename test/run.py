@@ -1,0 +1,118 @@
+#!/usr/bin/env python3
+# Tests the built program, $PROGRAM, with real sockets, signals and time. It runs in an empty folder.
+import os
+import signal
+import socket
+import subprocess
+from concurrent.futures import ThreadPoolExecutor
+from contextlib import contextmanager
+from pathlib import Path
+
+PATIENCE = 60  # seconds
+
+
+@contextmanager
+def collector(folder, surfers, judges, *options):
+    """Starts the program, and yields it and the port that it chose."""
+    command = [os.environ["PROGRAM"], "--folder", folder, "--listen", "127.0.0.1:0", *options]
+    command += [f"--surfer={name}" for name in surfers] + [f"--judge={name}" for name in judges]
+    process = subprocess.Popen(command, stdout=subprocess.PIPE, stderr=subprocess.PIPE, text=True)
+    try:
+        line = process.stderr.readline()
+        assert line.startswith("listening on "), line
+        yield process, int(line.rsplit(":", 1)[1])
+    finally:
+        process.kill()
+        process.wait()
+
+
+class Feed:
+    def __init__(self, port, greeting):
+        self.socket = socket.create_connection(("127.0.0.1", port), timeout=PATIENCE)
+        self.input = self.socket.makefile(encoding="utf-8")
+        assert self.say(greeting) == "ok"
+
+    def send(self, text):
+        self.socket.sendall(text.encode())
+
+    def hear(self):
+        return self.input.readline().rstrip("\n")
+
+    def say(self, line):
+        """Sends a line and returns its reply, passing over any reminders."""
+        self.send(line + "\n")
+        while (reply := self.hear()).startswith("remind "):
+            pass
+        return reply
+
+
+def results_of(process, folder):
+    printed, _ = process.communicate(timeout=PATIENCE)
+    assert process.returncode == 0, process.returncode
+    assert Path(folder, "results.txt").read_text() == printed
+    return printed
+
+
+def test_stopping_and_the_deadline():
+    heat = ("small", ["kai", "Zoë"], ["ann", "bo", "cy"], "--grace=1s", "--remind-every=100ms")
+    with collector(*heat) as (process, port):
+        assert Feed(port, "timekeeper").say("wave Zoë 1") == "ok"
+        assert Feed(port, "judge ann").say("score Zoë 1 7.5") == "ok"
+        process.kill()
+
+    with collector(*heat) as (process, port):
+        bo = Feed(port, "judge bo")
+        assert [bo.hear(), bo.hear()] == ["remind Zoë 1"] * 2
+        assert bo.say("score Zoë 1 8") == "ok"
+        process.terminate()
+        assert process.wait(PATIENCE) == -signal.SIGTERM
+        assert process.stdout.read() == ""
+
+    with collector(*heat) as (process, port):
+        cy = Feed(port, "judge cy")
+        cy.send("score Zoë 1 1")
+        cy.socket.shutdown(socket.SHUT_WR)
+        assert "refused: the line has no end\n" in cy.input.read()
+
+        timekeeper = Feed(port, "timekeeper")
+        assert timekeeper.say("horn") == "ok"
+        expected = (
+            "results missing cy\n"
+            "place 1 Zoë 7.75 from 7.75\n"
+            "place 2 kai 0.00\n"
+            "wave Zoë 1 7.75 missing cy\n"
+            "end\n"
+        )
+        assert timekeeper.input.read() == expected
+        assert results_of(process, "small") == expected
+
+
+def test_the_most_waves():
+    """Seven judges score every wave that six surfers may have, twice, while the waves are reported."""
+    surfers = [f"surfer{index}" for index in range(6)]
+    judges = [f"judge{index}" for index in range(7)]
+    waves = [(index, number) for number in range(1, 1000) for index in range(len(surfers))]
+    scripts = {"timekeeper": [f"wave surfer{index} {number}" for index, number in waves]}
+    for judge in judges:
+        scores = [f"score surfer{index} {number} {index + number // 10 / 100:.2f}" for index, number in waves]
+        scripts[f"judge {judge}"] = scores * 2
+
+    with collector("large", surfers, judges, "--remind-every=1h") as (process, port):
+        def play(greeting):
+            feed = Feed(port, greeting)
+            feed.send("".join(line + "\n" for line in scripts[greeting]))
+            assert all(feed.hear().startswith("ok") for _ in scripts[greeting])
+            return feed
+
+        with ThreadPoolExecutor(len(scripts)) as pool:
+            feeds = list(pool.map(play, scripts))
+
+        # The judges neither read the results nor hang up.
+        assert feeds[0].say("horn") == "ok"
+        lines = results_of(process, "large").splitlines()
+        assert lines[:2] == ["results complete", "place 1 surfer5 11.98 from 5.99 5.99"]
+        assert len(lines) == 2 + len(surfers) + len(waves)
+
+
+test_stopping_and_the_deadline()
+test_the_most_waves()
