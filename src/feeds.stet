@@ -8,12 +8,13 @@ import ./heat { Answer, Card, Lineup }
 import ./protocol { Mistake, Request, Role }
 
 const max_line_bytes = 4096
+const max_peers = 256
 const time_to_say_goodbye = 5s
 
 // A judge may rightly be silent for a whole heat, so there's no idle timeout.
 const limits = conns.Limits {
   max_unsent_bytes: 4 << 20,
-  max_connections: 512,
+  max_connections: 2 * max_peers,  // Some may still be closing.
   idle_timeout: forever,
   write_timeout: 1m,
 }
@@ -53,10 +54,21 @@ pub fn Feeds.wait(edit self, limit: Duration) {
 }
 
 fn Feeds.admit(edit self, take connection: net.Conn) {
+  if @peers.size >= max_peers { @make_room() }
   @next_id += 1
   if @connections.add(@next_id, connection) {
     @peers[@next_id] = Peer { lines: LineReader.new_fail_fast(max_line_bytes) }
   }
+}
+
+// Drops the oldest connection of whoever has the most, so that a feed that leaks connections can't
+// lock the others out.
+fn Feeds.make_room(edit self) {
+  ids = @peers.keys()
+  dropped = ids.min_by(id => (-@peers.count((_, other) => other.role == @peers[id].role), id))
+    else panic("there are peers")
+  @connections.abort(dropped)
+  @peers.retain((id, _) => id != dropped)
 }
 
 // Passes each request that has arrived to `respond`. The replies are only queued, and none leaves

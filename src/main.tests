@@ -118,6 +118,16 @@ test "a judge who never reads holds up neither the others nor the results" {
   })
 }
 
+test "a feed that leaks connections loses its own, and locks nobody out" {
+  with_heat(scene: _ => {
+    greeting = each("", "judge bo\n")
+    for index in 0..600 { _ = send("leak {index}", greeting) }
+    expect say("timekeeper", "wave kai 1") == "ok\n"
+    close("ann")
+    expect say("ann", "judge ann\nscore kai 1 7") == "ok\nok\n"
+  })
+}
+
 test "a score that's split between packets is read whole, and one that's cut off isn't read" {
   with_heat(scene: _ => {
     _ = say("timekeeper", "wave kai 1")
