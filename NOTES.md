@@ -18,3 +18,27 @@
 5. The results name every judge whose score is missing, and no other.
 6. Nobody is ranked below a surfer whose best two waves add up to less.
 7. A slow, silent or broken feed never holds up the other feeds or the results.
+
+## Other rules
+- Equal totals are split by the best wave, then the next best, and so on, and any scored wave beats
+  none. Surfers who are still level share a place.
+- Every score goes into the average, with none dropped as highest or lowest. A half rounds up, and
+  totals add the rounded averages.
+- A line's time is when the collector reads it. A new score that's read at the deadline or later is
+  refused.
+- A wave's reminders come at whole intervals after it was reported. A judge who isn't connected
+  misses that turn.
+- While it runs, setting the machine's date changes nothing. Between runs it goes by the date, so
+  time spent stopped uses up the grace period. If the date has gone back, the wait is at most one
+  more grace period.
+- A later run needs the same surfers and judges. Its `--grace` applies only if the horn is yet to
+  sound.
+- `results.txt` is what marks a heat as published. A crash just after it's written can leave the
+  feeds and standard output without the results, and a later run won't send them.
+- A name is one word of at most 200 bytes, and is matched exactly.
+- Blank lines get no reply, and a line with no line ending is refused. A wrong first line, or one of
+  over 4,096 bytes anywhere, ends the connection.
+- A feed may have several connections, and each gets its reminders and the results. Beyond 256 in
+  all, whoever has the most loses their oldest.
+- A connection is dropped if it leaves 4 MB unread, or reads nothing for a minute while output
+  waits. At the end, feeds get 5 seconds to take the results.
