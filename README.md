@@ -12,7 +12,7 @@ Build it with `stet release -o out/heat-buzzer`, and start it before the heat:
 `--grace` is how long it waits for scores after the horn (2m by default), and `--remind-every` is
 how often it asks for a missing score (15s). To play a short heat, in bash in another terminal:
 
-    feed() { printf '%s\n' "$@" > /dev/tcp/127.0.0.1/7700; }
+    feed() { { printf '%s\n' "$@" >&3; head -n $# <&3; } 3<> /dev/tcp/127.0.0.1/7700; }
     feed timekeeper 'wave kai 1' 'wave lea 1' horn
     feed 'judge ann' 'score kai 1 7' 'score lea 1 6'
     feed 'judge bo' 'score kai 1 8' 'score lea 1 6.5'

@@ -60,6 +60,18 @@ fn Tally.place_among(self, tallies: [Tally]) -> Int {
   1 + tallies.count(other => other.is_ahead_of(self))
 }
 
+// Whoever is ahead of `a` is ahead of `b` too, and so is `a`.
+proof fn higher_total_places_better(tallies: [Tally], a: Tally, b: Tally) {
+  claim if a.total > b.total {
+    tallies.count(other => other.is_ahead_of(a)) + Int(tallies.has(a))
+      <= tallies.count(other => other.is_ahead_of(b))
+  }
+
+  if tallies.size > 0 {
+    higher_total_places_better(tallies[..tallies.size - 1], a, b)
+  }
+}
+
 // Returns every surfer's standing, from the winner down.
 pub fn rank(heat: Heat) -> List<Standing> {
   claim result.size == heat.lineup.surfers.size
@@ -80,5 +92,13 @@ pub fn rank(heat: Heat) -> List<Standing> {
 
   tallies = heat.lineup.surfers.keys().map(surfer => tally(surfer, averages_of(heat, surfer)))
   standings = tallies.map(each => Standing { place: each.place_among(tallies), tally: each })
+  prove every a in standings {
+    every b in standings {
+      if a.tally.total > b.tally.total { a.place < b.place }
+    }
+  } by {
+    higher_total_places_better(tallies, a.tally, b.tally)
+  }
+
   standings.sorted_by(each => each.place)
 }
