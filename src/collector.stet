@@ -47,6 +47,7 @@ pub fn collect(take heat: Heat, edit feeds: Feeds, folder: Folder, timing: Timin
   clock = HeatClock.start(heat)
   var now = clock.now(), reminded = now
   while not heat.are_results_due(now) {
+    // Each round begins with the heat saved, so the wait below sends no reply that could be undone.
     invariant last Folder.save(_, saved) returned _ and identical(saved, heat)
 
     for card in reminders.due(heat, timing.remind_every, reminded, now) { feeds.remind(card) }
