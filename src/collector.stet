@@ -29,6 +29,9 @@ fn apply(edit heat: Heat, request: Request, now: Moment, grace: Duration) -> Ans
 
 // Returns when there's next something to do if no feed says anything.
 fn next_alarm(heat: Heat, timing: Timing, now: Moment) -> Moment? {
+  // The alarm is never after the heat's own deadline, whatever this run's grace period is.
+  claim if heat.horn is some(horn) { result is some(alarm) and alarm <= horn.deadline }
+
   reminder = reminders.next_time(heat, timing.remind_every, now)
   horn = heat.horn else return reminder
   min(horn.deadline, reminder else horn.deadline)
@@ -39,6 +42,20 @@ pub fn collect(take heat: Heat, edit feeds: Feeds, folder: Folder, timing: Timin
   // The results are only worked out from a heat that has been saved.
   claim if succeeds and result is some(finished) {
     last Folder.save(_, saved) returned _ and identical(saved, finished)
+  }
+
+  // A deadline that an earlier run set still stands.
+  claim if succeeds and result is some(finished) and (old heat).horn is not none {
+    finished.horn == (old heat).horn
+  }
+
+  // After the horn, no wait for the feeds is allowed longer than the clock has left to the
+  // deadline.
+  claim before Feeds.wait(_, limit) {
+    last Folder.save(_, saved) returned _
+      and if saved.horn is some(horn) {
+        last HeatClock.now returned time and limit <= horn.deadline - time
+      }
   }
 
   // The last run may have died partway through a save, and "ok repeated" promises that it's safe.

@@ -151,9 +151,9 @@ test "a judge may carry on after a mistake, but not a stranger or an endless lin
   })
 }
 
-fn restart() -> HostProcess {
+fn restart(options: Str = "--grace 1m") -> HostProcess {
   for who in ["timekeeper", "ann", "bo", "cy"] { close(who) }
-  process = start_collector("--grace 1m")
+  process = start_collector(options)
   connect_everyone()
   process
 }
@@ -173,6 +173,77 @@ test "after a power cut the heat carries on, with its scores, its horn and its d
     expect process.stdout() == ""
     wait(5s)
     expect process.stdout().starts_with("results missing cy\nplace 1 kai 7.50")
+  })
+}
+
+// Expects the results this long from now, give or take a second.
+fn expect_results_in(process: HostProcess, time: Duration) {
+  wait(time - 1s)
+  expect process.stdout() == ""
+  wait(2s)
+  expect process.stdout().starts_with("results ")
+}
+
+test "after the horn, a restart with another grace period doesn't move the deadline" {
+  with_heat(scene: _ => {
+    expect say("timekeeper", "wave kai 1\nhorn") == "ok\nok\n"
+    power_loss()
+    wait(20s)
+
+    // Reminders are rare here, since one would wake a collector that had overslept.
+    process = restart("--grace {each("0s", "30s", "10m")} --remind-every 1h")
+    expect say("timekeeper", "horn") == "ok repeated\n"
+    expect_results_in(process, 39s)
+  })
+}
+
+test "before the horn, a restart's grace period takes the place of the first" {
+  with_heat(scene: _ => {
+    _ = say("timekeeper", "wave kai 1")
+    power_loss()
+    grace = each(10s, 2m)
+    process = restart("--grace {grace} --remind-every 1h")
+    wait(30s)
+    expect say("timekeeper", "horn") == "ok\n"
+    expect_results_in(process, grace)
+  })
+}
+
+test "a restart after the deadline publishes at once" {
+  with_heat(scene: _ => {
+    _ = say("timekeeper", "wave kai 1\nhorn")
+    power_loss()
+    wait(1m)
+    process = start_collector("--grace 10m")
+    expect process.wait_for_exit(1s) == 0
+    expect process.stdout().starts_with("results missing ann bo cy\n")
+  })
+}
+
+test "a slow save of the horn doesn't delay the results" {
+  with_heat("--remind-every 1h", process => {
+    _ = say("timekeeper", "wave kai 1")
+    set_disk_fault(:slow(5s))
+    expect say("timekeeper", "horn") == ""
+    wait(20s)
+    set_disk_fault(:ok)
+    expect_results_in(process, 40s)
+  })
+}
+
+test "a score that's read after the deadline is refused, even if it was sent in time" {
+  with_heat("--remind-every 1h", process => {
+    _ = say("timekeeper", "wave kai 1\nhorn")
+    wait(58s)
+
+    // The deadline passes while ann's score is being saved.
+    set_disk_fault(:slow(2s))
+    expect say("ann", "score kai 1 7") == ""
+    expect say("bo", "score kai 1 9") == ""
+    wait(5s)
+    expect process.wait_for_exit(20s) == 0
+    expect hear("bo") == "refused: the deadline has passed\n" + process.stdout()
+    expect process.stdout().starts_with("results missing bo cy\n")
   })
 }
 
