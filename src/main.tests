@@ -22,6 +22,7 @@ fn start_collector(options: Str = "") -> HostProcess {
 fn send(who: Str, bytes: [u8]) -> Text { write_bytes(who, bytes, 100ms).body }
 fn say(who: Str, line: Str) -> Text { send(who, "{line}\n") }
 fn hear(who: Str) -> Text { send(who, "") }
+fn is_dropped(who: Str) -> Bool { write_bytes(who, "", 100ms).is_closed() }
 
 fn connect_everyone() {
   expect say("timekeeper", "timekeeper") == "ok\n"
@@ -100,6 +101,60 @@ test "only a slow judge is reminded, again and again, until the score comes" {
     expect say("cy", "judge cy") == "ok\n"
     wait(10s)
     expect hear("cy") == "remind kai 1\n"
+  })
+}
+
+test "a judge who has reconnected is reminded, and told the results, on every connection" {
+  with_heat("--remind-every 10s", process => {
+    // The collector can't tell which of these are dead.
+    for again in ["bo 2", "bo 3"] { expect say(again, "judge bo") == "ok\n" }
+    connections: [Str] = ["bo", "bo 2", "bo 3"]
+    expect hear("stranger") == ""
+    _ = say("timekeeper", "wave kai 1")
+    for judge in ["ann", "cy"] { _ = say(judge, "score kai 1 5") }
+    wait(10s)
+    for each in connections { expect hear(each) == "remind kai 1\n" }
+
+    // A score on one connection ends the reminders on all of them, and counts once.
+    expect say("bo 2", "score kai 1 8") == "ok\n"
+    expect say("bo", "score kai 1 8") == "ok repeated\n"
+    wait(20s)
+    expect say("timekeeper", "horn").starts_with("ok\nresults complete\nplace 1 kai 6.00 ")
+    for each in connections { expect hear(each) == process.stdout() }
+    expect hear("stranger") == ""
+  })
+}
+
+type Departure = stays | hangs_up | crowded_out
+
+test "the horn doesn't overtake a wave when the timekeeper reconnects between them" {
+  scenarios.run(main, autostart: false, () => {
+    process = start_collector("--grace 1m")
+    departure = each(Departure.all)
+    passers_by = if departure is :crowded_out { 256 - 5 } else { 1 }  // Five feeds follow them.
+    for index in 0..passers_by { expect hear("passer-by {index}") == "" }
+    connect_everyone()
+    expect say("timekeeper 2", "timekeeper") == "ok\n"
+
+    // Losing an older connection mustn't shuffle those that are left.
+    match departure {
+      :stays => {}
+      :hangs_up => close("passer-by 0")
+      :crowded_out => expect hear("one too many") == "" and is_dropped("passer-by 0")
+    }
+
+    wait(100ms)
+
+    // Both lines arrive while a score is being saved, so the collector reads them together.
+    set_disk_fault(:slow(2s))
+    expect say("ann", "score kai 1 7") == ""
+    expect say("timekeeper", "wave kai 1") == ""
+    if each(false, true) { close("timekeeper") }
+    expect say("timekeeper 2", "horn") == ""
+    set_disk_fault(:ok)
+
+    expect process.wait_for_exit(2m) == 0
+    expect process.stdout().contains("\nwave kai 1 unscored missing bo cy\n")
   })
 }
 
