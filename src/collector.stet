@@ -32,6 +32,11 @@ fn next_alarm(heat: Heat, timing: Timing, now: Moment) -> Moment? {
   // The alarm is never after the heat's own deadline, whatever this run's grace period is.
   claim if heat.horn is some(horn) { result is some(alarm) and alarm <= horn.deadline }
 
+  // Nor is it after the next reminder.
+  claim if reminders.next_time(heat, timing.remind_every, now) is some(reminder) {
+    result is some(alarm) and alarm <= reminder
+  }
+
   reminder = reminders.next_time(heat, timing.remind_every, now)
   horn = heat.horn else return reminder
   min(horn.deadline, reminder else horn.deadline)
@@ -56,6 +61,13 @@ pub fn collect(take heat: Heat, edit feeds: Feeds, folder: Folder, timing: Timin
       and if saved.horn is some(horn) {
         last HeatClock.now returned time and limit <= horn.deadline - time
       }
+  }
+
+  // Every reminder is for a score that's missing from a wave that counts.
+  claim before Feeds.remind(_, card) {
+    last Folder.save(_, saved) returned _
+      and saved.waves.has(card.wave)
+      and not saved.scores.has(card)
   }
 
   // The last run may have died partway through a save, and "ok repeated" promises that it's safe.

@@ -129,6 +129,8 @@ pub fn Heat.missing_judges(self, wave: Wave) -> List<Text> {
     result.has(judge) == (@lineup.judges.has(judge) and not @scores.has(Card { wave, judge }))
   }
 
+  claim every judge: Text { result.count_of(judge) <= 1 }
+
   @lineup.judges.keys().filter(judge => not @scores.has(Card { wave, judge }))
 }
 

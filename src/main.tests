@@ -252,6 +252,43 @@ test "after the horn, a restart with another grace period doesn't move the deadl
   })
 }
 
+test "a restart keeps each wave's turns, and doesn't make up for those that it missed" {
+  with_heat(scene: _ => {
+    _ = say("timekeeper", "wave kai 1")
+    power_loss()
+    wait(24s)
+    _ = restart("--remind-every 10s")
+    wait(4s)
+    expect hear("bo") == ""
+    wait(2s)
+    expect hear("bo") == "remind kai 1\n"
+  })
+}
+
+test "a date that goes back between runs doesn't hold up the reminders" {
+  with_heat(scene: _ => {
+    _ = say("timekeeper", "wave kai 1")
+    power_loss()
+    move_clock(-24h)
+    _ = restart("--remind-every 10s")
+    wait(10s)
+    expect hear("bo") == "remind kai 1\n"
+  })
+}
+
+test "by default, reminders come every 15 seconds and the grace period is two minutes" {
+  scenarios.run(main, autostart: false, () => {
+    process = start_collector()
+    connect_everyone()
+    _ = say("timekeeper", "wave kai 1\nhorn")
+    wait(14s)
+    expect hear("bo") == ""
+    wait(1s)
+    expect hear("bo") == "remind kai 1\n"
+    expect_results_in(process, 104.5s)
+  })
+}
+
 test "before the horn, a restart's grace period takes the place of the first" {
   with_heat(scene: _ => {
     _ = say("timekeeper", "wave kai 1")
