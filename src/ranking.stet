@@ -46,12 +46,53 @@ fn tally(surfer: Str, take averages: List<Score>) -> Tally {
 }
 
 fn averages_of(heat: Heat, surfer: Str) -> List<Score> {
+  // There's one average for each of the surfer's own waves that counts and has one, and no other.
+  claim every score: Score {
+    result.count_of(score)
+      == heat.waves.keys().count(wave => wave.surfer == surfer and average(heat, wave) == score)
+  }
+
   waves = heat.waves.keys().filter(wave => wave.surfer == surfer)
-  waves.filter_map(wave => average(heat, wave))
+  averages = waves.filter_map(wave => average(heat, wave))
+  prove every score: Score {
+    averages.count_of(score)
+      == heat.waves.keys().count(wave => wave.surfer == surfer and average(heat, wave) == score)
+  } by {
+    filtering_keeps_averages(heat, heat.waves.keys(), surfer, score)
+  }
+
+  averages
+}
+
+proof fn filtering_keeps_averages(heat: Heat, waves: [Wave], surfer: Str, score: Score) {
+  claim waves
+      .filter(wave => wave.surfer == surfer)
+      .filter_map(wave => average(heat, wave))
+      .count_of(score)
+    == waves.count(wave => wave.surfer == surfer and average(heat, wave) == score)
+
+  if waves.size > 0 {
+    filtering_keeps_averages(heat, waves[..waves.size - 1], surfer, score)
+  }
+}
+
+// Whether `a` has the better wave at the first position where the lists differ. Any wave beats
+// none.
+spec fn wins_countback(a: [Score], b: [Score]) -> Bool {
+  opaque
+  any at in 0..a.size {
+    at <= b.size and a[..at] == b[..at] and (at == b.size or a[at] > b[at])
+  }
+}
+
+spec fn beats(a: Tally, b: Tally) -> Bool {
+  if a.total == b.total { wins_countback(a.averages, b.averages) } else { a.total > b.total }
 }
 
 // Equal totals are split by the best wave, then by the next best, and so on.
 fn Tally.is_ahead_of(self, other: Tally) -> Bool {
+  claim result == beats(self, other)
+
   @total > other.total or (@total == other.total and @averages > other.averages)
 }
 
@@ -72,6 +113,17 @@ proof fn higher_total_places_better(tallies: [Tally], a: Tally, b: Tally) {
   }
 }
 
+proof fn count_by_standings(tallies: [Tally], standings: [Standing], tally: Tally) {
+  require standings.size == tallies.size,
+    every at in 0..tallies.size { standings[at].tally == tallies[at] }
+  claim standings.count(other => beats(other.tally, tally))
+    == tallies.count(other => other.is_ahead_of(tally))
+
+  if tallies.size > 0 {
+    count_by_standings(tallies[..tallies.size - 1], standings[..standings.size - 1], tally)
+  }
+}
+
 // Returns every surfer's standing, from the winner down.
 pub fn rank(heat: Heat) -> List<Standing> {
   claim result.size == heat.lineup.surfers.size
@@ -81,6 +133,11 @@ pub fn rank(heat: Heat) -> List<Standing> {
 
   claim every each in result {
     each.tally == tally(each.tally.surfer, averages_of(heat, each.tally.surfer))
+  }
+
+  // A place is one more than the number of surfers who beat this one.
+  claim every each in result {
+    each.place == 1 + result.count(other => beats(other.tally, each.tally))
   }
 
   claim every i in 1..result.size { result[i - 1].place <= result[i].place }
@@ -98,6 +155,12 @@ pub fn rank(heat: Heat) -> List<Standing> {
     }
   } by {
     higher_total_places_better(tallies, a.tally, b.tally)
+  }
+
+  prove every each in standings {
+    each.place == 1 + standings.count(other => beats(other.tally, each.tally))
+  } by {
+    count_by_standings(tallies, standings, each.tally)
   }
 
   standings.sorted_by(each => each.place)

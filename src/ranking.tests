@@ -36,10 +36,14 @@ fn places(kai: [Score], lea: [Score], mo: [Score]) -> Text {
 }
 
 test places {
-  [5, 5, 5, 5], [2, 9, 1, 4], [10] => "1 lea 13.00, 2 mo 10.00, 3 kai 10.00"
-  [6, 6], [6, 1, 6], [6, 6, 2]     => "1 mo 12.00, 2 lea 12.00, 3 kai 12.00"
-  [], [4, 3], [3, 4]               => "1 lea 7.00, 1 mo 7.00, 3 kai 0.00"
-  [], [], []                       => "1 kai 0.00, 1 lea 0.00, 1 mo 0.00"
+  [5, 5, 5, 5], [2, 9, 1, 4], [10]         => "1 lea 13.00, 2 mo 10.00, 3 kai 10.00"
+  [6, 6], [6, 1, 6], [6, 6, 2]             => "1 mo 12.00, 2 lea 12.00, 3 kai 12.00"
+  [6, 6], [7, 5], [8, 4]                   => "1 mo 12.00, 2 lea 12.00, 3 kai 12.00"
+  [5, 5, 5], [5, 5, 5, 0], [5, 5, 5, 0.01] => "1 mo 10.00, 2 lea 10.00, 3 kai 10.00"
+  [7, 2], [2, 7], [7, 2]                   => "1 kai 9.00, 1 lea 9.00, 1 mo 9.00"
+  [], [0], []                              => "1 lea 0.00, 2 kai 0.00, 2 mo 0.00"
+  [], [4, 3], [3, 4]                       => "1 lea 7.00, 1 mo 7.00, 3 kai 0.00"
+  [], [], []                               => "1 kai 0.00, 1 lea 0.00, 1 mo 0.00"
 }
 
 test "scores for a wave that never began earn nothing" {
