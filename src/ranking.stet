@@ -1,4 +1,6 @@
 // Averages each wave's scores, and ranks the surfers by their best two waves.
+part fairness
+
 import ./heat { Card, Heat, Points, Score, Wave }
 
 pub data Tally {
