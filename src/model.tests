@@ -1,10 +1,13 @@
 // Plays generated heats against the real main, and compares what it publishes, and when, with a
 // plain model. The model is written from the spec, and calls none of the program's code.
+import arrays
 import server/scenarios { HostProcess, close, power_loss, start_command, wait, write_bytes }
 import ./main
 
-type Surfer = kai | lea
-type Judge = ann | bo | cy
+type Surfer = kai | lea | kaia | mo  // One name begins with another.
+type Judge = ann | bo | cy | di | ed
+type PanelSize = Int where 1 <= it <= 5
+type SurferCount = Int where 1 <= it <= 4
 type Number = Int where 1 <= it <= 3
 type Tenths = Int where 0 <= it <= 100
 data Ride { surfer: Surfer, number: Number }
@@ -13,21 +16,29 @@ data Mark { ride: Ride, judge: Judge, tenths: Tenths }
 type Step =
   | wave(Ride)
   | score(Mark)
-  | scored_wave(Ride, [Tenths; 3])  // so that generated heats often have waves to rank
+  | scored_wave(Ride, [Tenths; 5])          // so that generated heats often have waves to rank
+  | partly_scored_wave(Ride, [Tenths?; 5])  // and waves on either side of a majority
+  | same_for_all(Number, Tenths)            // and ties
   | horn
   | pause  // One fits in the grace period, and two don't.
   | power_cut
 
 type Steps = List<Step> where it.size <= 16
 
-data Model { rides: List<Ride> = [], marks: List<Mark> = [], pauses_since_horn: Int? = none }
+data Model {
+  surfers: List<Surfer>,
+  judges: List<Judge>,
+  rides: List<Ride> = [],
+  marks: List<Mark> = [],
+  pauses_since_horn: Int? = none,
+}
 
 fn Model.first_mark(self, ride: Ride, judge: Judge) -> Tenths? {
   @marks.first_where(mark => mark.ride == ride and mark.judge == judge)?.tenths
 }
 
 fn Model.missing(self, ride: Ride) -> List<Judge> {
-  Judge.all.filter(judge => @first_mark(ride, judge) is none)
+  @judges.filter(judge => @first_mark(ride, judge) is none)
 }
 
 fn Model.is_over(self) -> Bool {
@@ -37,8 +48,8 @@ fn Model.is_over(self) -> Bool {
 
 // In hundredths.
 fn Model.average(self, ride: Ride) -> Int? {
-  tenths = Judge.all.filter_map(judge => @first_mark(ride, judge))
-  if tenths.size < 2 { return none }
+  tenths = @judges.filter_map(judge => @first_mark(ride, judge))
+  if tenths.size <= @missing(ride).size { return none }
   (F64(tenths.sum(each => each * 10)) / F64(tenths.size)).round().to_int()
 }
 
@@ -54,16 +65,17 @@ fn Model.merit(self, surfer: Surfer) -> List<Int> {
 fn points(hundredths: Int) -> Text { "{hundredths / 100}.{(hundredths % 100).zero_pad(2)}" }
 
 fn Model.results(self) -> Text {
-  late = Judge.all.filter(judge => @rides.any(ride => @missing(ride).has(judge)))
+  late = @judges.filter(judge => @rides.any(ride => @missing(ride).has(judge)))
   var text = if late.is_empty() { "results complete" } else { "results missing" }
   for judge in late { text.add(" {judge.name}") }
 
-  order: [Surfer; 2] = if @merit(:lea) > @merit(:kai) { [:lea, :kai] } else { [:kai, :lea] }
-  for surfer in order {
+  // Those who share a place are listed in the lineup's order.
+  order = @surfers.reversed().sorted_by(surfer => @merit(surfer)).reversed()
+  var place = 0
+  for index, surfer in order {
     merit = @merit(surfer)
-    text.add(
-      "\nplace {if merit == @merit(order[0]) { 1 } else { 2 }} {surfer.name} {points(merit[0])}"
-    )
+    if index == 0 or merit != @merit(order[index - 1]) { place = index + 1 }
+    text.add("\nplace {place} {surfer.name} {points(merit[0])}")
     if merit.size > 1 { text.add(" from") }
     for average in merit[1..].first_items(2) { text.add(" {points(average)}") }
   }
@@ -78,17 +90,47 @@ fn Model.results(self) -> Text {
   text + "\nend\n"
 }
 
-fn start_collector() -> HostProcess {
-  lineup = "--surfer kai --surfer lea --judge ann --judge bo --judge cy"
-  process =
-    start_command("--folder heat --listen 127.0.0.1:8090 {lineup} --grace 5m --remind-every 2m")
+// These three take a line, and return how its reply has to begin.
+fn Model.begin(edit self, ride: Ride) -> Str {
+  if @rides.has(ride) { return "ok repeated\n" }
+  if @pauses_since_horn is not none or not @surfers.has(ride.surfer) { return "refused: " }
+  @rides.push(ride)
+  "ok\n"
+}
+
+fn Model.sound_horn(edit self) -> Str {
+  if @pauses_since_horn is not none { return "ok repeated\n" }
+  @pauses_since_horn = 0
+  "ok\n"
+}
+
+fn Model.score(edit self, mark: Mark) -> Str {
+  may_yet_begin = @pauses_since_horn is none and @surfers.has(mark.ride.surfer)
+  if not (@rides.has(mark.ride) or may_yet_begin) { return "refused: " }
+  if @first_mark(mark.ride, mark.judge) is some(first) {
+    return if first == mark.tenths { "ok repeated\n" } else { "refused: " }
+  }
+
+  @marks.push(mark)
+  if @rides.has(mark.ride) { "ok\n" } else { "ok held\n" }
+}
+
+fn start_collector(model: Model) -> HostProcess {
+  var command = "--folder heat --listen 127.0.0.1:8090 --remind-every 2m"
+  for surfer in model.surfers { command.add(" --surfer {surfer.name}") }
+  for judge in model.judges { command.add(" --judge {judge.name}") }
+
+  // After the horn, this option mustn't matter.
+  command.add(if model.pauses_since_horn is none { " --grace 5m" } else { " --grace 1h" })
+  process = start_command(command)
   wait(1s)
   process
 }
 
 // Sends one line on a connection of its own.
-fn say(greeting: Str, line: Str) {
-  _ = write_bytes("feed", "{greeting}\n{line}\n", 1s)
+fn say(greeting: Str, line: Str, reply: Str) {
+  heard = write_bytes("feed", "{greeting}\n{line}\n", 1s).body
+  expect heard.starts_with("ok\n{reply}")
   close("feed")
 }
 
@@ -96,47 +138,74 @@ fn say(greeting: Str, line: Str) {
 fn play(step: Step, edit model: Model, edit process: HostProcess) {
   if model.is_over() { return }
   match step {
-    :wave(ride) => {
-      say("timekeeper", "wave {ride.surfer.name} {ride.number}")
-      if model.pauses_since_horn is none { model.rides.push_unique(ride) }
+    :wave(ride) => say("timekeeper", "wave {ride.surfer.name} {ride.number}", model.begin(ride))
+    :score(mark) => if model.judges.has(mark.judge) {
+      line = "score {mark.ride.surfer.name} {mark.ride.number} {points(mark.tenths * 10)}"
+      say("judge {mark.judge.name}", line, model.score(mark))
     }
-    :score(mark) => {
-      score = points(mark.tenths * 10)
-      say("judge {mark.judge.name}", "score {mark.ride.surfer.name} {mark.ride.number} {score}")
-      model.marks.push(mark)
-    }
-    :scored_wave(ride, tenths) => {
+    :scored_wave(ride, tenths) => play(
+      :partly_scored_wave(ride, arrays.map(tenths, each => some(each))),
+      edit model,
+      edit process,
+    )
+    :partly_scored_wave(ride, marks) => {
       play(:wave(ride), edit model, edit process)
       for index, judge in Judge.all {
-        play(:score(Mark { ride, judge, tenths: tenths[index] }), edit model, edit process)
+        tenths = marks[index] else continue
+        play(:score(Mark { ride, judge, tenths }), edit model, edit process)
       }
     }
-    :horn => {
-      say("timekeeper", "horn")
-      model.pauses_since_horn = model.pauses_since_horn else 0
+    :same_for_all(number, tenths) => for surfer in copy model.surfers {
+      play(:scored_wave(Ride { surfer, number }, [tenths; 5]), edit model, edit process)
     }
+    :horn => say("timekeeper", "horn", model.sound_horn())
     :pause => {
       wait(200s)
       model.pauses_since_horn = model.pauses_since_horn.map(pauses => pauses + 1)
     }
     :power_cut => {
       power_loss()
-      process = start_collector()
+      process = start_collector(model)
     }
   }
 
   expect process.stdout() == if model.is_over() { model.results() } else { "" }
 }
 
-test "the collector agrees with a plain model" (first: Steps, then: Steps) with scenarios {
+// Plays the steps and then the end of the heat, and returns the results.
+fn play_heat(surfers: SurferCount, judges: PanelSize, steps: [Step]) -> Text {
+  var model = Model { surfers: Surfer.all[..surfers], judges: Judge.all[..judges] }
   scenarios.run(main.main, autostart: false, () => {
-    var model = Model {}, process = start_collector()
-
-    // Keeping the horn out of the first steps makes for longer heats.
-    for step in first.filter(each => each is not :horn) + then + [:horn, :pause, :pause] {
-      play(step, edit model, edit process)
-    }
-
+    var process = start_collector(model)
+    for step in steps + [:horn, :pause, :pause] { play(step, edit model, edit process) }
     expect process.wait_for_exit(10s) == 0
   })
+
+  model.results()
+}
+
+test "the collector agrees with a plain model" (
+  surfers: SurferCount,
+  judges: PanelSize,
+  first: Steps,
+  then: Steps,
+) with scenarios {
+  // Keeping the horn out of the first steps makes for longer heats.
+  _ = play_heat(surfers, judges, first.filter(each => each is not :horn) + then)
+}
+
+test "half of an even panel can't break a tie among three, but a majority can" with scenarios {
+  is_majority = each(false, true)
+  third: Tenths? = if is_majority { 10 } else { none }
+  results = play_heat(4, 4, [
+    :same_for_all(1, 60),
+    :scored_wave(Ride { surfer: :lea, number: 2 }, [70; 5]),
+    :scored_wave(Ride { surfer: :kaia, number: 2 }, [70; 5]),
+    :scored_wave(Ride { surfer: :mo, number: 2 }, [70; 5]),
+    :partly_scored_wave(Ride { surfer: :mo, number: 3 }, [10, none, 10, third, none]),
+  ])
+
+  places = results.lines()[1..5].map(line => line.words().list()[1..3].join(" ")).join(", ")
+  expect places
+    == if is_majority { "1 mo, 2 lea, 2 kaia, 4 kai" } else { "1 lea, 1 kaia, 1 mo, 4 kai" }
 }
