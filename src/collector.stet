@@ -1,4 +1,5 @@
 // The event loop, which owns the heat and listens to every feed at once.
+import conns
 import tasks
 import ./feeds { Feeds }
 import ./folder { Folder }
@@ -20,6 +21,16 @@ fn HeatClock.start(heat: Heat) -> HeatClock {
 fn HeatClock.now(self) -> Moment { @started + (Clock.monotonic() - @started_tick) }
 
 fn apply(edit heat: Heat, request: Request, now: Moment, grace: Duration) -> Answer {
+  // Only what the heat now holds gets an ok.
+  claim result is :refused(_) or match request {
+    :wave(wave) => heat.waves.has(wave)
+    :horn => heat.horn is not none
+    :score(card, score) => heat.scores.get(card) == score
+  }
+
+  // The first horn sets the deadline, one grace period away.
+  claim if request is :horn and (old heat).horn is none { heat.horn?.deadline == now + grace }
+
   match request {
     :wave(wave) => heat.begin_wave(wave, now)
     :horn => heat.sound_horn(now, grace)
@@ -42,6 +53,18 @@ fn next_alarm(heat: Heat, timing: Timing, now: Moment) -> Moment? {
   min(horn.deadline, reminder else horn.deadline)
 }
 
+// Sends what's queued, until some feed has news or the next alarm comes.
+fn wait_for_feeds(heat: Heat, edit feeds: Feeds, timing: Timing, clock: HeatClock, now: Moment) {
+  // After the horn, no wait is allowed longer than the clock has left to the deadline.
+  claim before Feeds.wait(_, limit) {
+    if heat.horn is some(horn) {
+      last HeatClock.now returned time and limit <= horn.deadline - time
+    }
+  }
+
+  feeds.wait(next_alarm(heat, timing, now).map(alarm => alarm - clock.now()) else forever)
+}
+
 // Returns the heat once its results are due, or none if the task is canceled first.
 pub fn collect(take heat: Heat, edit feeds: Feeds, folder: Folder, timing: Timing) -> Heat? {
   // The results are only worked out from a heat that has been saved.
@@ -49,18 +72,19 @@ pub fn collect(take heat: Heat, edit feeds: Feeds, folder: Folder, timing: Timin
     last Folder.save(_, saved) returned _ and identical(saved, finished)
   }
 
+  // Replies only leave during a wait for the feeds, and by then every change has been saved.
+  claim before wait_for_feeds(current, _, _, _, _) {
+    last Folder.save(_, saved) returned _ and identical(saved, current)
+  }
+
+  claim never uses network.io except [wait_for_feeds, conns.Conns.abort]
+
+  // Whatever an earlier run accepted is still there in the end.
+  claim if succeeds and result is some(finished) { finished.keeps_all_of(old heat) }
+
   // A deadline that an earlier run set still stands.
   claim if succeeds and result is some(finished) and (old heat).horn is not none {
     finished.horn == (old heat).horn
-  }
-
-  // After the horn, no wait for the feeds is allowed longer than the clock has left to the
-  // deadline.
-  claim before Feeds.wait(_, limit) {
-    last Folder.save(_, saved) returned _
-      and if saved.horn is some(horn) {
-        last HeatClock.now returned time and limit <= horn.deadline - time
-      }
   }
 
   // Every reminder is for a score that's missing from a wave that counts.
@@ -82,7 +106,7 @@ pub fn collect(take heat: Heat, edit feeds: Feeds, folder: Folder, timing: Timin
     for card in reminders.due(heat, timing.remind_every, reminded, now) { feeds.remind(card) }
     reminded = now
 
-    feeds.wait(next_alarm(heat, timing, now).map(alarm => alarm - clock.now()) else forever)
+    wait_for_feeds(heat, edit feeds, timing, clock, now)
     if tasks.is_canceled() { return none }
 
     now = clock.now()

@@ -21,6 +21,19 @@ fn Folder.results_file(self) -> Path { "{@path}/results.txt" }
 
 // Returns the heat that an earlier run left here, or else a new one. Fails if its results are out.
 pub fn Folder.load(self, lineup: Lineup) -> Heat {
+  // A heat is never taken up again once its results are out.
+  claim if succeeds {
+    last io.exists(path) returned false and path == @results_file()
+  }
+
+  // A saved heat is carried on, and is never passed over because it can't be read.
+  claim if succeeds {
+    (last io.read(path, _) returned saved
+        and path == @heat_file()
+        and bytes.try_decode<Heat>(saved) == result)
+      or io.read failed io.Error { reason: :missing, .. }
+  }
+
   if io.exists(@results_file()) {
     fail error.other("this heat's results are already out, in {@results_file().display()}")
   }
@@ -35,8 +48,29 @@ pub fn Folder.load(self, lineup: Lineup) -> Heat {
 }
 
 // A save finishes even if a signal has asked the collector to stop.
-pub fn Folder.save(self, heat: Heat) { as_cleanup(() => io.save(@heat_file(), bytes.encode(heat))) }
+pub fn Folder.save(self, heat: Heat) {
+  // It only succeeds once this heat has been written and synced.
+  claim if succeeds {
+    last io.save(path, saved, is_durable) returned _
+      and path == @heat_file()
+      and saved == bytes.encode(heat)
+      and is_durable
+  }
+
+  as_cleanup(() => io.save(@heat_file(), bytes.encode(heat)))
+}
+
+// A saved heat reads back as it was.
+claim every heat: Heat { bytes.try_decode<Heat>(bytes.encode(heat)) == heat }
 
 // The file appears whole, and is never replaced. It's also how later runs know that the heat is
 // over.
-pub fn Folder.publish(self, results: Str) { io.save_new(@results_file(), results) }
+pub fn Folder.publish(self, results: Str) {
+  claim if succeeds {
+    last io.save_new(path, saved, _) returned _
+      and path == @results_file()
+      and saved == results.bytes
+  }
+
+  io.save_new(@results_file(), results)
+}

@@ -146,3 +146,8 @@ pub spec fn Heat.is_fully_scored(self) -> Bool {
     every judge in @lineup.judges { @scores.has(Card { wave, judge }) }
   }
 }
+
+pub spec fn Heat.keeps_all_of(self, earlier: Heat) -> Bool {
+  (every wave, _ in earlier.waves { @waves.has(wave) })
+    and every card, score in earlier.scores { @scores.get(card) == score }
+}

@@ -25,7 +25,17 @@ claim before Feeds.finish(_, text) {
   not Feeds.finish called and Folder.publish(_, text) returned _
 }
 
-claim before io.write_stdout(_) { not io.write_stdout called and Folder.publish returned _ }
+claim before io.write_stdout(printed) {
+  not io.write_stdout called and last Folder.publish(_, text) returned _ and printed == text.bytes
+}
+
+// They're the results of the heat that was saved last.
+claim before Folder.publish(_, text) {
+  last Folder.save(_, saved) returned _ and text == results.text(saved)
+}
+
+// Nothing else writes or removes a file.
+claim never uses files except [files.read, Folder.open, Folder.save, Folder.publish]
 
 // Collects the judges' scores for a surfing heat, and publishes the ranking after the horn.
 data Options {

@@ -1,6 +1,7 @@
 // These tests run the real main on a simulated machine and clock, and play the timekeeper and the
 // judges. Each connection is named after whoever makes it.
 import tasks
+import unix
 import server/scenarios {
   HostProcess, power_loss, read_file, read_file_bytes, set_disk_fault, write_file, close,
   move_clock, run_command, start_command, wait, write_bytes,
@@ -343,8 +344,10 @@ test "a signal stops the collector without results, and the next run carries on"
   with_heat(scene: process => {
     _ = say("timekeeper", "wave kai 1\nhorn")
     for judge in ["ann", "bo"] { _ = say(judge, "score kai 1 7") }
-    process.signal(:term)
-    expect process.wait_for_exit(1s) == 143
+    stops: [(unix.SignalKind, Int)] = [(:hup, 129), (:int, 130), (:term, 143)]
+    (signal, exit_code) = each(stops)
+    process.signal(signal)
+    expect process.wait_for_exit(1s) == exit_code
     expect process.stdout() == "" and process.stderr().contains("stopped mid-heat")
     expect read_file("heat/results.txt") is none
 
@@ -366,10 +369,25 @@ test "a signal that comes while the last change is being saved doesn't stop the 
 
 test "a date that goes back between runs delays the results by one grace period at most" {
   with_heat(scene: _ => {
-    _ = say("timekeeper", "wave kai 1\nhorn")
+    _ = say("timekeeper", "wave kai 1")
+    wait(each(0s, 5m))
+    _ = say("timekeeper", "horn")
     power_loss()
     move_clock(-24h)
     expect restart().wait_for_exit(63s) == 0
+  })
+}
+
+test "the results aren't announced unless their file is saved, and the next run announces them" {
+  with_heat(scene: process => {
+    _ = say("timekeeper", "wave kai 1\nhorn")
+    set_disk_fault(:full)
+    expect process.wait_for_exit(61s) == 1 and process.stdout() == ""
+    expect not hear("ann").contains("results") and read_file("heat/results.txt") is none
+
+    set_disk_fault(:ok)
+    second = start_collector()
+    expect second.wait_for_exit(1s) == 0 and second.stdout().starts_with("results missing ")
   })
 }
 
@@ -395,7 +413,10 @@ test "a folder is refused if it's in use, holds another heat or is damaged" {
   with_heat(scene: _ => {
     expect_failure("{place} {lineup}", "another collector is using")
     power_loss()
-    expect_failure("{place} {lineup} --judge di", "other surfers or judges")
+    for extra in ["--judge di", "--surfer mo"] {
+      expect_failure("{place} {lineup} {extra}", "other surfers or judges")
+    }
+
     write_file("heat/heat.saved", "nonsense")
     expect_failure("{place} {lineup}", "is damaged")
     expect read_file_bytes("heat/heat.saved") == "nonsense".bytes
