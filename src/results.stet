@@ -14,6 +14,16 @@ fn late_judges(heat: Heat) -> List<Text> {
     .filter(judge => heat.waves.any((wave, _) => not heat.scores.has(Card { wave, judge })))
 }
 
+fn first_line(heat: Heat) -> Text {
+  // The results are called complete if, and only if, no score is missing.
+  claim (result == "results complete\n") == heat.is_fully_scored()
+  claim heat.is_fully_scored() or result == "results missing {late_judges(heat).join(" ")}\n"
+
+  late = late_judges(heat)
+  prove late.is_empty() or late.has(late[0])  // The first late judge shows that a score is missing.
+  if late.is_empty() { "results complete\n" } else { "results missing {late.join(" ")}\n" }
+}
+
 fn standing_line(standing: Standing) -> Text {
   tally = standing.tally
   best = tally.averages.first_items(2).map(average => average.text())
@@ -30,11 +40,11 @@ fn wave_line(heat: Heat, wave: Wave) -> Text {
 
 // The last line lets a reader of a feed tell that it has all of the results.
 pub fn text(heat: Heat) -> Text {
-  late = late_judges(heat)
-  var lines: List<Text> = [
-    if late.is_empty() { "results complete" } else { "results missing {late.join(" ")}" },
-  ]
+  claim result.starts_with(first_line(heat))
+
+  var lines = List<Text>()
   for standing in ranking.rank(heat) { lines.push(standing_line(standing)) }
   for wave, _ in heat.waves { lines.push(wave_line(heat, wave)) }
-  lines.join("\n") + "\nend\n"
+  lines.push("end\n")
+  first_line(heat) + lines.join("\n")
 }
