@@ -39,6 +39,7 @@
 - Blank lines get no reply, and a line with no line ending is refused. A wrong first line, or one of
   over 4,096 bytes anywhere, ends the connection.
 - A feed may have several connections, and each gets its reminders and the results. Beyond 256 in
-  all, whoever has the most loses their oldest.
+  all, whoever has the most loses their oldest. If over 128 ended connections haven't hung up when
+  a new one comes, the oldest are reset, and may miss their last replies.
 - A connection is dropped if it leaves 4 MB unread, or reads nothing for a minute while output
   waits. At the end, feeds get 5 seconds to take the results.

@@ -9,12 +9,13 @@ import ./protocol { Mistake, Request, Role }
 
 const max_line_bytes = 4096
 const max_peers = 256
+const max_closing = 128
 const time_to_say_goodbye = 5s
 
 // A judge may rightly be silent for a whole heat, so there's no idle timeout.
 const limits = conns.Limits {
   max_unsent_bytes: 4 << 20,
-  max_connections: 2 * max_peers,  // Some may still be closing.
+  max_connections: 2 * max_peers,  // more than the peers and those closing, so nobody has to queue
   idle_timeout: forever,
   write_timeout: 1m,
 }
@@ -31,6 +32,7 @@ pub type Feeds {
   listener: net.Conn,
   connections: Conns<Int>,
   peers: Map<Int, Peer> = Map(),  // in the order that they connected
+  closing: List<Int> = [],  // those that we've closed and that may not have gone yet, oldest first
   next_id: Int = 0,
 }
 
@@ -54,6 +56,10 @@ pub fn Feeds.wait(edit self, limit: Duration) {
 }
 
 fn Feeds.admit(edit self, take connection: net.Conn) {
+  // A closed connection keeps its place until its peer hangs up too, or seconds have passed.
+  @closing.retain(id => @connections.has(id))
+  while @closing.size > max_closing { @connections.abort(@closing.remove(0)) }
+
   if @peers.size >= max_peers { @make_room() }
   @next_id += 1
   if @connections.add(@next_id, connection) {
@@ -78,7 +84,10 @@ pub fn Feeds.answer(edit self, respond: fn(Request) -> Answer) {
   for id, edit peer in @peers {
     replies = peer.answer(@lineup, respond)
     if not replies.is_empty() { send(edit @connections, id, replies) }
-    if peer.has_ended { @connections.close(id) }
+    if peer.has_ended {
+      @connections.close(id)
+      @closing.push(id)
+    }
   }
 
   @peers.retain((_, peer) => not peer.has_ended)

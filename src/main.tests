@@ -184,6 +184,16 @@ test "a feed that leaks connections loses its own, and locks nobody out" {
   })
 }
 
+test "a feed that leaks refused connections in a burst keeps nobody waiting" {
+  with_heat(scene: _ => {
+    // None of these waits for its refusal, or hangs up.
+    _ = tasks.map_index(1200, index => write_bytes("leak {index}", "judge nobody\n", 0s))
+    close("ann")
+    expect say("ann", "judge ann\nscore kai 1 7") == "ok\nok held\n"
+    expect say("timekeeper", "wave kai 1") == "ok\n"
+  })
+}
+
 test "a score that's split between packets is read whole, and one that's cut off isn't read" {
   with_heat(scene: _ => {
     _ = say("timekeeper", "wave kai 1")
