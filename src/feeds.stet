@@ -70,9 +70,10 @@ fn Feeds.admit(edit self, take connection: net.Conn) {
 // Drops the oldest connection of whoever has the most, so that a feed that leaks connections can't
 // lock the others out.
 fn Feeds.make_room(edit self) {
+  var counts = Map<Role?, Int>()
+  for _, peer in @peers { counts.increment(peer.role) }
   ids = @peers.keys()
-  dropped = ids.min_by(id => (-@peers.count((_, other) => other.role == @peers[id].role), id))
-    else panic("there are peers")
+  dropped = ids.min_by(id => (-counts[@peers[id].role], id)) else panic("there are peers")
   @connections.abort(dropped)
   @peers.retain((id, _) => id != dropped)
 }

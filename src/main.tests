@@ -184,6 +184,16 @@ test "a feed that leaks connections loses its own, and locks nobody out" {
   })
 }
 
+test "the 257th connection costs whoever has the most their oldest, and no other" {
+  with_heat(scene: _ => {
+    for index in 0..256 - 4 { _ = say("leak {index}", "judge cy") }
+    expect not is_dropped("cy")
+    expect say("ann 2", "judge ann") == "ok\n"
+    expect is_dropped("cy")
+    for who in ["timekeeper", "ann", "bo", "leak 0", "leak 251"] { expect not is_dropped(who) }
+  })
+}
+
 test "a feed that leaks refused connections in a burst keeps nobody waiting" {
   with_heat(scene: _ => {
     // None of these waits for its refusal, or hangs up.
