@@ -37,7 +37,7 @@
   feeds and standard output without the results, and a later run won't send them.
 - A name is one word of at most 200 bytes, and is matched exactly.
 - Blank lines get no reply, and a line with no line ending is refused. A wrong first line, or one of
-  over 4,096 bytes anywhere, ends the connection.
+  over 4,096 bytes anywhere (counting its ending), ends the connection.
 - A feed may have several connections, and each gets its reminders and the results. Beyond 256 in
   all, whoever has the most loses their oldest. If over 128 ended connections haven't hung up when
   a new one comes, the oldest are reset, and may miss their last replies.

@@ -174,6 +174,54 @@ test "a judge who never reads holds up neither the others nor the results" {
   })
 }
 
+const longest_name: Text = "n".repeat(200)
+
+// Begins waves whose reminders come to some 200 KB a turn, which is more than the network holds.
+fn begin_long_waves() {
+  _ = say("timekeeper", List.filled_by(999, index => "wave {longest_name} {index + 1}").join("\n"))
+}
+
+test "a connection is dropped once it leaves 4 MB unread, and can connect again" {
+  with_heat("--surfer {longest_name} --remind-every 1s", _ => {
+    for judge in ["ann", "cy"] { close(judge) }
+    begin_long_waves()
+    (turns, is_too_many) = each((18, false), (22, true))
+    wait(1s * turns)
+    expect is_dropped("bo") == is_too_many
+    expect say("bo 2", "judge bo\nscore kai 1 7").starts_with("ok\nok held\n")
+  })
+}
+
+test "a connection is dropped once it has read nothing for a minute while output waits" {
+  with_heat("--surfer {longest_name} --remind-every 2m", _ => {
+    begin_long_waves()
+    (delay, is_too_long) = each((55s, false), (65s, true))
+    wait(2m + delay)
+    expect is_dropped("bo") == is_too_long
+  })
+}
+
+test "feeds that are silent for hours keep their connections" {
+  with_heat(scene: _ => {
+    wait(3h)
+    expect say("timekeeper", "wave kai 1") == "ok\n" and say("ann", "score kai 1 7") == "ok\n"
+  })
+}
+
+test "feeds get five seconds to take the results, and nobody else waits for them" {
+  with_heat("--surfer {longest_name} --remind-every 1h", process => {
+    begin_long_waves()
+    _ = say("timekeeper", "horn")
+    wait(1m)
+    expect process.stdout().ends_with("\nend\n") and process.stdout().size > 200_000
+
+    // Only ann ever reads them.
+    wait(4s)
+    expect hear("ann") == process.stdout()
+    expect process.wait_for_exit(1.5s) == 0
+  })
+}
+
 test "a feed that leaks connections loses its own, and locks nobody out" {
   with_heat(scene: _ => {
     greeting = each("", "judge bo\n")
@@ -224,6 +272,13 @@ test "a judge may carry on after a mistake, but not a stranger or an endless lin
     endless = write_bytes("bo", "x".repeat(5000), 1s)
     expect endless.body == "refused: the line is too long\n" and endless.is_closed()
     expect process.exit_code() is none
+  })
+}
+
+test "a line may have 4,096 bytes with its ending, and no more" {
+  with_heat(scene: _ => {
+    expect say("ann", "score kai 1 7".pad_end(4095)) == "ok held\n"
+    expect say("ann", "score kai 2 7".pad_end(4096)) == "refused: the line is too long\n"
   })
 }
 
@@ -509,6 +564,7 @@ test "a bad command line is refused" {
       "--judge ann",
       "{lineup} --judge ann",
       "{lineup} --surfer 'two words'",
+      "{lineup} --surfer {longest_name}n",
       "{lineup} --grace -1s",
       "{lineup} --remind-every 0s",
     )

@@ -4,8 +4,9 @@ import os
 import signal
 import socket
 import subprocess
+import time
 from concurrent.futures import ThreadPoolExecutor
-from contextlib import contextmanager
+from contextlib import contextmanager, suppress
 from pathlib import Path
 
 PATIENCE = 60  # seconds
@@ -109,10 +110,35 @@ def test_the_most_waves():
 
         # The judges neither read the results nor hang up.
         assert feeds[0].say("horn") == "ok"
-        lines = results_of(process, "large").splitlines()
+
+        # The results don't fit in standard output's pipe, and the feeds don't wait for it to be read.
+        announced = feeds[0].input.read()
+        assert results_of(process, "large") == announced
+        lines = announced.splitlines()
         assert lines[:2] == ["results complete", "place 1 surfer5 11.98 from 5.99 5.99"]
         assert len(lines) == 2 + len(surfers) + len(waves)
 
 
+def test_a_feed_that_never_stops_talking():
+    with collector("noisy", ["kai"], ["ann", "bo"], "--grace=1s") as (process, port):
+        def babble(feed):
+            # Blank lines get no reply, so nothing cuts this feed off before the collector exits.
+            give_up = time.monotonic() + PATIENCE
+            with suppress(ConnectionError):
+                while time.monotonic() < give_up:
+                    feed.send("\n" * 65536)
+                raise AssertionError("the collector never hung up")
+
+        with ThreadPoolExecutor(1) as pool:
+            babbling = pool.submit(babble, Feed(port, "judge bo"))
+            timekeeper = Feed(port, "timekeeper")
+            assert timekeeper.say("wave kai 1") == "ok"
+            assert Feed(port, "judge ann").say("score kai 1 7") == "ok"
+            assert timekeeper.say("horn") == "ok"
+            assert results_of(process, "noisy").startswith("results missing bo\n")
+            babbling.result()
+
+
 test_stopping_and_the_deadline()
+test_a_feed_that_never_stops_talking()
 test_the_most_waves()
