@@ -28,6 +28,8 @@ fn apply(edit heat: Heat, request: Request, now: Moment, grace: Duration) -> Ans
     :score(card, score) => heat.scores.get(card) == score
   }
 
+  claim heat.keeps_all_of(old heat)
+
   // The first horn sets the deadline, one grace period away.
   claim if request is :horn and (old heat).horn is none { heat.horn?.deadline == now + grace }
 
@@ -79,13 +81,8 @@ pub fn collect(take heat: Heat, edit feeds: Feeds, folder: Folder, timing: Timin
 
   claim never uses network.io except [wait_for_feeds, conns.Conns.abort]
 
-  // Whatever an earlier run accepted is still there in the end.
+  // Whatever an earlier run accepted is still there in the end, and so is its deadline.
   claim if succeeds and result is some(finished) { finished.keeps_all_of(old heat) }
-
-  // A deadline that an earlier run set still stands.
-  claim if succeeds and result is some(finished) and (old heat).horn is not none {
-    finished.horn == (old heat).horn
-  }
 
   // Every reminder is for a score that's missing from a wave that counts.
   claim before Feeds.remind(_, card) {
@@ -97,11 +94,15 @@ pub fn collect(take heat: Heat, edit feeds: Feeds, folder: Folder, timing: Timin
   // The last run may have died partway through a save, and "ok repeated" promises that it's safe.
   folder.save(heat)
 
+  spec loaded = heat
   clock = HeatClock.start(heat)
   var now = clock.now(), reminded = now
   while not heat.are_results_due(now) {
     // Each round begins with the heat saved, so the wait below sends no reply that could be undone.
     invariant last Folder.save(_, saved) returned _ and identical(saved, heat)
+
+    // Stating this keeps the proof from having to search for it.
+    invariant heat.keeps_all_of(loaded)
 
     for card in reminders.due(heat, timing.remind_every, reminded, now) { feeds.remind(card) }
     reminded = now
@@ -114,6 +115,7 @@ pub fn collect(take heat: Heat, edit feeds: Feeds, folder: Folder, timing: Timin
     spec before = heat
     feeds.answer(request => {
       invariant has_changed or identical(heat, before)
+      invariant heat.keeps_all_of(loaded)  // as in the loop
 
       answer = apply(edit heat, request, now, timing.grace)
       if answer is :recorded | :held { has_changed = true }

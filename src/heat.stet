@@ -148,6 +148,7 @@ pub spec fn Heat.is_fully_scored(self) -> Bool {
 }
 
 pub spec fn Heat.keeps_all_of(self, earlier: Heat) -> Bool {
-  (every wave, _ in earlier.waves { @waves.has(wave) })
+  (earlier.horn is none or @horn == earlier.horn)
+    and (every wave, _ in earlier.waves { @waves.has(wave) })
     and every card, score in earlier.scores { @scores.get(card) == score }
 }

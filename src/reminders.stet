@@ -109,5 +109,13 @@ pub fn next_time(heat: Heat, interval: Interval, checked: Moment) -> Moment? {
     if heat.missing_judges(wave).is_empty() { none } else { next_turn(began, interval, checked) }
   })
 
+  // The earliest turn is some wave's, and that wave's first missing judge is owed a reminder then.
+  prove every wave, began in heat.waves {
+    spec turn = next_turn(began, interval, checked)
+    if is_before_the_end(turn) and heat.missing_judges(wave).first() is some(judge) {
+      is_owed(heat, Card { wave, judge }, interval, checked, turn)
+    }
+  }
+
   turns.min()
 }
