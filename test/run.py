@@ -13,11 +13,11 @@ PATIENCE = 60  # seconds
 
 
 @contextmanager
-def collector(folder, surfers, judges, *options):
+def collector(folder, surfers, judges, *options, stdout=subprocess.PIPE):
     """Starts the program, and yields it and the port that it chose."""
     command = [os.environ["PROGRAM"], "--folder", folder, "--listen", "127.0.0.1:0", *options]
     command += [f"--surfer={name}" for name in surfers] + [f"--judge={name}" for name in judges]
-    process = subprocess.Popen(command, stdout=subprocess.PIPE, stderr=subprocess.PIPE, text=True)
+    process = subprocess.Popen(command, stdout=stdout, stderr=subprocess.PIPE, text=True)
     try:
         line = process.stderr.readline()
         assert line.startswith("listening on "), line
@@ -110,8 +110,6 @@ def test_the_most_waves():
 
         # The judges neither read the results nor hang up.
         assert feeds[0].say("horn") == "ok"
-
-        # The results don't fit in standard output's pipe, and the feeds don't wait for it to be read.
         announced = feeds[0].input.read()
         assert results_of(process, "large") == announced
         lines = announced.splitlines()
@@ -139,6 +137,27 @@ def test_a_feed_that_never_stops_talking():
             babbling.result()
 
 
+def test_standard_output_that_nobody_reads():
+    reader, writer = os.pipe()
+    os.set_blocking(writer, False)
+    with suppress(BlockingIOError):
+        while True:
+            os.write(writer, b" " * 4096)
+    os.set_blocking(writer, True)
+
+    with collector("stuck", ["kai"], ["ann"], stdout=writer) as (process, port):
+        os.close(writer)
+        timekeeper = Feed(port, "timekeeper")
+        assert timekeeper.say("horn") == "ok"
+        expected = "results complete\nplace 1 kai 0.00\nend\n"
+        assert timekeeper.input.read() == expected
+
+        with open(reader) as printed:
+            assert printed.read().lstrip() == expected
+        assert process.wait(PATIENCE) == 0
+
+
 test_stopping_and_the_deadline()
+test_standard_output_that_nobody_reads()
 test_a_feed_that_never_stops_talking()
 test_the_most_waves()
