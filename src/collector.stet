@@ -74,6 +74,11 @@ pub fn collect(take heat: Heat, edit feeds: Feeds, folder: Folder, timing: Timin
     last Folder.save(_, saved) returned _ and identical(saved, finished)
   }
 
+  // It was that heat's results that were due, by the latest reading of the clock.
+  claim if succeeds and result is some(finished) {
+    last HeatClock.now returned time and finished.are_results_due(time)
+  }
+
   // Replies only leave during a wait for the feeds, and by then every change has been saved.
   claim before wait_for_feeds(current, _, _, _, _) {
     last Folder.save(_, saved) returned _ and identical(saved, current)
@@ -101,7 +106,8 @@ pub fn collect(take heat: Heat, edit feeds: Feeds, folder: Folder, timing: Timin
     // Each round begins with the heat saved, so the wait below sends no reply that could be undone.
     invariant last Folder.save(_, saved) returned _ and identical(saved, heat)
 
-    // Stating this keeps the proof from having to search for it.
+    // Stating these keeps the proof from having to search for them.
+    invariant last HeatClock.now returned time and time == now
     invariant heat.keeps_all_of(loaded)
 
     for card in reminders.due(heat, timing.remind_every, reminded, now) { feeds.remind(card) }
