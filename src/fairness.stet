@@ -18,15 +18,8 @@ pub proof fn nobody_is_shortchanged(heat: Heat, standing: Standing, a: Wave, b: 
   prove is_tally_of(heat, standing.tally) by { ranked_tally(heat, standing) }
   spec x = if worth(heat, surfer, a) > 0 { average(heat, a) } else { none }
   spec y = if worth(heat, surfer, b) > 0 { average(heat, b) } else { none }
-  if x is some(score) {
-    prove averages.has(score)
-    best_is_first(averages, score)
-  }
-
-  if y is some(score) {
-    prove averages.has(score)
-    best_is_first(averages, score)
-  }
+  if x is some(score) { best_is_first(averages, score) }
+  if y is some(score) { best_is_first(averages, score) }
 
   if x is some(first) and y is some(second) {
     prove if first == second { averages.count_of(first) >= 2 }
@@ -79,9 +72,10 @@ pub proof fn only_equals_share_a_place(heat: Heat, a: Standing, b: Standing) {
 
   claim (a.place == b.place) == (a.tally.averages == b.tally.averages)
 
+  // If their averages differ, one of them is ahead, and whichever that is gets the better place.
   one_is_ahead(a.tally, b.tally)
   winner_places_better(rank(heat), a, b)
-  winner_places_better(rank(heat), b, a)
+  winner_places_better(rank(heat), b, a)  // the other way around
 }
 
 spec fn earned(heat: Heat, surfer: Str, wave: Wave, score: Score) -> Bool {
@@ -135,10 +129,6 @@ proof fn one_is_ahead(a: Tally, b: Tally) {
   claim a.averages == b.averages or a.is_ahead_of(b) or b.is_ahead_of(a)
 }
 
-proof fn beating_is_transitive(a: Tally, b: Tally, c: Tally) {
-  claim if a.is_ahead_of(b) and b.is_ahead_of(c) { a.is_ahead_of(c) }
-}
-
 // Whoever beats `a` beats `b` too, and so does `a`.
 proof fn winner_places_better(standings: [Standing], a: Standing, b: Standing) {
   claim if a.tally.is_ahead_of(b.tally) {
@@ -146,8 +136,5 @@ proof fn winner_places_better(standings: [Standing], a: Standing, b: Standing) {
       <= standings.count(other => beats(other.tally, b.tally))
   }
 
-  if standings.last() is some(last) {
-    beating_is_transitive(last.tally, a.tally, b.tally)
-    winner_places_better(standings[..standings.size - 1], a, b)
-  }
+  if standings.last() is some(last) { winner_places_better(standings[..standings.size - 1], a, b) }
 }
