@@ -55,23 +55,58 @@ The exit code is 0 once the results are out, and 2 for a bad command line. It's 
 failure, such as a full disk, or a folder whose results are already out.
 
 ## What's proved
-- A wave of a surfer in the heat counts if, and only if, it's reported before the horn.
+The proofs begin with a line that has been read, and take Stet's own library on trust.
+
+**Waves and scores**
+- A wave of a surfer in the heat counts if, and only if, it's reported before the horn. The order in
+  which lines from several connections are taken is only tested.
 - A judge's first score for such a wave is taken until the deadline. No later line changes or
   removes a wave, a score or the deadline.
-- A judge's feed can only score, and only in that judge's name.
-- A wave's average takes each judge's score once, and is rounded to the nearest hundredth.
-- Every surfer is ranked, a total is the sum of the best two averages found for that surfer, and a
-  higher total gets a better place. Finding a surfer's waves is only tested.
-- The judges listed as missing are exactly those who lack a score for a wave that counts.
-- The results are due exactly when the horn has sounded and either every counting wave is fully
-  scored or the deadline has come. A run publishes at most once, only when they're due, from a heat
-  that has been saved, and to the file first.
-- The reminders that are chosen never ask for a score that's in, or for a wave that doesn't count.
+- A judge's line can only score, and only in that judge's name. Keeping track of whose connection it
+  came from is only tested.
+
+**The ranking**
+- A wave has an average if more than half of the judges have scored it. That takes each judge's
+  score once, and is rounded to the nearest hundredth.
+- Every surfer is ranked. Their total is the sum of the best two averages among all of their own
+  waves that count, and no other wave goes into it.
+- A higher total gets a better place. Equal totals are split by the best wave, then the next best,
+  and so on. Surfers share a place exactly when their waves have the same averages, and a place is
+  one more than the number of surfers ahead.
+
+**Reminders**
+- The reminders chosen for a span of time are exactly one for each missing score whose wave has had
+  a turn in that span. So none is for a score that's in, or for a wave that doesn't count.
+- The next alarm is never later than the next such turn. That the collector passes in the right
+  times, wakes for a reminder and delivers it is only tested.
+
+**The results**
+- They're due exactly when the horn has sounded and either every counting wave is fully scored or
+  the deadline has come.
+- The first horn puts the deadline one grace period away, and a later run keeps the deadline that it
+  loads. No wait for the feeds is allowed longer than the collector's clock has left until then.
+  That its clock tells the right time is only tested.
+- A run publishes at most once, only when they're due, from the heat that it saved last, and to the
+  file first. It never takes up a heat if it finds `results.txt` there.
+- The first line says `complete` exactly when no score is missing. Otherwise it names exactly the
+  judges who lack a score for a wave that counts. The wording of the other lines is only tested.
+
+**Saving**
+- A wave, a horn or a score is only accepted if the heat then holds it, and no reply leaves until a
+  synced save of that heat has succeeded.
+- A saved heat reads back as it was. A run only starts a new heat if there's no saved file, and ends
+  with every wave and score that it loaded. What a crash or a power cut leaves on the disk is only
+  tested.
 
 ## What's only tested
-Reading lines, the wording of the results, splitting ties, that reminders and results come on time,
-that no feed holds up another, and that nothing is lost or published twice across restarts. The
-tests play the feeds against the whole program on a simulated clock, with races, crashes and disk
-faults, and compare generated heats with a plain model. test/run.py uses real sockets and signals.
+Besides what's named above: reading lines, the wording of replies, that the results do come and on
+time, that no feed holds up another, the limits on connections, signals, and that nothing is lost or
+published twice across restarts.
 
-The ranges of scores, wave numbers and options are checked as they're read.
+The tests play the feeds against the whole program on a simulated clock, with reconnections, races,
+crashes and disk faults. They compare the replies and results of generated heats, of up to four
+surfers and five judges, with a plain model. test/run.py uses real sockets and signals, a feed that
+never stops talking, a blocked standard output, and 999 waves for each of six surfers.
+
+The ranges of scores, wave numbers and options are checked as they're read, and so is a saved heat's
+lineup.
