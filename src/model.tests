@@ -1,6 +1,5 @@
 // Plays generated heats against the real main, and compares what it publishes, and when, with a
 // plain model. The model is written from the spec, and calls none of the program's code.
-import arrays
 import server/scenarios { HostProcess, close, power_loss, start_command, wait, write_bytes }
 import ./main
 
@@ -143,11 +142,8 @@ fn play(step: Step, edit model: Model, edit process: HostProcess) {
       line = "score {mark.ride.surfer.name} {mark.ride.number} {points(mark.tenths * 10)}"
       say("judge {mark.judge.name}", line, model.score(mark))
     }
-    :scored_wave(ride, tenths) => play(
-      :partly_scored_wave(ride, arrays.map(tenths, each => some(each))),
-      edit model,
-      edit process,
-    )
+    :scored_wave(ride, [a, b, c, d, e]) =>
+      play(:partly_scored_wave(ride, [a, b, c, d, e]), edit model, edit process)
     :partly_scored_wave(ride, marks) => {
       play(:wave(ride), edit model, edit process)
       for index, judge in Judge.all {
