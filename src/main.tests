@@ -328,6 +328,21 @@ test "after the horn, a restart with another grace period doesn't move the deadl
   })
 }
 
+test "a date that's set during a run doesn't move the deadline at a restart" {
+  with_heat(scene: _ => {
+    move_clock(each(1h, -1h))
+    expect say("timekeeper", "wave kai 1\nhorn") == "ok\nok\n"
+    wait(10s)
+    power_loss()
+    wait(10s)
+
+    process = start_collector()
+    expect process.stdout() == ""
+    expect say("ann 2", "judge ann\nscore kai 1 7") == "ok\nok\n"
+    expect_results_in(process, 39.5s)
+  })
+}
+
 test "a restart keeps each wave's turns, and doesn't make up for those that it missed" {
   with_heat(scene: _ => {
     _ = say("timekeeper", "wave kai 1")
