@@ -343,6 +343,48 @@ test "a date that's set during a run doesn't move the deadline at a restart" {
   })
 }
 
+type DateChange = Int where -1440 <= it <= 1440  // minutes
+type Downtime = Int where 0 <= it <= 10          // seconds
+type Upset = date_set(DateChange) | power_cut(Downtime) | interrupted(DateChange, Downtime)
+type Upsets = List<Upset> where it.size <= 4
+
+fn suffer(upset: Upset, edit process: HostProcess) {
+  match upset {
+    :date_set(minutes) => {
+      move_clock(1m * minutes)
+      wait(1.1s)  // If the power went at once, no program could tell this from time spent stopped.
+    }
+    :power_cut(seconds) => {
+      power_loss()
+      wait(1s * seconds)
+      process = restart("--grace 1m --remind-every 1h")
+    }
+    :interrupted(minutes, seconds) => {
+      move_clock(1m * minutes)
+      process.signal(:int)
+      expect process.wait_for_exit(1s) == 130
+      wait(1s * seconds)
+      process = restart("--grace 1m --remind-every 1h")
+    }
+  }
+}
+
+test "the judges get one whole grace period and no more, through any restarts and changes of date" (
+  before_horn: Upsets,
+  after_horn: Upsets,
+) {
+  with_heat("--remind-every 1h", first => {
+    var process = first
+    expect say("timekeeper", "wave kai 1") == "ok\n"
+    for upset in before_horn { suffer(upset, edit process) }
+
+    sounded = scenarios.now()
+    expect say("timekeeper", "horn") == "ok\n"
+    for upset in after_horn { suffer(upset, edit process) }
+    expect_results_in(process, 1m - 1ms * (scenarios.now() - sounded))
+  })
+}
+
 test "a restart keeps each wave's turns, and doesn't make up for those that it missed" {
   with_heat(scene: _ => {
     _ = say("timekeeper", "wave kai 1")
