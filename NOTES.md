@@ -28,9 +28,10 @@
   refused.
 - A wave's reminders come at whole intervals after it was reported. A judge who isn't connected
   misses that turn.
-- While it runs, setting the machine's date changes nothing. Between runs it goes by the date, so
-  time spent stopped uses up the grace period. If the date has gone back, the wait is at most one
-  more grace period.
+- Setting the machine's date while it runs doesn't move the deadline, even at a later restart,
+  unless it crashes before it has saved the change, which takes about a second. Between runs it goes
+  by the date, so time spent stopped uses up the grace period. If the date has gone back between
+  them, the wait is at most one more grace period.
 - A later run needs the same surfers and judges. Its `--grace` applies only if the horn is yet to
   sound.
 - `results.txt` is what marks a heat as published. A crash just after it's written can leave the

@@ -9,13 +9,14 @@ import ./reminders
 
 pub data Timing { grace: Duration, remind_every: reminders.Interval }
 
+// After the horn, the collector wakes this often to see whether the machine's date has been set.
+const date_check_interval = 1s
+
 // Tells the time by the steady clock, so that setting the machine's date can't move the deadline.
 type HeatClock { started: Moment, started_tick: MonotonicTime }
 
-// Between runs only the date can say how much time has passed. If it has gone back, none has.
 fn HeatClock.start(heat: Heat) -> HeatClock {
-  date = Clock.now()
-  HeatClock { started: max(date, heat.latest_time() else date), started_tick: Clock.monotonic() }
+  HeatClock { started: heat.resume_time(Clock.now()), started_tick: Clock.monotonic() }
 }
 
 fn HeatClock.now(self) -> Moment { @started + (Clock.monotonic() - @started_tick) }
@@ -52,7 +53,8 @@ fn next_alarm(heat: Heat, timing: Timing, now: Moment) -> Moment? {
 
   reminder = reminders.next_time(heat, timing.remind_every, now)
   horn = heat.horn else return reminder
-  min(horn.deadline, reminder else horn.deadline)
+  alarm = min(horn.deadline, now + date_check_interval)
+  min(alarm, reminder else alarm)
 }
 
 // Sends what's queued, until some feed has news or the next alarm comes.
@@ -96,11 +98,13 @@ pub fn collect(take heat: Heat, edit feeds: Feeds, folder: Folder, timing: Timin
       and not saved.scores.has(card)
   }
 
+  spec loaded = heat
+  clock = HeatClock.start(heat)
+  _ = heat.note_date(clock.now(), Clock.now())
+
   // The last run may have died partway through a save, and "ok repeated" promises that it's safe.
   folder.save(heat)
 
-  spec loaded = heat
-  clock = HeatClock.start(heat)
   var now = clock.now(), reminded = now
   while not heat.are_results_due(now) {
     // Each round begins with the heat saved, so the wait below sends no reply that could be undone.
@@ -114,9 +118,12 @@ pub fn collect(take heat: Heat, edit feeds: Feeds, folder: Folder, timing: Timin
     reminded = now
 
     wait_for_feeds(heat, edit feeds, timing, clock, now)
+    now = clock.now()
+
+    // The next run would take an unsaved change of date for time spent stopped.
+    if heat.note_date(now, Clock.now()) { folder.save(heat) }
     if tasks.is_canceled() { return none }
 
-    now = clock.now()
     var has_changed = false
     spec before = heat
     feeds.answer(request => {

@@ -15,6 +15,9 @@ pub data Wave { surfer: Text, number: WaveNumber }
 // One judge's scorecard for one wave. It holds at most one score.
 pub data Card { wave: Wave, judge: Text }
 
+// A smaller change may only be the delay between reading one clock and the other.
+const smallest_date_change = 100ms
+
 pub data Lineup { surfers: Set<Text>, judges: Set<Text> }
 pub data Horn { sounded: Moment, deadline: Moment }
 
@@ -25,6 +28,8 @@ pub type Heat {
   // The feeds race each other, so a score may be here before its wave is, or without it.
   pub readonly scores: Map<Card, Score> = Map(),
   pub readonly horn: Horn? = none,
+  // How far the machine's date is ahead of the clock that the times above were read from.
+  pub readonly date_offset: Duration = 0s,
 }
   // Whatever has been accepted is never removed or changed.
   claim every method { identical(@lineup, old @lineup) }
@@ -118,8 +123,25 @@ pub fn Heat.add_score(edit self, card: Card, score: Score, now: Moment) -> Answe
   if has_begun { :recorded } else { :held }
 }
 
-// Returns when the last wave or the horn was reported.
-pub fn Heat.latest_time(self) -> Moment? { @horn?.sounded else @waves.values().max() }
+// Notes what the machine's date is at this time. Returns whether it has been set since the last
+// note.
+pub fn Heat.note_date(edit self, now: Moment, date: Moment) -> Bool {
+  claim identical(self, Heat { ..old self, date_offset: @date_offset })
+  claim result or identical(self, old self)
+
+  offset = date - now
+  if (offset - @date_offset).abs() < smallest_date_change { return false }
+  @date_offset = offset
+  true
+}
+
+// Returns the time at which a run that starts on this date carries on. Between runs only the date
+// can say how much time has passed, but it can't go back before the last wave or the horn.
+pub fn Heat.resume_time(self, date: Moment) -> Moment {
+  time = date - @date_offset
+  latest = @horn?.sounded else @waves.values().max()
+  max(time, latest else time)
+}
 
 fn Heat.is_past_deadline(self, now: Moment) -> Bool { @horn is some(horn) and now >= horn.deadline }
 

@@ -321,7 +321,6 @@ test "after the horn, a restart with another grace period doesn't move the deadl
     power_loss()
     wait(20s)
 
-    // Reminders are rare here, since one would wake a collector that had overslept.
     process = restart("--grace {each("0s", "30s", "10m")} --remind-every 1h")
     expect say("timekeeper", "horn") == "ok repeated\n"
     expect_results_in(process, 39s)
@@ -507,6 +506,19 @@ test "a date that goes back between runs delays the results by one grace period 
     power_loss()
     move_clock(-24h)
     expect restart().wait_for_exit(63s) == 0
+  })
+}
+
+test "a date that went back before the horn doesn't begin the grace period again at a restart" {
+  with_heat(scene: _ => {
+    _ = say("timekeeper", "wave kai 1")
+    power_loss()
+    move_clock(-24h)
+    _ = restart()
+    _ = say("timekeeper", "horn")
+    power_loss()
+    wait(20s)
+    expect_results_in(restart(), 39.5s)
   })
 }
 
