@@ -222,6 +222,20 @@ test "feeds get five seconds to take the results, and nobody else waits for them
   })
 }
 
+test "results of over 4 MB reach a feed whose last reply hasn't left yet" {
+  // Each wave's line names all of these judges as missing.
+  panel = List.filled_by(22, index => "--judge " + "{index}".pad_end(200, 'n')).join(" ")
+  scenarios.run(main, autostart: false, () => {
+    process = start_collector("--grace 0s {panel}")
+    waves = List.filled_by(999, index => "wave kai {index + 1}").join("\n")
+    expect say("timekeeper", "timekeeper\n{waves}") == "ok\n".repeat(1000)
+
+    heard = say("timekeeper", "horn")
+    expect process.stdout().size > 4 << 20
+    expect heard.size == 3 + process.stdout().size and heard == "ok\n" + process.stdout()
+  })
+}
+
 test "a feed that leaks connections loses its own, and locks nobody out" {
   with_heat(scene: _ => {
     greeting = each("", "judge bo\n")
