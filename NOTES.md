@@ -42,5 +42,6 @@
 - A feed may have several connections, and each gets its reminders and the results. Beyond 256 in
   all, whoever has the most loses their oldest. If over 128 ended connections haven't hung up when
   a new one comes, the oldest are reset, and may miss their last replies.
-- A connection is dropped if it leaves 4 MB unread, or reads nothing for a minute while output
-  waits. At the end, feeds get 5 seconds to take the results.
+- A connection is dropped if over 4 MB of replies and reminders are waiting for it, or if it reads
+  nothing for a minute while output waits. At the end, feeds get 5 seconds to take the results,
+  however long those are.

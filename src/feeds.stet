@@ -3,6 +3,7 @@
 import conns { Conns }
 import net
 import streams { LineReader }
+import system
 import tasks
 import ./heat { Answer, Card, Lineup }
 import ./protocol { Mistake, Request, Role }
@@ -146,6 +147,8 @@ fn send(edit connections: Conns<Int>, id: Int, text: Str) {
 // Sends the last words to every feed, and closes the connections.
 pub fn Feeds.finish(edit self, last_words: Str) {
   for id, peer in @peers {
+    // A peer that was cut off now couldn't connect again, and nothing more will be queued.
+    @connections.set_max_unsent(id, system.no_limit)
     if peer.role is not none { send(edit @connections, id, last_words) }
     @connections.close(id)
   }
