@@ -31,8 +31,21 @@ fn apply(edit heat: Heat, request: Request, now: Moment, grace: Duration) -> Ans
 
   claim heat.keeps_all_of(old heat)
 
+  // A wave is taken until the horn, and a first score for it until the deadline.
+  claim match request {
+    :wave(wave) => heat.waves.has(wave)
+      == ((old heat).waves.has(wave)
+        or (heat.horn is none and heat.lineup.surfers.has(wave.surfer)))
+    :horn => heat.horn is not none
+    :score(card, score) => if (old heat).awaits(card) {
+      heat.scores.get(card)
+        == if heat.horn is some(horn) and now >= horn.deadline { none } else { score }
+    }
+  }
+
   // The first horn sets the deadline, one grace period away.
   claim if request is :horn and (old heat).horn is none { heat.horn?.deadline == now + grace }
+  claim if (old heat).allows_grace(grace) { heat.allows_grace(grace) }
 
   match request {
     :wave(wave) => heat.begin_wave(wave, now)
@@ -91,6 +104,11 @@ pub fn collect(take heat: Heat, edit feeds: Feeds, folder: Folder, timing: Timin
   // Whatever an earlier run accepted is still there in the end, and so is its deadline.
   claim if succeeds and result is some(finished) { finished.keeps_all_of(old heat) }
 
+  // A horn that sounds in this run gets this run's grace period.
+  claim if succeeds and result is some(finished) and (old heat).horn is none {
+    finished.allows_grace(timing.grace)
+  }
+
   // Every reminder is for a score that's missing from a wave that counts.
   claim before Feeds.remind(_, card) {
     last Folder.save(_, saved) returned _
@@ -113,6 +131,7 @@ pub fn collect(take heat: Heat, edit feeds: Feeds, folder: Folder, timing: Timin
     // Stating these keeps the proof from having to search for them.
     invariant last HeatClock.now returned time and time == now
     invariant heat.keeps_all_of(loaded)
+    invariant loaded.horn is not none or heat.allows_grace(timing.grace)
 
     for card in reminders.due(heat, timing.remind_every, reminded, now) { feeds.remind(card) }
     reminded = now
@@ -129,6 +148,7 @@ pub fn collect(take heat: Heat, edit feeds: Feeds, folder: Folder, timing: Timin
     feeds.answer(request => {
       invariant has_changed or identical(heat, before)
       invariant heat.keeps_all_of(loaded)  // as in the loop
+      invariant loaded.horn is not none or heat.allows_grace(timing.grace)
 
       answer = apply(edit heat, request, now, timing.grace)
       if answer is :recorded | :held { has_changed = true }

@@ -169,6 +169,15 @@ pub spec fn Heat.is_fully_scored(self) -> Bool {
   }
 }
 
+pub spec fn Heat.awaits(self, card: Card) -> Bool {
+  @waves.has(card.wave) and @lineup.judges.has(card.judge) and not @scores.has(card)
+}
+
+// Whether the deadline, if there is one yet, is this long after the horn.
+pub spec fn Heat.allows_grace(self, grace: Duration) -> Bool {
+  if @horn is some(horn) { horn.deadline == horn.sounded + grace }
+}
+
 pub spec fn Heat.keeps_all_of(self, earlier: Heat) -> Bool {
   (earlier.horn is none or @horn == earlier.horn)
     and (every wave, _ in earlier.waves { @waves.has(wave) })

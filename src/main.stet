@@ -83,6 +83,11 @@ fn print(text: Str) -> io.Error? {
 }
 
 fn run(options: Options) {
+  // It carries on with the heat that it loaded, and with the grace period that it was given.
+  claim before collector.collect(resumed, _, _, used) {
+    last Folder.load returned loaded and identical(resumed, loaded) and used.grace == options.grace
+  }
+
   lineup = Lineup { surfers: Set.of<Text>(options.surfers), judges: Set.of<Text>(options.judges) }
   folder = Folder.open(options.folder.path())
   heat = folder.load(lineup)
