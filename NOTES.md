@@ -7,6 +7,20 @@
   timekeeper's feed. If a wave could still be reported after the horn, the results could never go
   out as soon as the known waves are scored.
 - **Do feeds have to prove who they are?** The spec doesn't say so, and here they don't.
+- **Should a feed name its heat?** Here it doesn't, so a line that's resent to the next heat on the
+  same port counts there. A heat's name in the first line would stop that, but changes every feed.
+- **May the timekeeper send on two connections at once?** Here it may, and lines that arrive during
+  the same save are taken oldest connection first. That can break rule 1 either way. Times on the
+  timekeeper's lines would settle it, and so would allowing only its newest connection.
+- **Should the results mention a wave that was scored but never reported?** Here they don't, and
+  say `complete`, even if every judge scored it.
+- **Should time spent stopped use up the grace period?** Here it does, so a restart after the
+  deadline publishes at once, before any feed can resend a score or hear the results.
+- **Should a saved heat have a checksum?** Here it doesn't. A file that's cut short is refused, but
+  a byte that the disk alters can change a score without warning.
+- **How much noise must it bear?** One connection's flood delays others by milliseconds. A flood on
+  250 at once delays each line by a second or two, which bends rule 7 and could make a score late.
+  A small limit on each feed's connections would stop that.
 
 ## Rules that must always hold
 1. A wave begun before the horn counts, even if its scores come after the horn. One begun later

@@ -45,17 +45,27 @@ only listen on a network that you trust.
 Each line is answered in order, with `ok`, `ok repeated`, `ok held` (a score that came before its
 wave, and counts if the wave does) or `refused: REASON`. Between replies, a judge may get
 `remind SURFER N`. After a lost connection, connect again and resend what wasn't answered, in its
-first order. Resending is always safe.
+first order. Resending is safe within a heat. No line says which heat it's for, so a `horn` that's
+resent to the next heat's collector ends that heat. **Give each heat a port of its own.**
+
+Lines on different connections may be taken out of order. A timekeeper with two connections has to
+wait for a line's reply before it sends on the other, or a wave may land on the wrong side of the
+horn.
 
 ## Stopping
 Everything is saved in the folder before it gets an `ok`. After Ctrl-C, a crash or a power cut, run
 the same command to carry on. Use a new folder for each heat.
 
 The exit code is 0 once the results are out, and 2 for a bad command line. It's 1 for any other
-failure, such as a full disk, or a folder whose results are already out.
+failure, such as a full disk, or a folder whose results are already out. A signal or a closed
+standard output can give another code even though the results are out, so go by `results.txt`.
+
+It can have over 500 files open. If `ulimit -Hn` allows fewer, a feed that leaks connections may
+stop it.
 
 ## What's proved
-The proofs begin with a line that has been read, and take Stet's own library on trust.
+The proofs begin with a line that has been read, and take Stet's own library on trust. That every
+line is passed to these rules, with the right time, and gets their answer back is only tested.
 
 **Waves and scores**
 - A wave of a surfer in the heat counts if, and only if, it's reported before the horn. The order in
@@ -65,7 +75,7 @@ The proofs begin with a line that has been read, and take Stet's own library on 
 - A judge's line can only score, and only in that judge's name. Keeping track of whose connection it
   came from is only tested.
 
-**The ranking**
+**The ranking,** as it's worked out. That the `place` and `wave` lines show it is only tested.
 - A wave has an average if more than half of the judges have scored it. That takes each judge's
   score once, and is rounded to the nearest hundredth.
 - Every surfer is ranked. Their total is the sum of the best two averages among all of their own
@@ -85,11 +95,11 @@ The proofs begin with a line that has been read, and take Stet's own library on 
   the deadline has come.
 - The first horn puts the deadline one grace period away, and a later run keeps the deadline that it
   loads. No wait for the feeds is allowed longer than the collector's clock has left until then.
-  That its clock tells the right time is only tested.
+  That its clock tells the right time, through restarts and changes of date, is only tested.
 - A run publishes at most once, only when they're due, from the heat that it saved last, and to the
   file first. It never takes up a heat if it finds `results.txt` there.
 - The first line says `complete` exactly when no score is missing. Otherwise it names exactly the
-  judges who lack a score for a wave that counts. The wording of the other lines is only tested.
+  judges who lack a score for a wave that counts.
 
 **Saving**
 - A wave, a horn or a score is only accepted if the heat then holds it, and no reply leaves until a
@@ -109,4 +119,4 @@ surfers and five judges, with a plain model. test/run.py uses real sockets and s
 never stops talking, a blocked standard output, and 999 waves for each of six surfers.
 
 The ranges of scores, wave numbers and options are checked as they're read, and so is a saved heat's
-lineup.
+lineup. The saved file has no checksum, so a score that the disk itself alters may go unnoticed.
