@@ -16,6 +16,8 @@
   say `complete`, even if every judge scored it.
 - **Should time spent stopped use up the grace period?** Here it does, so a restart after the
   deadline publishes at once, before any feed can resend a score or hear the results.
+- **Is a majority the right number of scores for a panel of two?** Here one silent judge then leaves
+  every wave unscored, and all of the surfers share first place.
 - **Should a saved heat have a checksum?** Here it doesn't. A file that's cut short is refused, but
   a byte that the disk alters can change a score without warning.
 - **How much noise must it bear?** One connection's flood delays others by milliseconds. A flood on
@@ -54,8 +56,9 @@
 - Blank lines get no reply, and a line with no line ending is refused. A wrong first line, or one of
   over 4,096 bytes anywhere (counting its ending), ends the connection.
 - A feed may have several connections, and each gets its reminders and the results. Beyond 256 in
-  all, whoever has the most loses their oldest. If over 128 ended connections haven't hung up when
-  a new one comes, the oldest are reset, and may miss their last replies.
+  all, whoever has the most loses their oldest, and those yet to send a first line count as one
+  feed. If over 128 ended connections haven't hung up when a new one comes, the oldest are reset,
+  and may miss their last replies.
 - A connection is dropped if over 4 MB of replies and reminders are waiting for it, or if it reads
   nothing for a minute while output waits. At the end, feeds get 5 seconds to take the results,
   however long those are.
