@@ -1,21 +1,10 @@
 # Notes
 
 ## Open questions
-- **May a judge correct a score?** The spec only speaks of resending. Here the first score stands,
-  since a delayed resend couldn't be told from a correction.
-- **May the timekeeper report a wave late?** Here "before the horn" means earlier on the
-  timekeeper's feed. If a wave could still be reported after the horn, the results could never go
-  out as soon as the known waves are scored.
-- **Do feeds have to prove who they are?** The spec doesn't say so, and here they don't.
 - **Should a feed name its heat?** Here it doesn't, so a line that's resent to the next heat on the
   same port counts there. A heat's name in the first line would stop that, but changes every feed.
-- **May the timekeeper send on two connections at once?** Here it may, and lines that arrive during
-  the same save are taken oldest connection first. That can break rule 1 either way. Times on the
-  timekeeper's lines would settle it, and so would allowing only its newest connection.
 - **Should the results mention a wave that was scored but never reported?** Here they don't, and
   say `complete`, even if every judge scored it.
-- **Should time spent stopped use up the grace period?** Here it does, so a restart after the
-  deadline publishes at once, before any feed can resend a score or hear the results.
 - **Is a majority the right number of scores for a panel of two?** Here one silent judge then leaves
   every wave unscored, and all of the surfers share first place.
 - **Should a saved heat have a checksum?** Here it doesn't. A file that's cut short is refused, but
@@ -26,8 +15,8 @@
 
 ## Rules that must always hold
 1. A wave begun before the horn counts, even if its scores come after the horn. One begun later
-   never does.
-2. A judge's score for a wave counts once, however often it's sent.
+   never does. "Before" means earlier on the timekeeper's feed.
+2. A judge's score for a wave counts once, however often it's sent. A resend never corrects it.
 3. A score or a wave that was answered with `ok` is never lost or changed, even by a power cut.
 4. The results go out once: as soon as the horn has sounded and every counting wave is fully
    scored, or else at the grace deadline. Nothing moves that deadline.
@@ -48,6 +37,7 @@
   unless it crashes before it has saved the change, which takes about a second. Between runs it goes
   by the date, so time spent stopped uses up the grace period. If the date has gone back between
   them, the wait is at most one more grace period.
+- A restart after the deadline publishes at once, before any feed can connect.
 - A later run needs the same surfers and judges. Its `--grace` applies only if the horn is yet to
   sound.
 - `results.txt` is what marks a heat as published. A crash just after it's written can leave the
