@@ -289,6 +289,34 @@ test "a judge may carry on after a mistake, but not a stranger or an endless lin
   })
 }
 
+test "the last heat's horn doesn't end this heat, which keeps its name through a restart" {
+  scenarios.run(main, autostart: false, () => {
+    command = "{place} --surfer kai --judge ann"
+    first = start_command("{command} --heat r2")
+    wait(100ms)
+    for greeting in ["timekeeper r1", "timekeeper"] {
+      stray = write_bytes(greeting, "{greeting}\nhorn\n", 1s)
+      expect stray.body.starts_with("refused: ") and stray.body.contains("r2")
+      expect stray.body.count("\n") == 1 and stray.is_closed()
+    }
+
+    expect say("timekeeper 2", "timekeeper r2\nwave kai 1") == "ok\nok\n"
+    first.signal(:int)
+    expect first.wait_for_exit(1s) == 130
+
+    saved = read_file_bytes("heat/heat.saved")
+    for other in ["--heat r3", ""] { expect_failure("{command} {other}", "--heat r2") }
+    expect read_file_bytes("heat/heat.saved") == saved
+
+    second = start_command("{command} --heat r2")
+    wait(100ms)
+    expect say("ann", "judge ann r2\nscore kai 1 7") == "ok\nok\n"
+    results = "results complete\nplace 1 kai 7.00 from 7.00\nwave kai 1 7.00\nend\n"
+    expect say("timekeeper 3", "timekeeper r2\nhorn") == "ok\nok\n" + results
+    expect second.wait_for_exit(5s) == 0 and second.stdout() == results
+  })
+}
+
 test "a line may have 4,096 bytes with its ending, and no more" {
   with_heat(scene: _ => {
     expect say("ann", "score kai 1 7".pad_end(4095)) == "ok held\n"
