@@ -5,6 +5,7 @@ import ./main
 
 type Surfer = kai | lea | kaia | mo  // One name begins with another.
 type Judge = ann | bo | cy | di | ed
+type HeatName = r2 | r22 | r3  // So does one of these.
 type PanelSize = Int where 1 <= it <= 5
 type SurferCount = Int where 1 <= it <= 4
 type Number = Int where 1 <= it <= 3
@@ -21,10 +22,13 @@ type Step =
   | horn
   | pause  // One fits in the grace period, and two don't.
   | power_cut
+  | stray(HeatName?, StrayLine)  // from a feed that's meant for this other heat
 
+type StrayLine = wave(Ride) | score(Mark) | horn
 type Steps = List<Step> where it.size <= 16
 
 data Model {
+  name: HeatName?,
   surfers: List<Surfer>,
   judges: List<Judge>,
   rides: List<Ride> = [],
@@ -116,6 +120,7 @@ fn Model.score(edit self, mark: Mark) -> Str {
 
 fn start_collector(model: Model) -> HostProcess {
   var command = "--folder heat --listen 127.0.0.1:8090 --remind-every 2m"
+  if model.name is some(heat) { command.add(" --heat {heat.name}") }
   for surfer in model.surfers { command.add(" --surfer {surfer.name}") }
   for judge in model.judges { command.add(" --judge {judge.name}") }
 
@@ -126,21 +131,45 @@ fn start_collector(model: Model) -> HostProcess {
   process
 }
 
+fn greeting(who: Str, heat: HeatName?) -> Text {
+  if heat is some(named) { "{who} {named.name}" } else { who }
+}
+
+fn wave_line(ride: Ride) -> Text { "wave {ride.surfer.name} {ride.number}" }
+
+fn score_line(mark: Mark) -> Text {
+  "score {mark.ride.surfer.name} {mark.ride.number} {points(mark.tenths * 10)}"
+}
+
 // Sends one line on a connection of its own.
-fn say(greeting: Str, line: Str, reply: Str) {
-  heard = write_bytes("feed", "{greeting}\n{line}\n", 1s).body
+fn say(who: Str, heat: HeatName?, line: Str, reply: Str) {
+  heard = write_bytes("feed", "{greeting(who, heat)}\n{line}\n", 1s).body
   expect heard.starts_with("ok\n{reply}")
   close("feed")
+}
+
+// The stray gets one refusal, even if it goes on to name the right heat.
+fn send_stray(other: HeatName?, line: StrayLine, heat: HeatName?) {
+  (who, text): (Text, Text) = match line {
+    :wave(ride) => ("timekeeper", wave_line(ride))
+    :score(mark) => ("judge {mark.judge.name}", score_line(mark))
+    :horn => ("timekeeper", "horn")
+  }
+
+  script = "{greeting(who, other)}\n{text}\n{greeting(who, heat)}\n{text}\n"
+  heard = write_bytes("stray", script, 1s)
+  expect heard.body.starts_with("refused: ") and heard.body.count("\n") == 1 and heard.is_closed()
+  if heat is some(named) { expect heard.body.contains(named.name) }
+  close("stray")
 }
 
 // Takes the step in both the model and the collector.
 fn play(step: Step, edit model: Model, edit process: HostProcess) {
   if model.is_over() { return }
   match step {
-    :wave(ride) => say("timekeeper", "wave {ride.surfer.name} {ride.number}", model.begin(ride))
+    :wave(ride) => say("timekeeper", model.name, wave_line(ride), model.begin(ride))
     :score(mark) => if model.judges.has(mark.judge) {
-      line = "score {mark.ride.surfer.name} {mark.ride.number} {points(mark.tenths * 10)}"
-      say("judge {mark.judge.name}", line, model.score(mark))
+      say("judge {mark.judge.name}", model.name, score_line(mark), model.score(mark))
     }
     :scored_wave(ride, [a, b, c, d, e]) =>
       play(:partly_scored_wave(ride, [a, b, c, d, e]), edit model, edit process)
@@ -154,7 +183,7 @@ fn play(step: Step, edit model: Model, edit process: HostProcess) {
     :same_for_all(number, tenths) => for surfer in copy model.surfers {
       play(:scored_wave(Ride { surfer, number }, [tenths; 5]), edit model, edit process)
     }
-    :horn => say("timekeeper", "horn", model.sound_horn())
+    :horn => say("timekeeper", model.name, "horn", model.sound_horn())
     :pause => {
       wait(200s)
       model.pauses_since_horn = model.pauses_since_horn.map(pauses => pauses + 1)
@@ -163,14 +192,20 @@ fn play(step: Step, edit model: Model, edit process: HostProcess) {
       power_loss()
       process = start_collector(model)
     }
+    :stray(other, line) => if other != model.name { send_stray(other, line, model.name) }
   }
 
   expect process.stdout() == if model.is_over() { model.results() } else { "" }
 }
 
 // Plays the steps and then the end of the heat, and returns the results.
-fn play_heat(surfers: SurferCount, judges: PanelSize, steps: [Step]) -> Text {
-  var model = Model { surfers: Surfer.all[..surfers], judges: Judge.all[..judges] }
+fn play_heat(
+  surfers: SurferCount,
+  judges: PanelSize,
+  steps: [Step],
+  name: HeatName? = none,
+) -> Text {
+  var model = Model { name, surfers: Surfer.all[..surfers], judges: Judge.all[..judges] }
   scenarios.run(main.main, autostart: false, () => {
     var process = start_collector(model)
     for step in steps + [:horn, :pause, :pause] { play(step, edit model, edit process) }
@@ -181,13 +216,14 @@ fn play_heat(surfers: SurferCount, judges: PanelSize, steps: [Step]) -> Text {
 }
 
 test "the collector agrees with a plain model" (
+  name: HeatName?,
   surfers: SurferCount,
   judges: PanelSize,
   first: Steps,
   then: Steps,
 ) with scenarios {
   // Keeping the horn out of the first steps makes for longer heats.
-  _ = play_heat(surfers, judges, first.filter(each => each is not :horn) + then)
+  _ = play_heat(surfers, judges, first.filter(each => each is not :horn) + then, name)
 }
 
 test "half of an even panel can't break a tie among three, but a majority can" with scenarios {
