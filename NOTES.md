@@ -1,8 +1,6 @@
 # Notes
 
 ## Open questions
-- **Should a feed name its heat?** Here it doesn't, so a line that's resent to the next heat on the
-  same port counts there. A heat's name in the first line would stop that, but changes every feed.
 - **Should the results mention a wave that was scored but never reported?** Here they don't, and
   say `complete`, even if every judge scored it.
 - **Is a majority the right number of scores for a panel of two?** Here one silent judge then leaves
@@ -23,6 +21,7 @@
 5. The results name every judge whose score is missing, and no other.
 6. Nobody is ranked below a surfer whose best two waves add up to less.
 7. A slow, silent or broken feed never holds up the other feeds or the results.
+8. A feed that names another heat never changes this one.
 
 ## Other rules
 - Equal totals are split by the best wave, then the next best, and so on, and any scored wave beats
@@ -38,11 +37,13 @@
   by the date, so time spent stopped uses up the grace period. If the date has gone back between
   them, the wait is at most one more grace period.
 - A restart after the deadline publishes at once, before any feed can connect.
-- A later run needs the same surfers and judges. Its `--grace` applies only if the horn is yet to
+- A later run needs the same surfers and judges, and the same `--heat`, or none if there was none.
+  Otherwise it exits with 1 and changes nothing. Its `--grace` applies only if the horn is yet to
   sound.
 - `results.txt` is what marks a heat as published. A crash just after it's written can leave the
   feeds and standard output without the results, and a later run won't send them.
-- A name is one word of at most 200 bytes, and is matched exactly.
+- A name, whether a surfer's, a judge's or the heat's, is one word of at most 200 bytes, and is
+  matched exactly. The results don't show the heat's.
 - Blank lines get no reply, and a line with no line ending is refused. A wrong first line, or one of
   over 4,096 bytes anywhere (counting its ending), ends the connection.
 - A feed may have several connections, and each gets its reminders and the results. Beyond 256 in

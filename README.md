@@ -6,17 +6,17 @@ once, reminds slow judges, publishes a ranking by each surfer's best two waves, 
 ## Running it
 Build it with `stet release -o out/heat-buzzer`, and start it before the heat:
 
-    out/heat-buzzer --folder heat1 --listen 127.0.0.1:7700 \
+    out/heat-buzzer --folder heat1 --heat r1 --listen 127.0.0.1:7700 \
       --surfer kai --surfer lea --judge ann --judge bo --judge cy --grace 20s
 
 `--grace` is how long it waits for scores after the horn (2m by default), and `--remind-every` is
 how often it asks for a missing score (15s). To play a short heat, in bash in another terminal:
 
     feed() { { printf '%s\n' "$@" >&3; head -n $# <&3; } 3<> /dev/tcp/127.0.0.1/7700; }
-    feed timekeeper 'wave kai 1' 'wave lea 1' horn
-    feed 'judge ann' 'score kai 1 7' 'score lea 1 6'
-    feed 'judge bo' 'score kai 1 8' 'score lea 1 6.5'
-    feed 'judge cy' 'score kai 1 8'
+    feed 'timekeeper r1' 'wave kai 1' 'wave lea 1' horn
+    feed 'judge ann r1' 'score kai 1 7' 'score lea 1 6'
+    feed 'judge bo r1' 'score kai 1 8' 'score lea 1 6.5'
+    feed 'judge cy r1' 'score kai 1 8'
 
 Twenty seconds after the horn, it gives up on cy:
 
@@ -33,20 +33,24 @@ earns nothing. The results go to `results.txt` in the folder, and then to standa
 connected feed.
 
 ## Feeds
-A feed is a TCP connection that sends lines. The first says who it is. **Nothing checks that,** so
-only listen on a network that you trust.
+A feed is a TCP connection that sends lines. The first says who it is, and which heat it's for.
+**Nothing checks who it is,** so only listen on a network that you trust.
 
 | First line | Then | Meaning |
 |-|-|-|
-| `timekeeper` | `wave SURFER N` | This surfer has begun their Nth wave (1 to 999) |
+| `timekeeper HEAT` | `wave SURFER N` | This surfer has begun their Nth wave (1 to 999) |
 | | `horn` | The heat is over |
-| `judge NAME` | `score SURFER N POINTS` | 0 to 10, with up to two decimal places |
+| `judge NAME HEAT` | `score SURFER N POINTS` | 0 to 10, with up to two decimal places |
+
+HEAT is the name given by `--heat`, and is left out if there's none. Any other first line is refused
+with a reason that gives the heat's name, if it has one. That connection ends, and nothing that it
+sent counts.
 
 Each line is answered in order, with `ok`, `ok repeated`, `ok held` (a score that came before its
 wave, and counts if the wave does) or `refused: REASON`. Between replies, a judge may get
 `remind SURFER N`. After a lost connection, connect again and resend what wasn't answered, in its
-first order. Resending is safe within a heat. No line says which heat it's for, so a `horn` that's
-resent to the next heat's collector ends that heat. **Give each heat a port of its own.**
+first order. **Give each heat a name of its own,** and resending is safe. Otherwise a `horn` that's
+resent to the next heat on the same port ends that heat.
 
 Lines on different connections may be taken out of order. A timekeeper with two connections has to
 wait for a line's reply before it sends on the other, or a wave may land on the wrong side of the
@@ -74,6 +78,9 @@ line is passed to these rules, with the right time, and gets their answer back i
   removes a wave, a score or the deadline.
 - A judge's line can only score, and only in that judge's name. Keeping track of whose connection it
   came from is only tested.
+- A first line is only accepted if it gives this heat's name, or none for a heat that has none, and
+  no line from that connection is passed on until then. That a right first line is accepted, and
+  that a wrong one ends the connection, is only tested.
 
 **The ranking,** as it's worked out. That the `place` and `wave` lines show it is only tested.
 - A wave has an average if more than half of the judges have scored it. That takes each judge's
@@ -105,8 +112,8 @@ line is passed to these rules, with the right time, and gets their answer back i
 - A wave, a horn or a score is only accepted if the heat then holds it, and no reply leaves until a
   synced save of that heat has succeeded.
 - A saved heat reads back as it was. A run only starts a new heat if there's no saved file, and ends
-  with every wave and score that it loaded. What a crash or a power cut leaves on the disk is only
-  tested.
+  with every wave and score that it loaded. It never takes up a heat with another name. What a crash
+  or a power cut leaves on the disk is only tested.
 
 ## What's only tested
 Besides what's named above: reading lines, the wording of replies, that the results do come and on

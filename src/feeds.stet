@@ -99,7 +99,7 @@ fn Peer.answer(edit self, lineup: Lineup, respond: fn(Request) -> Answer) -> Tex
   var replies = ""
   loop {
     reply = @answer_next_line(lineup, respond) catch Mistake(mistake) {
-      replies.add(mistake.line())
+      replies.add(mistake.line(lineup))
 
       // A stranger gets no second try, or a web page could post a heat's lines to this port.
       if @role is not none and mistake is not :too_long { continue }
@@ -115,6 +115,13 @@ fn Peer.answer(edit self, lineup: Lineup, respond: fn(Request) -> Answer) -> Tex
 
 // Returns none if no more lines have arrived.
 fn Peer.answer_next_line(edit self, lineup: Lineup, respond: fn(Request) -> Answer) -> Text? {
+  // No request is read from a peer until its greeting has been accepted for this heat.
+  claim if old @role is none { protocol.read_request never called }
+  claim @role == old @role
+    or (last protocol.read_greeting(_, expected) returned role
+      and expected == lineup
+      and @role == role)
+
   has_line = @lines.next_from_buffer(edit @unread, @has_ended) catch _ { fail Mistake.too_long }
   if not has_line { return none }
 

@@ -2,6 +2,7 @@
 import bytes
 import error
 import io
+import system
 import ./heat { Heat, Lineup }
 
 pub type Folder { path: Path, lock: io.Lock }
@@ -34,12 +35,22 @@ pub fn Folder.load(self, lineup: Lineup) -> Heat {
       or io.read failed io.Error { reason: :missing, .. }
   }
 
+  // It's never another heat than the one that was asked for.
+  claim if succeeds { result.lineup == lineup }
+
   if io.exists(@results_file()) {
     fail error.other("this heat's results are already out, in {@results_file().display()}")
   }
 
   saved = io.read(@heat_file()) catch io.Error { reason: :missing, .. } { return Heat.new(lineup) }
   heat = bytes.try_decode<Heat>(saved) else fail error.other("{@heat_file().display()} is damaged")
+  if heat.lineup.heat_name != lineup.heat_name {
+    option = heat.lineup.heat_name.map(name => "--heat {name}") else "no --heat"
+    fail error.other(
+      "{@path.display()} holds a heat that was started with {system.unquoted_line(option)}"
+    )
+  }
+
   if heat.lineup != lineup {
     fail error.other("{@path.display()} holds a heat with other surfers or judges")
   }

@@ -18,7 +18,9 @@ pub data Card { wave: Wave, judge: Text }
 // A smaller change may only be the delay between reading one clock and the other.
 const smallest_date_change = 100ms
 
-pub data Lineup { surfers: Set<Text>, judges: Set<Text> }
+// Which heat this is, and who is in it.
+pub data Lineup { heat_name: Text? = none, surfers: Set<Text>, judges: Set<Text> }
+
 pub data Horn { sounded: Moment, deadline: Moment }
 
 pub type Heat {

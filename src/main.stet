@@ -1,4 +1,4 @@
-// heat-buzzer --folder FOLDER --listen HOST:PORT --surfer NAME... --judge NAME...
+// heat-buzzer --folder FOLDER --listen HOST:PORT --surfer NAME... --judge NAME... [--heat NAME]
 //
 // Collects one heat's waves and scores, publishes its results, and exits.
 import cli
@@ -43,6 +43,7 @@ data Options {
   listen: net.Address,                     // where the timekeeper and the judges connect
   surfers: Names,                          // a surfer in the heat; repeat it for each
   judges: Names,                           // a judge on the panel; repeat it for each
+  heat: Name?,                             // this heat's name, which every feed then has to give
   grace: Grace = 2m,                       // how long to wait for scores after the horn
   remind_every: reminders.Interval = 15s,  // how often to ask for a missing score
 }
@@ -52,6 +53,7 @@ Options is cli.Cli {
   listen as "--listen HOST:PORT"
   surfers as "--surfer NAME"
   judges as "--judge NAME"
+  heat as "--heat NAME"
   grace as "--grace DURATION"
   remind_every as "--remind-every DURATION"
 }
@@ -88,7 +90,16 @@ fn run(options: Options) {
     last Folder.load returned loaded and identical(resumed, loaded) and used.grace == options.grace
   }
 
-  lineup = Lineup { surfers: Set.of<Text>(options.surfers), judges: Set.of<Text>(options.judges) }
+  // The saved heat and the feeds are both held to the name that it was given.
+  claim before Folder.load(_, expected) { expected.heat_name == options.heat }
+  claim before Feeds.new(_, expected) { expected.heat_name == options.heat }
+
+  lineup = Lineup {
+    heat_name: options.heat,
+    surfers: Set.of<Text>(options.surfers),
+    judges: Set.of<Text>(options.judges),
+  }
+
   folder = Folder.open(options.folder.path())
   heat = folder.load(lineup)
   listener = net.listen(options.listen.host, options.listen.port)

@@ -603,6 +603,8 @@ test "a folder is refused if it's in use, holds another heat or is damaged" {
       expect_failure("{place} {lineup} {extra}", "other surfers or judges")
     }
 
+    expect_failure("{place} {lineup} --heat r2", "started with no --heat")
+
     write_file("heat/heat.saved", "nonsense")
     expect_failure("{place} {lineup}", "is damaged")
     expect read_file_bytes("heat/heat.saved") == "nonsense".bytes
@@ -665,6 +667,18 @@ test "whatever fails, nothing that got an ok is lost, and the results go out onc
     printed = first.stdout() + second.stdout()
     expect printed == scripted_results or printed == ""
     if heard.any(text => text.contains("results")) { expect second.stdout() == "" }
+  })
+}
+
+test "a heat's name has the same limits as other names" {
+  scenarios.run(main, autostart: false, () => {
+    name = each("'round 2'", "''", "{longest_name}n")
+    outcome = run_command("{place} {lineup} --heat {name}")
+    expect outcome.exit_code == 2 and outcome.stdout == ""
+    expect outcome.stderr.contains("one word of at most 200 bytes")
+
+    write_file("heat/results.txt", "results complete\nplace 1 kai 0.00\nend\n")
+    expect_failure("{place} {lineup} --heat {longest_name}", "already out")
   })
 }
 

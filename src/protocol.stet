@@ -18,8 +18,18 @@ pub table Mistake | message: Str {
 }
 
 pub fn read_greeting(line: [u8], lineup: Lineup) -> Role {
+  // Nothing follows who it is but this heat's name, which has to if there is one.
+  claim if succeeds {
+    spec who = if result is :timekeeper { 1 } else { 2 }
+    line.utf8() is some(text)
+      and text.words().list().size == who + Int(lineup.heat_name is not none)
+      and if lineup.heat_name is some(name) { text.words().list()[who] == name }
+  }
+
   text = line.utf8() else fail Mistake.greeting
-  match text.words().list() {
+  var words = text.words().list()
+  if lineup.heat_name is some(name) and words.pop() != name { fail Mistake.greeting }
+  match words {
     ["timekeeper"] => :timekeeper
     ["judge", name] if lineup.judges.has(name) => :judge(name)
     else => fail Mistake.greeting
@@ -75,7 +85,15 @@ pub fn answer_line(answer: Answer) -> Text {
 
 pub fn reminder_line(wave: Wave) -> Text { "remind {wave.surfer} {wave.number}\n" }
 
-pub fn Mistake.line(self) -> Text { refusal_line(@message) }
+pub fn Mistake.line(self, lineup: Lineup) -> Text {
+  if self is :greeting and lineup.heat_name is some(name) {
+    return refusal_line(
+      "expected `timekeeper {name}`, or `judge NAME {name}` with one of this heat's judges"
+    )
+  }
+
+  refusal_line(@message)
+}
 
 fn refusal_line(reason: Str) -> Text { "refused: {reason}\n" }
 

@@ -8,6 +8,27 @@ test "a greeting names the timekeeper or a judge of this heat" {
   expect read_greeting(line, lineup) fails Mistake.greeting
 }
 
+test "a greeting ends with this heat's name, and only if it has one" {
+  unnamed = copy new_heat().lineup
+  named = Lineup { ..unnamed, heat_name: "r2" }
+  expect read_greeting("timekeeper r2", named) == :timekeeper
+  expect read_greeting(" judge  bo  r2 ", named) == :judge("bo")
+  for who in ["timekeeper", "judge bo"] {
+    expect read_greeting("{who} r2", unnamed) fails Mistake.greeting
+    for heat in ["", "r", "R2", "r22", "r1 r2", "r2 r2"] {
+      expect read_greeting("{who} {heat}", named) fails Mistake.greeting
+    }
+  }
+
+  expect read_greeting(each("r2", "judge r2", "judge zed r2"), named) fails Mistake.greeting
+}
+
+test "a judge's name isn't taken for the heat's" {
+  lineup = Lineup { ..new_heat().lineup, heat_name: "bo" }
+  expect read_greeting("judge bo", lineup) fails Mistake.greeting
+  expect read_greeting("judge bo bo", lineup) == :judge("bo")
+}
+
 test "the timekeeper reports waves and the horn, and nothing else" {
   expect read_request(:timekeeper, "wave kai 999") == :wave(wave("kai", 999))
   expect read_request(:timekeeper, "horn") == :horn
