@@ -83,6 +83,40 @@ test "at the deadline the results name the missing judge, whatever the date or a
   })
 }
 
+test "waves that were scored but never reported are listed, and change nothing else" {
+  scenarios.run(main, autostart: false, () => {
+    panel = "--judge ann --judge bo --judge cy"
+    process = start_command("{place} --surfer lea --surfer kai {panel} --remind-every 10s")
+    wait(100ms)
+    connect_everyone()
+    expect say("timekeeper", "wave lea 1") == "ok\n"
+    for judge in ["bo", "cy"] { expect say(judge, "score lea 1 6") == "ok\n" }
+    expect say("cy", "score kai 10 9") == "ok held\n"
+    for judge in ["cy", "bo", "ann"] { expect say(judge, "score kai 2 9") == "ok held\n" }
+    expect say("bo", "score lea 2 9") == "ok held\n"
+
+    too_late = "refused: that wave wasn't begun before the horn\n"
+    expect say("timekeeper", "horn\nwave kai 10") == "ok\n" + too_late
+    expect say("ann", "score kai 3 5") == too_late
+    wait(10s)
+    expect judges.map(hear) == ["remind lea 1\n", "", ""]
+
+    results = """
+      results complete
+      place 1 lea 6.00 from 6.00
+      place 2 kai 0.00
+      wave lea 1 6.00
+      uncounted lea 2 scored by bo
+      uncounted kai 2 scored by ann bo cy
+      uncounted kai 10 scored by cy
+      end
+
+      """
+    expect say("ann", "score lea 1 6") == "ok\n" + results
+    expect process.wait_for_exit(5s) == 0 and process.stdout() == results
+  })
+}
+
 test "only a slow judge is reminded, again and again, until the score comes" {
   with_heat("--remind-every 10s", _ => {
     _ = say("timekeeper", "wave kai 1")
