@@ -18,6 +18,7 @@ type Step =
   | score(Mark)
   | scored_wave(Ride, [Tenths; 5])          // so that generated heats often have waves to rank
   | partly_scored_wave(Ride, [Tenths?; 5])  // and waves on either side of a majority
+  | scores_only(Ride, [Tenths?; 5])         // and waves that are never reported
   | same_for_all(Number, Tenths)            // and ties
   | horn
   | pause  // One fits in the grace period, and two don't.
@@ -88,6 +89,16 @@ fn Model.results(self) -> Text {
     text.add("\nwave {ride.surfer.name} {ride.number} {average}")
     if not @missing(ride).is_empty() { text.add(" missing") }
     for judge in @missing(ride) { text.add(" {judge.name}") }
+  }
+
+  for surfer in @surfers {
+    for number in 1..=3 {
+      ride = Ride { surfer, number }
+      scorers = @judges.filter(judge => @first_mark(ride, judge) is not none)
+      if @rides.has(ride) or scorers.is_empty() { continue }
+      text.add("\nuncounted {surfer.name} {number} scored by")
+      for judge in scorers { text.add(" {judge.name}") }
+    }
   }
 
   text + "\nend\n"
@@ -175,10 +186,11 @@ fn play(step: Step, edit model: Model, edit process: HostProcess) {
       play(:partly_scored_wave(ride, [a, b, c, d, e]), edit model, edit process)
     :partly_scored_wave(ride, marks) => {
       play(:wave(ride), edit model, edit process)
-      for index, judge in Judge.all {
-        tenths = marks[index] else continue
-        play(:score(Mark { ride, judge, tenths }), edit model, edit process)
-      }
+      play(:scores_only(ride, marks), edit model, edit process)
+    }
+    :scores_only(ride, marks) => for index, judge in Judge.all {
+      tenths = marks[index] else continue
+      play(:score(Mark { ride, judge, tenths }), edit model, edit process)
     }
     :same_for_all(number, tenths) => for surfer in copy model.surfers {
       play(:scored_wave(Ride { surfer, number }, [tenths; 5]), edit model, edit process)
@@ -198,6 +210,15 @@ fn play(step: Step, edit model: Model, edit process: HostProcess) {
   expect process.stdout() == if model.is_over() { model.results() } else { "" }
 }
 
+// Whether a reader of the results can tell that this score was taken.
+fn shows(results: Str, mark: Mark) -> Bool {
+  ride = "{mark.ride.surfer.name} {mark.ride.number}"
+  results.lines().any(line => {
+    is_named = line.words().has(mark.judge.name)
+    line.starts_with(if is_named { "uncounted {ride} " } else { "wave {ride} " })
+  })
+}
+
 // Plays the steps and then the end of the heat, and returns the results.
 fn play_heat(
   surfers: SurferCount,
@@ -210,6 +231,7 @@ fn play_heat(
     var process = start_collector(model)
     for step in steps + [:horn, :pause, :pause] { play(step, edit model, edit process) }
     expect process.wait_for_exit(10s) == 0
+    for mark in model.marks { expect shows(process.stdout(), mark) }
   })
 
   model.results()
