@@ -1,8 +1,6 @@
 # Notes
 
 ## Open questions
-- **Should the results mention a wave that was scored but never reported?** Here they don't, and
-  say `complete`, even if every judge scored it.
 - **Is a majority the right number of scores for a panel of two?** Here one silent judge then leaves
   every wave unscored, and all of the surfers share first place.
 - **Should a saved heat have a checksum?** Here it doesn't. A file that's cut short is refused, but
@@ -22,12 +20,17 @@
 6. Nobody is ranked below a surfer whose best two waves add up to less.
 7. A slow, silent or broken feed never holds up the other feeds or the results.
 8. A feed that names another heat never changes this one.
+9. Every score that got `ok` or `ok held` shows in the results: its wave counts, or it's listed as
+   uncounted with that judge's name.
 
 ## Other rules
 - Equal totals are split by the best wave, then the next best, and so on, and any scored wave beats
   none. Surfers who are still level share a place.
 - Every score goes into the average, with none dropped as highest or lowest. A half rounds up, and
   totals add the rounded averages.
+- `uncounted` lines are ordered by surfer, as the surfers were given to the heat's first run, and
+  then by number. They name judges in the order that `missing` does. A refused score adds nothing to
+  them. Their waves cause no reminders, never delay the results, and change no other line.
 - A line's time is when the collector reads it. A new score that's read at the deadline or later is
   refused.
 - A wave's reminders come at whole intervals after it was reported. A judge who isn't connected

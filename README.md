@@ -32,6 +32,11 @@ deadline a wave needs scores from more than half of the judges, or it's listed a
 earns nothing. The results go to `results.txt` in the folder, and then to standard output and every
 connected feed.
 
+A wave that was scored, but that the timekeeper didn't report before the horn, doesn't count. So that
+someone can look into it, it gets a line before `end`:
+
+    uncounted kai 2 scored by ann bo
+
 ## Feeds
 A feed is a TCP connection that sends lines. The first says who it is, and which heat it's for.
 **Nothing checks who it is,** so only listen on a network that you trust.
@@ -107,6 +112,9 @@ line is passed to these rules, with the right time, and gets their answer back i
   file first. It never takes up a heat if it finds `results.txt` there.
 - The first line says `complete` exactly when no score is missing. Otherwise it names exactly the
   judges who lack a score for a wave that counts.
+- Every score that was taken is for a wave that counts, or else that wave has an `uncounted` line.
+  The judges chosen for that line are exactly those who scored it. Its wording and its place in the
+  results are only tested.
 
 **Saving**
 - A wave, a horn or a score is only accepted if the heat then holds it, and no reply leaves until a

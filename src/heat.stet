@@ -101,7 +101,7 @@ pub fn Heat.add_score(edit self, card: Card, score: Score, now: Moment) -> Answe
   // No score is taken from the deadline on, and a resent one changes nothing.
   claim if @horn is some(horn) and now >= horn.deadline { identical(self, old self) }
   claim if (old @scores).has(card) { identical(self, old self) }
-  claim result is :refused(_) or @scores.get(card) == score
+  claim result is :refused(_) or (@scores.get(card) == score and @lineup.judges.has(card.judge))
   claim every other: Card {
     other == card or @scores.get(other) == (old @scores).get(other)
   }

@@ -661,8 +661,27 @@ const scripts: [(Str, Str)] = [
   ("cy", "judge cy\nscore lea 1 9\nscore kai 1 9.5\n"),
 ]
 
-const scripted_results =
-  "results complete\nplace 1 kai 7.50 from 7.50\nplace 2 lea 0.00\nwave kai 1 7.50\nend\n"
+// Whether this judge's score for lea beat the horn, or none if they heard nothing after sending it.
+fn was_held(judge: Str, heard: [Text]) -> Bool? {
+  index = scripts.find_where(((who, _)) => who == judge) else panic("each judge has a script")
+  at = scripts[index].1.lines().find("score lea 1 9") else return false
+  replies = heard[index].lines().filter(line => not line.starts_with("remind "))
+  replies.get(at)?.starts_with("ok")
+}
+
+// Expects the scripts' results, in which lea's wave is listed with the scores that were held.
+fn expect_scripted_results(results: Str, heard: [Text]) {
+  // A score that got no reply may or may not have been saved.
+  scorers = judges.filter(judge => was_held(judge, heard) else results.words().has(judge))
+  uncounted = if scorers.is_empty() {
+    ""
+  } else {
+    "uncounted lea 1 scored by {scorers.join(" ")}\n"
+  }
+
+  expect results
+    == "results complete\nplace 1 kai 7.50 from 7.50\nplace 2 lea 0.00\nwave kai 1 7.50\n{uncounted}end\n"
+}
 
 // Has every feed connect and send its whole script at the same time, and returns what each heard.
 fn play_scripts() -> List<Text> {
@@ -674,12 +693,14 @@ fn play_scripts() -> List<Text> {
   })
 }
 
-test "feeds that race each other get the same results in any order" {
+test "feeds that race each other get the same ranking in any order" {
   scenarios.run(main, autostart: false, () => {
     process = start_collector()
     heard = simulate(only: [], play_scripts)
-    expect heard.any(text => text.ends_with(scripted_results))
-    expect process.wait_for_exit(5s) == 0 and process.stdout() == scripted_results
+    expect process.wait_for_exit(5s) == 0
+    expect judges.all(judge => was_held(judge, heard) is not none)
+    expect_scripted_results(process.stdout(), heard)
+    expect heard.any(text => text.ends_with(process.stdout()))
   })
 }
 
@@ -697,9 +718,10 @@ test "whatever fails, nothing that got an ok is lost, and the results go out onc
     }
 
     _ = second.wait_for_exit(10s)
-    expect read_file("heat/results.txt") == scripted_results
+    results = read_file("heat/results.txt") else ""
+    expect_scripted_results(results, heard)
     printed = first.stdout() + second.stdout()
-    expect printed == scripted_results or printed == ""
+    expect printed == results or printed == ""
     if heard.any(text => text.contains("results")) { expect second.stdout() == "" }
   })
 }

@@ -38,13 +38,75 @@ fn wave_line(heat: Heat, wave: Wave) -> Text {
   if missing.is_empty() { line } else { "{line} missing {missing.join(" ")}" }
 }
 
+// Returns the waves that have a score and don't count, by surfer and then by number.
+fn uncounted_waves(heat: Heat) -> List<Wave> {
+  claim every card, _ in heat.scores { heat.waves.has(card.wave) or result.has(card.wave) }
+  claim every wave in result {
+    not heat.waves.has(wave) and any card, _ in heat.scores { card.wave == wave }
+  }
+
+  held =
+    heat.scores.filter_map((card, _) => if heat.waves.has(card.wave) { none } else { card.wave })
+
+  // Only an unchecked saved heat can name a surfer who isn't in the lineup. They go last.
+  surfers = heat.lineup.surfers
+  Set.of(held)
+    .keys()
+    .sorted_by(wave => (surfers.position(wave.surfer) else surfers.size, wave.number))
+}
+
+// Returns the judges who have scored this wave, in the lineup's order.
+fn scorers(heat: Heat, wave: Wave) -> List<Text> {
+  claim every judge: Text {
+    result.has(judge) == (heat.lineup.judges.has(judge) and heat.scores.has(Card { wave, judge }))
+  }
+
+  heat.lineup.judges.keys().filter(judge => heat.scores.has(Card { wave, judge }))
+}
+
+fn uncounted_line(heat: Heat, wave: Wave) -> Text {
+  "uncounted {wave.surfer} {wave.number} scored by {scorers(heat, wave).join(" ")}"
+}
+
 // The last line lets a reader of a feed tell that it has all of the results.
+fn later_lines(heat: Heat) -> List<Text> {
+  claim every wave in uncounted_waves(heat) { result.has(uncounted_line(heat, wave)) }
+
+  ranking.rank(heat).map(standing_line)
+    + heat.waves.map((wave, _) => wave_line(heat, wave))
+    + uncounted_waves(heat).map(wave => uncounted_line(heat, wave))
+    + ["end\n"]
+}
+
+proof fn joining_keeps_a_line(first: [u8], lines: [[u8]], line: [u8]) {
+  require lines.has(line)
+  claim (first + lines.join("\n")).contains(line)
+
+  earlier = lines[..lines.size - 1]
+  spec whole = first + lines.join("\n")
+  if lines[lines.size - 1] == line {
+    prove appears_at(whole, line, whole.size - line.size)
+  } else {
+    joining_keeps_a_line(first, earlier, line)
+    spec part = first + earlier.join("\n")
+    prove whole == part + "\n" + lines[lines.size - 1]
+    prove every at in 0..=part.size {
+      if appears_at(part, line, at) { appears_at(whole, line, at) }
+    }
+  }
+}
+
 pub fn text(heat: Heat) -> Text {
   claim result.starts_with(first_line(heat))
 
-  var lines = List<Text>()
-  for standing in ranking.rank(heat) { lines.push(standing_line(standing)) }
-  for wave, _ in heat.waves { lines.push(wave_line(heat, wave)) }
-  lines.push("end\n")
-  first_line(heat) + lines.join("\n")
+  // No score vanishes without a word.
+  claim every card, _ in heat.scores {
+    heat.waves.has(card.wave) or result.contains(uncounted_line(heat, card.wave))
+  }
+
+  first = first_line(heat)
+  lines = later_lines(heat)
+  text = first + lines.join("\n")
+  prove every line in lines { text.contains(line) } by { joining_keeps_a_line(first, lines, line) }
+  text
 }
