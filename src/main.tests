@@ -645,6 +645,29 @@ test "a folder is refused if it's in use, holds another heat or is damaged" {
   })
 }
 
+// Returns what's saved once ann has given kai's first wave 7, and stops the collector.
+fn save_a_score() -> List<u8> {
+  expect say("timekeeper", "wave kai 1") == "ok\n" and say("ann", "score kai 1 7") == "ok\n"
+  power_loss()
+  read_file_bytes("heat/heat.saved") else panic("the heat was saved")
+}
+
+fn expect_damaged(saved: [u8]) {
+  write_file("heat/heat.saved", saved)
+  expect_failure("{place} {lineup}", "is damaged")
+  expect read_file_bytes("heat/heat.saved") == saved and read_file("heat/results.txt") is none
+}
+
+test "one altered bit doesn't change a score or a surfer" {
+  with_heat(scene: _ => {
+    var saved = save_a_score()
+    seven = saved.find_bytes(u16(700).le_bytes()) else panic("the score is there")
+    kai = saved.find_bytes("kai") else panic("the surfer is there")
+    saved[each(seven + 1, kai)] ^= 1  // That makes 9.56, or jai.
+    expect_damaged(saved)
+  })
+}
+
 test "the feeds and the file get the results even if standard output is closed" {
   with_heat(scene: process => {
     process.close_output()
