@@ -1,9 +1,9 @@
 // The folder in which one heat is kept, so that a later run can carry on with it.
-import bytes
 import error
 import io
 import system
 import ./heat { Heat, Lineup }
+import ./heat_format
 
 pub type Folder { path: Path, lock: io.Lock }
 
@@ -31,7 +31,7 @@ pub fn Folder.load(self, lineup: Lineup) -> Heat {
   claim if succeeds {
     (last io.read(path, _) returned saved
         and path == @heat_file()
-        and bytes.try_decode<Heat>(saved) == result)
+        and heat_format.decode(saved) == result)
       or io.read failed io.Error { reason: :missing, .. }
   }
 
@@ -43,7 +43,7 @@ pub fn Folder.load(self, lineup: Lineup) -> Heat {
   }
 
   saved = io.read(@heat_file()) catch io.Error { reason: :missing, .. } { return Heat.new(lineup) }
-  heat = bytes.try_decode<Heat>(saved) else fail error.other("{@heat_file().display()} is damaged")
+  heat = heat_format.decode(saved) else fail error.other("{@heat_file().display()} is damaged")
   if heat.lineup.heat_name != lineup.heat_name {
     option = heat.lineup.heat_name.map(name => "--heat {name}") else "no --heat"
     fail error.other(
@@ -64,15 +64,12 @@ pub fn Folder.save(self, heat: Heat) {
   claim if succeeds {
     last io.save(path, saved, is_durable) returned _
       and path == @heat_file()
-      and saved == bytes.encode(heat)
+      and saved == heat_format.encode(heat)
       and is_durable
   }
 
-  as_cleanup(() => io.save(@heat_file(), bytes.encode(heat)))
+  as_cleanup(() => io.save(@heat_file(), heat_format.encode(heat)))
 }
-
-// A saved heat reads back as it was.
-claim every heat: Heat { bytes.try_decode<Heat>(bytes.encode(heat)) == heat }
 
 // The file appears whole, and is never replaced. It's also how later runs know that the heat is
 // over.

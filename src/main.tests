@@ -668,6 +668,18 @@ test "one altered bit doesn't change a score or a surfer" {
   })
 }
 
+test "a saved heat that's altered or cut short anywhere is refused, and left as it is" {
+  with_heat(scene: _ => {
+    saved = save_a_score()
+    for at in 0..saved.size {
+      var altered = copy saved
+      altered[at] ^= 1 << (at % 8)
+      expect_damaged(altered)
+      expect_damaged(saved[..at])
+    }
+  })
+}
+
 test "the feeds and the file get the results even if standard output is closed" {
   with_heat(scene: process => {
     process.close_output()
