@@ -3,8 +3,6 @@
 ## Open questions
 - **Is a majority the right number of scores for a panel of two?** Here one silent judge then leaves
   every wave unscored, and all of the surfers share first place.
-- **Should a saved heat have a checksum?** Here it doesn't. A file that's cut short is refused, but
-  a byte that the disk alters can change a score without warning.
 - **How much noise must it bear?** One connection's flood delays others by milliseconds. A flood on
   250 at once delays each line by a second or two, which bends rule 7 and could make a score late.
   A small limit on each feed's connections would stop that.
@@ -22,6 +20,7 @@
 8. A feed that names another heat never changes this one.
 9. Every score that got `ok` or `ok held` shows in the results: its wave counts, or it's listed as
    uncounted with that judge's name.
+10. A damaged heat is never published.
 
 ## Other rules
 - Equal totals are split by the best wave, then the next best, and so on, and any scored wave beats
@@ -43,6 +42,9 @@
 - A later run needs the same surfers and judges, and the same `--heat`, or none if there was none.
   Otherwise it exits with 1 and changes nothing. Its `--grace` applies only if the horn is yet to
   sound.
+- If any one byte of a saved heat is altered, or it's cut short, the run says that it's damaged,
+  exits with 1, and leaves the folder as it is. A heat that was saved before there was a checksum
+  opens unchecked, and has one from then on.
 - `results.txt` is what marks a heat as published. A crash just after it's written can leave the
   feeds and standard output without the results, and a later run won't send them.
 - A name, whether a surfer's, a judge's or the heat's, is one word of at most 200 bytes, and is

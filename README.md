@@ -66,8 +66,9 @@ Everything is saved in the folder before it gets an `ok`. After Ctrl-C, a crash 
 the same command to carry on. Use a new folder for each heat.
 
 The exit code is 0 once the results are out, and 2 for a bad command line. It's 1 for any other
-failure, such as a full disk, or a folder whose results are already out. A signal or a closed
-standard output can give another code even though the results are out, so go by `results.txt`.
+failure, such as a full disk, a damaged `heat.saved`, or a folder whose results are already out. A
+signal or a closed standard output can give another code even though the results are out, so go by
+`results.txt`.
 
 It can have over 500 files open. If `ulimit -Hn` allows fewer, a feed that leaks connections may
 stop it.
@@ -122,6 +123,8 @@ line is passed to these rules, with the right time, and gets their answer back i
 - A saved heat reads back as it was. A run only starts a new heat if there's no saved file, and ends
   with every wave and score that it loaded. It never takes up a heat with another name. What a crash
   or a power cut leaves on the disk is only tested.
+- A saved heat with any one byte altered, or that's cut short, is never taken up. That the run then
+  says so and leaves the folder alone is only tested.
 
 ## What's only tested
 Besides what's named above: reading lines, the wording of replies, that the results do come and on
@@ -134,4 +137,5 @@ surfers and five judges, with a plain model. test/run.py uses real sockets and s
 never stops talking, a blocked standard output, and 999 waves for each of six surfers.
 
 The ranges of scores, wave numbers and options are checked as they're read, and so is a saved heat's
-lineup. The saved file has no checksum, so a score that the disk itself alters may go unnoticed.
+lineup. A heat that an earlier build saved without a checksum still opens, so an altered byte in
+one of those may go unnoticed.

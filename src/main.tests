@@ -6,6 +6,7 @@ import server/scenarios {
   HostProcess, power_loss, read_file, read_file_bytes, set_disk_fault, write_file, close,
   move_clock, run_command, start_command, wait, write_bytes,
 }
+import ./samples
 
 with scenarios
 
@@ -639,6 +640,8 @@ test "a folder is refused if it's in use, holds another heat or is damaged" {
 
     expect_failure("{place} {lineup} --heat r2", "started with no --heat")
 
+    write_file("heat/heat.saved", "")
+    expect_failure("{place} {lineup} --heat r2", "is damaged")
     write_file("heat/heat.saved", "nonsense")
     expect_failure("{place} {lineup}", "is damaged")
     expect read_file_bytes("heat/heat.saved") == "nonsense".bytes
@@ -677,6 +680,33 @@ test "a saved heat that's altered or cut short anywhere is refused, and left as 
       expect_damaged(altered)
       expect_damaged(saved[..at])
     }
+  })
+}
+
+test "a heat that an earlier build saved carries on, and is checked from then on" {
+  scenarios.run(main, autostart: false, () => {
+    command = "{place} --surfer kai --judge ann"
+    write_file("heat/heat.saved", samples.unchecked_heat())
+    expect_failure("{command} --heat r2", "started with no --heat")
+    _ = start_command(command)
+    wait(100ms)
+    expect say("ann", "judge ann\nscore kai 1 7") == "ok\nok repeated\n"
+    power_loss()
+
+    saved = read_file_bytes("heat/heat.saved") else panic("the heat was saved")
+    expect_damaged(saved.replace("kai", "jai"))
+  })
+}
+
+test "a stranger's score in an unchecked heat is listed, and doesn't stop the results" {
+  scenarios.run(main, autostart: false, () => {
+    var saved = samples.unchecked_heat()
+    saved[saved.find_last('k') else panic("the score names kai")] = 'j'
+    write_file("heat/heat.saved", saved)
+    process = start_command("{place} --surfer kai --judge ann --grace 0s")
+    wait(100ms)
+    _ = say("timekeeper", "timekeeper\nhorn")
+    expect process.stdout().ends_with("missing ann\nuncounted jai 1 scored by ann\nend\n")
   })
 }
 
