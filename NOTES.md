@@ -1,8 +1,6 @@
 # Notes
 
 ## Open questions
-- **Is a majority the right number of scores for a panel of two?** Here one silent judge then leaves
-  every wave unscored, and all of the surfers share first place.
 - **How much noise must it bear?** One connection's flood delays others by milliseconds. A flood on
   250 at once delays each line by a second or two, which bends rule 7 and could make a score late.
   A small limit on each feed's connections would stop that.
@@ -25,6 +23,8 @@
 ## Other rules
 - Equal totals are split by the best wave, then the next best, and so on, and any scored wave beats
   none. Surfers who are still level share a place.
+- At the deadline a wave needs scores from at least half of the judges: one of two, two of three or
+  four, and three of five.
 - Every score goes into the average, with none dropped as highest or lowest. A half rounds up, and
   totals add the rounded averages.
 - `uncounted` lines are ordered by surfer, as the surfers were given to the heat's first run, and

@@ -28,7 +28,7 @@ Twenty seconds after the horn, it gives up on cy:
     end
 
 Had every score come, the results would have gone out at once, beginning `results complete`. At the
-deadline a wave needs scores from more than half of the judges, or it's listed as `unscored` and
+deadline a wave needs scores from at least half of the judges, or it's listed as `unscored` and
 earns nothing. The results go to `results.txt` in the folder, and then to standard output and every
 connected feed.
 
@@ -89,8 +89,8 @@ line is passed to these rules, with the right time, and gets their answer back i
   that a wrong one ends the connection, is only tested.
 
 **The ranking,** as it's worked out. That the `place` and `wave` lines show it is only tested.
-- A wave has an average if more than half of the judges have scored it. That takes each judge's
-  score once, and is rounded to the nearest hundredth.
+- A wave has an average if, and only if, at least half of the judges have scored it. That takes each
+  judge's score once, and is rounded to the nearest hundredth.
 - Every surfer is ranked. Their total is the sum of the best two averages among all of their own
   waves that count, and no other wave goes into it.
 - A higher total gets a better place. Equal totals are split by the best wave, then the next best,

@@ -84,6 +84,24 @@ test "at the deadline the results name the missing judge, whatever the date or a
   })
 }
 
+test "at the deadline, scores from half of the panel are enough" {
+  with_heat("--judge di", process => {
+    _ = say("timekeeper", "wave kai 1\nwave lea 1\nhorn")
+    _ = say("ann", "score kai 1 7\nscore lea 1 9")
+    _ = say("bo", "score kai 1 7.25")
+    expect_results_in(process, 59.7s)
+    expect process.stdout() == """
+      results missing bo cy di
+      place 1 kai 7.13 from 7.13
+      place 2 lea 0.00
+      wave kai 1 7.13 missing cy di
+      wave lea 1 unscored missing bo cy di
+      end
+
+      """
+  })
+}
+
 test "waves that were scored but never reported are listed, and change nothing else" {
   scenarios.run(main, autostart: false, () => {
     panel = "--judge ann --judge bo --judge cy"

@@ -17,7 +17,7 @@ type Step =
   | wave(Ride)
   | score(Mark)
   | scored_wave(Ride, [Tenths; 5])          // so that generated heats often have waves to rank
-  | partly_scored_wave(Ride, [Tenths?; 5])  // and waves on either side of a majority
+  | partly_scored_wave(Ride, [Tenths?; 5])  // and waves on either side of half the panel
   | scores_only(Ride, [Tenths?; 5])         // and waves that are never reported
   | same_for_all(Number, Tenths)            // and ties
   | horn
@@ -53,7 +53,7 @@ fn Model.is_over(self) -> Bool {
 // In hundredths.
 fn Model.average(self, ride: Ride) -> Int? {
   tenths = @judges.filter_map(judge => @first_mark(ride, judge))
-  if tenths.size <= @missing(ride).size { return none }
+  if tenths.size < @missing(ride).size { return none }
   (F64(tenths.sum(each => each * 10)) / F64(tenths.size)).round().to_int()
 }
 
@@ -248,18 +248,17 @@ test "the collector agrees with a plain model" (
   _ = play_heat(surfers, judges, first.filter(each => each is not :horn) + then, name)
 }
 
-test "half of an even panel can't break a tie among three, but a majority can" with scenarios {
-  is_majority = each(false, true)
-  third: Tenths? = if is_majority { 10 } else { none }
+test "half of an even panel can break a tie among three, but fewer can't" with scenarios {
+  is_half = each(false, true)
+  second: Tenths? = if is_half { 10 } else { none }
   results = play_heat(4, 4, [
     :same_for_all(1, 60),
     :scored_wave(Ride { surfer: :lea, number: 2 }, [70; 5]),
     :scored_wave(Ride { surfer: :kaia, number: 2 }, [70; 5]),
     :scored_wave(Ride { surfer: :mo, number: 2 }, [70; 5]),
-    :partly_scored_wave(Ride { surfer: :mo, number: 3 }, [10, none, 10, third, none]),
+    :partly_scored_wave(Ride { surfer: :mo, number: 3 }, [10, none, none, second, none]),
   ])
 
   places = results.lines()[1..5].map(line => line.words().list()[1..3].join(" ")).join(", ")
-  expect places
-    == if is_majority { "1 mo, 2 lea, 2 kaia, 4 kai" } else { "1 lea, 1 kaia, 1 mo, 4 kai" }
+  expect places == if is_half { "1 mo, 2 lea, 2 kaia, 4 kai" } else { "1 lea, 1 kaia, 1 mo, 4 kai" }
 }

@@ -9,16 +9,17 @@ test mean {
   [10, 10, 10] => 10
 }
 
-test "a wave needs scores from more than half of the judges" {
-  var heat = new_heat(["ann", "bo", "cy", "di"])
+test "a wave needs scores from at least half of the judges" {
+  (panel_size, needed) = each((1, 1), (2, 1), (3, 2), (4, 2), (5, 3))
+  judges = List.filled_by(panel_size, index => "judge{index}")
+  var heat = new_heat(judges)
   _ = heat.begin_wave(wave("kai", 1), at(0s))
-  for judge in ["ann", "bo"] {
-    _ = heat.add_score(card(judge, "kai", 1), 6, at(0s))
+  for judge in judges[..needed] {
     expect average(heat, wave("kai", 1)) is none
+    _ = heat.add_score(card(judge, "kai", 1), 6, at(0s))
   }
 
-  _ = heat.add_score(card("di", "kai", 1), 9, at(0s))
-  expect average(heat, wave("kai", 1)) == 7
+  expect average(heat, wave("kai", 1)) == 6
 }
 
 // Ranks a heat that has one judge, and returns each surfer's place and total.
