@@ -289,6 +289,23 @@ test "results of over 4 MB reach a feed whose last reply hasn't left yet" {
   })
 }
 
+test "a judge's ninth connection costs that judge their oldest, and no other" {
+  scenarios.run(main, autostart: false, () => {
+    _ = start_command("{place} --surfer kai --judge ann --judge bo")
+    wait(100ms)
+    expect say("bo", "judge bo") == "ok\n"
+    for number in 1..=9 { expect say("ann {number}", "judge ann") == "ok\n" }
+    for number in 1..=9 { expect is_dropped("ann {number}") == (number == 1) }
+
+    expect say("timekeeper", "timekeeper\nwave kai 1") == "ok\nok\n"
+    expect say("ann 2", "score kai 1 7") == "ok\n" and say("bo", "score kai 1 8") == "ok\n"
+    results = "results complete\nplace 1 kai 7.50 from 7.50\nwave kai 1 7.50\nend\n"
+    expect say("timekeeper", "horn") == "ok\n" + results
+    expect hear("bo") == results
+    for number in 2..=9 { expect hear("ann {number}") == results }
+  })
+}
+
 test "a feed that leaks connections loses its own, and locks nobody out" {
   with_heat(scene: _ => {
     greeting = each("", "judge bo\n")
