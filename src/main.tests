@@ -306,6 +306,67 @@ test "a judge's ninth connection costs that judge their oldest, and no other" {
   })
 }
 
+table Feeder | greeting: Str {
+  timekeeper | "timekeeper"
+  ann        | "judge ann"
+  bo         | "judge bo"
+}
+
+type Burst = Int where 1 <= it <= 10
+
+type Traffic =
+  | connects(Feeder, Burst)
+  | connects_silently
+  | greets_late(Feeder)  // on the oldest silent connection
+  | hangs_up(u8)
+
+type Traffics = List<Traffic> where it.size <= 8
+
+// The connections that should be open, oldest first, and whose each is.
+data Census { open: List<(Text, Feeder?)> = [], dropped: List<Text> = [], made: Int = 0 }
+
+fn Census.connect(edit self) {
+  @made += 1
+  @open.push(("connection {@made}", none))
+  expect hear("connection {@made}") == ""
+}
+
+fn Census.greet(edit self, at: Int, feeder: Feeder) {
+  expect say(@open[at].0, feeder.greeting) == "ok\n"
+  own = @open.filter(((_, owner)) => owner == feeder)
+  @open[at].1 = feeder
+  if own.size == 8 {
+    @dropped.push(own[0].0)
+    @open.retain(connection => connection != own[0])
+  }
+}
+
+test "no feed ever has over eight connections, and none loses one to another" (traffic: Traffics) {
+  scenarios.run(main, autostart: false, () => {
+    _ = start_collector()
+    var census = Census {}
+    for step in traffic {
+      match step {
+        :connects(feeder, count) => for _ in 0..count {
+          census.connect()
+          census.greet(census.open.size - 1, feeder)
+        }
+        :connects_silently => census.connect()
+        :greets_late(feeder) => {
+          at = census.open.find_where(((_, owner)) => owner is none) else continue
+          census.greet(at, feeder)
+        }
+        :hangs_up(choice) => if not census.open.is_empty() {
+          close(census.open.remove(Int(choice) % census.open.size).0)
+        }
+      }
+    }
+
+    for name in census.dropped { expect is_dropped(name) }
+    for (name, _) in census.open { expect not is_dropped(name) }
+  })
+}
+
 test "a feed that leaks connections loses its own, and locks nobody out" {
   with_heat(scene: _ => {
     greeting = each("", "judge bo\n")
