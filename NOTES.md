@@ -1,9 +1,7 @@
 # Notes
 
 ## Open questions
-- **How much noise must it bear?** One connection's flood delays others by milliseconds. A flood on
-  250 at once delays each line by a second or two, which bends rule 7 and could make a score late.
-  A small limit on each feed's connections would stop that.
+None.
 
 ## Rules that must always hold
 1. A wave begun before the horn counts, even if its scores come after the horn. One begun later
@@ -51,10 +49,13 @@
   matched exactly. The results don't show the heat's.
 - Blank lines get no reply, and a line with no line ending is refused. A wrong first line, or one of
   over 4,096 bytes anywhere (counting its ending), ends the connection.
-- A feed may have several connections, and each gets its reminders and the results. Beyond 256 in
-  all, whoever has the most loses their oldest, and those yet to send a first line count as one
-  feed. If over 128 ended connections haven't hung up when a new one comes, the oldest are reset,
-  and may miss their last replies.
+- A feed may have eight connections, and each gets its reminders and the results. When a ninth's
+  first line is accepted, whichever of the other eight connected first is dropped, and may miss its
+  last replies. A connection that has sent only blank lines belongs to no feed yet, so a flood of
+  those is only held to the next limit, and can delay other feeds' replies.
+- Beyond 256 connections in all, whoever has the most loses their oldest, and those yet to send a
+  first line count as one feed. If over 128 ended connections haven't hung up when a new one comes,
+  the oldest are reset, and may miss their last replies.
 - A connection is dropped if over 4 MB of replies and reminders are waiting for it, or if it reads
   nothing for a minute while output waits. At the end, feeds get 5 seconds to take the results,
   however long those are.

@@ -57,9 +57,9 @@ wave, and counts if the wave does) or `refused: REASON`. Between replies, a judg
 first order. **Give each heat a name of its own,** and resending is safe. Otherwise a `horn` that's
 resent to the next heat on the same port ends that heat.
 
-Lines on different connections may be taken out of order. A timekeeper with two connections has to
-wait for a line's reply before it sends on the other, or a wave may land on the wrong side of the
-horn.
+The timekeeper and each judge may have eight connections, and a ninth costs them their oldest. Lines
+on different connections may be taken out of order. A timekeeper with two connections has to wait
+for a line's reply before it sends on the other, or a wave may land on the wrong side of the horn.
 
 ## Stopping
 Everything is saved in the folder before it gets an `ok`. After Ctrl-C, a crash or a power cut, run

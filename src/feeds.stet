@@ -10,6 +10,7 @@ import ./protocol { Mistake, Request, Role }
 
 const max_line_bytes = 4096
 const max_peers = 256
+const max_peers_per_feed = 8
 const max_closing = 128
 const time_to_say_goodbye = 5s
 
@@ -74,7 +75,20 @@ fn Feeds.make_room(edit self) {
   var counts = Map<Role?, Int>()
   for _, peer in @peers { counts.increment(peer.role) }
   ids = @peers.keys()
-  dropped = ids.min_by(id => (-counts[@peers[id].role], id)) else panic("there are peers")
+  @drop(ids.min_by(id => (-counts[@peers[id].role], id)) else panic("there are peers"))
+}
+
+// Drops the oldest of a feed's other connections if this one makes too many. Each connection gets a
+// turn in every round, so a flood on many of them would hold up the other feeds.
+fn Feeds.make_room_in_feed(edit self, role: Role, newcomer: Int) {
+  others = @peers.filter_map((id, peer) => {
+    if id != newcomer and peer.role == role and not peer.has_ended { id } else { none }
+  })
+
+  if others.size >= max_peers_per_feed { @drop(others[0]) }
+}
+
+fn Feeds.drop(edit self, dropped: Int) {
   @connections.abort(dropped)
   @peers.retain((id, _) => id != dropped)
 }
@@ -83,13 +97,17 @@ fn Feeds.make_room(edit self) {
 // before the next `wait` or `finish`. Older connections go first, so that the horn can't overtake a
 // wave when the timekeeper reconnects between them.
 pub fn Feeds.answer(edit self, respond: fn(Request) -> Answer) {
-  for id, edit peer in @peers {
+  for id in @peers.keys() {
+    edit peer = @peers.get(id) else continue  // It has been dropped in this round.
+    was_stranger = peer.role is none
     replies = peer.answer(@lineup, respond)
     if not replies.is_empty() { send(edit @connections, id, replies) }
     if peer.has_ended {
       @connections.close(id)
       @closing.push(id)
     }
+
+    if was_stranger and peer.role is some(role) { @make_room_in_feed(role, id) }
   }
 
   @peers.retain((_, peer) => not peer.has_ended)

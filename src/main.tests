@@ -367,6 +367,51 @@ test "no feed ever has over eight connections, and none loses one to another" (t
   })
 }
 
+test "of many connections that come at once, each feed keeps its newest eight" {
+  with_heat(scene: _ => {
+    for index in 0..20 {
+      for who in ["timekeeper", "bo"] { expect hear("{who} {index}") == "" }
+    }
+
+    // All of these lines arrive while a score is being saved, so the collector reads them together.
+    set_disk_fault(:slow(2s))
+    expect say("ann", "score kai 1 7") == ""
+    _ = write_bytes("timekeeper", "wave kai 1\n", 0s)
+    _ = tasks.map_index(20, index => {
+      _ = say("timekeeper {index}", "timekeeper")
+      say("bo {index}", "judge bo")
+    })
+
+    set_disk_fault(:ok)
+    wait(5s)
+    for who in ["timekeeper", "bo"] {
+      expect is_dropped(who)
+      for index in 0..20 { expect is_dropped("{who} {index}") == (index < 12) }
+    }
+
+    // The wave was taken before its connection was dropped.
+    expect say("cy", "score kai 1 7") == "ok\n"
+  })
+}
+
+test "a connection whose first line comes late isn't dropped for being its feed's oldest" {
+  with_heat(scene: _ => {
+    close("ann")
+    expect hear("late") == ""
+    for number in 1..=8 { expect say("ann {number}", "judge ann") == "ok\n" }
+    expect say("late", "judge ann\nscore kai 1 7") == "ok\nok held\n" and not is_dropped("late")
+    for number in 1..=8 { expect is_dropped("ann {number}") == (number == 1) }
+  })
+}
+
+test "a first line that's refused costs no feed a connection" {
+  with_heat(scene: _ => {
+    for number in 2..=8 { expect say("ann {number}", "judge ann") == "ok\n" }
+    expect say("stray", "judge ann r1").starts_with("refused: ")
+    expect not is_dropped("ann")
+  })
+}
+
 test "a feed that leaks connections loses its own, and locks nobody out" {
   with_heat(scene: _ => {
     greeting = each("", "judge bo\n")
@@ -378,8 +423,11 @@ test "a feed that leaks connections loses its own, and locks nobody out" {
 }
 
 test "the 257th connection costs whoever has the most their oldest, and no other" {
-  with_heat(scene: _ => {
-    for index in 0..256 - 4 { _ = say("leak {index}", "judge cy") }
+  // With the first four, these judges' seven connections each and cy's seven more make 256.
+  panel = List.filled_by(35, index => "--judge extra{index}").join(" ")
+  with_heat(panel, _ => {
+    for index in 0..35 * 7 { _ = say("leak {index}", "judge extra{index % 35}") }
+    for index in 35 * 7..256 - 4 { _ = say("leak {index}", "judge cy") }
     expect not is_dropped("cy")
     expect say("ann 2", "judge ann") == "ok\n"
     expect is_dropped("cy")
