@@ -134,7 +134,8 @@ published twice across restarts.
 The tests play the feeds against the whole program on a simulated clock, with reconnections, races,
 crashes and disk faults. They compare the replies and results of generated heats, of up to four
 surfers and five judges, with a plain model. test/run.py uses real sockets and signals, a feed that
-never stops talking, a blocked standard output, and 999 waves for each of six surfers.
+never stops talking, a judge on 250 connections, a blocked standard output, and 999 waves for each of
+six surfers, whether reported or not.
 
 The ranges of scores, wave numbers and options are checked as they're read, and so is a saved heat's
 lineup. A heat that an earlier build saved without a checksum still opens, so an altered byte in

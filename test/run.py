@@ -117,6 +117,44 @@ def test_the_most_waves():
         assert len(lines) == 2 + len(surfers) + len(waves)
 
 
+def test_the_most_uncounted_waves():
+    """Seven judges score every wave that six surfers may have, last first, and none is reported."""
+    name = "r" * 200
+    surfers = [f"surfer{index}" for index in reversed(range(6))]
+    judges = [f"judge{index}" for index in range(7)]
+    waves = [f"{surfer} {number}" for surfer in surfers for number in range(1, 1000)]
+    heat = ("held", surfers, judges, f"--heat={name}")
+    with collector(*heat) as (process, port):
+        for judge in reversed(judges):
+            feed = Feed(port, f"judge {judge} {name}")
+            feed.send("".join(f"score {wave} 9\n" for wave in reversed(waves)))
+            assert all(feed.hear() == "ok held" for _ in waves)
+
+    with collector(*heat) as (process, port):
+        timekeeper = Feed(port, f"timekeeper {name}")
+        assert timekeeper.say("horn") == "ok"
+        announced = timekeeper.input.read()
+        assert results_of(process, "held") == announced
+        assert announced.splitlines() == [
+            "results complete",
+            *(f"place 1 {surfer} 0.00" for surfer in surfers),
+            *(f"uncounted {wave} scored by {' '.join(judges)}" for wave in waves),
+            "end",
+        ]
+
+
+def test_a_judge_on_250_connections():
+    with collector("crowded", ["kai"], ["ann", "bo"]) as (process, port):
+        ann = Feed(port, "judge ann")
+        crowd = [Feed(port, "judge bo") for _ in range(250)]
+        for feed in crowd[:-8]:
+            with suppress(ConnectionResetError):
+                assert feed.input.read() == ""
+
+        for feed in [ann, *crowd[-8:]]:
+            assert feed.say("score kai 1 7").startswith("ok ")
+
+
 def test_a_feed_that_never_stops_talking():
     with collector("noisy", ["kai"], ["ann", "bo"], "--grace=1s") as (process, port):
         def babble(feed):
@@ -160,4 +198,6 @@ def test_standard_output_that_nobody_reads():
 test_stopping_and_the_deadline()
 test_standard_output_that_nobody_reads()
 test_a_feed_that_never_stops_talking()
+test_a_judge_on_250_connections()
 test_the_most_waves()
+test_the_most_uncounted_waves()
