@@ -68,7 +68,7 @@ fn uncounted_line(heat: Heat, wave: Wave) -> Text {
   "uncounted {wave.surfer} {wave.number} scored by {scorers(heat, wave).join(" ")}"
 }
 
-// The last line lets a reader of a feed tell that it has all of the results.
+// Returns the lines after the first. The last lets a reader of a feed tell that it has them all.
 fn later_lines(heat: Heat) -> List<Text> {
   claim every wave in uncounted_waves(heat) { result.has(uncounted_line(heat, wave)) }
 
@@ -82,17 +82,12 @@ proof fn joining_keeps_a_line(first: [u8], lines: [[u8]], line: [u8]) {
   require lines.has(line)
   claim (first + lines.join("\n")).contains(line)
 
-  earlier = lines[..lines.size - 1]
+  // The line is either at the very end, or among the earlier ones.
   spec whole = first + lines.join("\n")
   if lines[lines.size - 1] == line {
     prove appears_at(whole, line, whole.size - line.size)
   } else {
-    joining_keeps_a_line(first, earlier, line)
-    spec part = first + earlier.join("\n")
-    prove whole == part + "\n" + lines[lines.size - 1]
-    prove every at in 0..=part.size {
-      if appears_at(part, line, at) { appears_at(whole, line, at) }
-    }
+    joining_keeps_a_line(first, lines[..lines.size - 1], line)
   }
 }
 
