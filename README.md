@@ -32,8 +32,8 @@ deadline a wave needs scores from at least half of the judges, or it's listed as
 earns nothing. The results go to `results.txt` in the folder, and then to standard output and every
 connected feed.
 
-A wave that was scored, but that the timekeeper didn't report before the horn, doesn't count. So that
-someone can look into it, it gets a line before `end`:
+A wave that was scored, but that the timekeeper didn't report before the horn, doesn't count. It
+gets a line before `end`, so that someone can look into it:
 
     uncounted kai 2 scored by ann bo
 
@@ -47,9 +47,9 @@ A feed is a TCP connection that sends lines. The first says who it is, and which
 | | `horn` | The heat is over |
 | `judge NAME HEAT` | `score SURFER N POINTS` | 0 to 10, with up to two decimal places |
 
-HEAT is the name given by `--heat`, and is left out if there's none. Any other first line is refused
-with a reason that gives the heat's name, if it has one. That connection ends, and nothing that it
-sent counts.
+HEAT is the name given by `--heat`, and is left out if there's none. A first line that gets it wrong
+is refused, with a reason that gives the heat's name if it has one. That connection ends, and
+nothing that it sent counts.
 
 Each line is answered in order, with `ok`, `ok repeated`, `ok held` (a score that came before its
 wave, and counts if the wave does) or `refused: REASON`. Between replies, a judge may get
@@ -84,9 +84,9 @@ line is passed to these rules, with the right time, and gets their answer back i
   removes a wave, a score or the deadline.
 - A judge's line can only score, and only in that judge's name. Keeping track of whose connection it
   came from is only tested.
-- A first line is only accepted if it gives this heat's name, or none for a heat that has none, and
-  no line from that connection is passed on until then. That a right first line is accepted, and
-  that a wrong one ends the connection, is only tested.
+- A first line is only accepted if it gives this heat's name, or none for a heat that has none. No
+  line is read as a wave, a horn or a score until then. Keeping track of that for each connection,
+  accepting a right first line, and ending the connection after a wrong one are only tested.
 
 **The ranking,** as it's worked out. That the `place` and `wave` lines show it is only tested.
 - A wave has an average if, and only if, at least half of the judges have scored it. That takes each
@@ -114,8 +114,8 @@ line is passed to these rules, with the right time, and gets their answer back i
 - The first line says `complete` exactly when no score is missing. Otherwise it names exactly the
   judges who lack a score for a wave that counts.
 - Every score that was taken is for a wave that counts, or else that wave has an `uncounted` line.
-  The judges chosen for that line are exactly those who scored it. Its wording and its place in the
-  results are only tested.
+  The judges who scored it are found exactly. That the line names that wave and those judges, and
+  the order of the lines, are only tested.
 
 **Saving**
 - A wave, a horn or a score is only accepted if the heat then holds it, and no reply leaves until a
@@ -123,8 +123,8 @@ line is passed to these rules, with the right time, and gets their answer back i
 - A saved heat reads back as it was. A run only starts a new heat if there's no saved file, and ends
   with every wave and score that it loaded. It never takes up a heat with another name. What a crash
   or a power cut leaves on the disk is only tested.
-- A saved heat with any one byte altered, or that's cut short, is never taken up. That the run then
-  says so and leaves the folder alone is only tested.
+- A heat that this build saved is never taken up if any one byte is altered, or if it's cut short.
+  That the run then says so and leaves the folder alone is only tested.
 
 ## What's only tested
 Besides what's named above: reading lines, the wording of replies, that the results do come and on
@@ -134,8 +134,8 @@ published twice across restarts.
 The tests play the feeds against the whole program on a simulated clock, with reconnections, races,
 crashes and disk faults. They compare the replies and results of generated heats, of up to four
 surfers and five judges, with a plain model. test/run.py uses real sockets and signals, a feed that
-never stops talking, a judge on 250 connections, a blocked standard output, and 999 waves for each of
-six surfers, whether reported or not.
+never stops talking, a judge on 250 connections, a blocked standard output, and 999 waves for each
+of six surfers, whether reported or not.
 
 The ranges of scores, wave numbers and options are checked as they're read, and so is a saved heat's
 lineup. A heat that an earlier build saved without a checksum still opens, so an altered byte in
