@@ -5,9 +5,11 @@ None.
 
 ## Rules that must always hold
 1. A wave begun before the horn counts, even if its scores come after the horn. One begun later
-   never does. "Before" means earlier on the timekeeper's feed.
+   never does. "Before" means earlier on the timekeeper's feed. The one exception is a wave that
+   the timekeeper has withdrawn, and not restored before the horn.
 2. A judge's score for a wave counts once, however often it's sent. A resend never corrects it.
-3. A score or a wave that was answered with `ok` is never lost or changed, even by a power cut.
+3. Nothing that was answered with `ok` is ever lost, even by a power cut. Only a correction changes
+   a score, and only a withdrawal or a restoring changes a wave.
 4. The results go out once: as soon as the horn has sounded and every counting wave is fully
    scored, or else at the grace deadline. Nothing moves that deadline.
 5. The results name every judge whose score is missing, and no other.
@@ -17,17 +19,34 @@ None.
 9. Every score that got `ok` or `ok held` shows in the results: its wave counts, or it's listed as
    uncounted with that judge's name.
 10. A damaged heat is never published.
+11. Resending accepted lines, in any order and across restarts, never undoes or repeats a change.
+12. Only a judge can change their own score, and the results show every accepted correction.
+13. With `--drop-high-low` and four or more scores, no one judge can pull a wave's average outside
+    the range of the others' scores.
 
 ## Other rules
 - Equal totals are split by the best wave, then the next best, and so on, and any scored wave beats
   none. Surfers who are still level share a place.
 - At the deadline a wave needs scores from at least half of the judges: one of two, two of three or
   four, and three of five.
-- Every score goes into the average, with none dropped as highest or lowest. A half rounds up, and
-  totals add the rounded averages.
+- Every score goes into the average, as last corrected, unless `--drop-high-low` leaves out one
+  highest and one lowest of four or more. Those still count toward half of the panel. A half rounds
+  up, and totals add the rounded averages.
+- A correction needs the judge's score to be in, and is refused whenever a first score for that wave
+  would be. One that gives the score already standing is taken, and listed, like any other.
+- A `score` line is compared with the judge's first, whatever has happened since. If it's the same,
+  it gets `ok repeated`. Otherwise it's refused, with the score now standing.
+- A withdrawn wave is treated as never reported, but reporting it again gets `ok repeated`. Once
+  restored, it counts as if first reported then, both for its reminders and among the `wave` lines.
+- A change's K is looked at before anything else about it. So a repeat always gets `ok repeated`,
+  and a wrong K is always told the next number, if one is left. A refused line uses no number.
+- Once the results are due, no correction or withdrawal is taken, even one that arrived together
+  with the line that made them due.
 - `uncounted` lines are ordered by surfer, as the surfers were given to the heat's first run, and
   then by number. They name judges in the order that `missing` does. A refused score adds nothing to
   them. Their waves cause no reminders, never delay the results, and change no other line.
+  `withdrawn` lines follow in the same order, and then `corrected` lines, which go on by judge and
+  by K.
 - A line's time is when the collector reads it. A new score that's read at the deadline or later is
   refused.
 - A wave's reminders come at whole intervals after it was reported. A judge who isn't connected
@@ -37,9 +56,9 @@ None.
   by the date, so time spent stopped uses up the grace period. If the date has gone back between
   them, the wait is at most one more grace period.
 - A restart after the deadline publishes at once, before any feed can connect.
-- A later run needs the same surfers and judges, and the same `--heat`, or none if there was none.
-  Otherwise it exits with 1 and changes nothing. Its `--grace` applies only if the horn is yet to
-  sound.
+- A later run needs the same surfers and judges, the same `--heat`, or none if there was none, and
+  the same choice of `--drop-high-low`, which heats from earlier builds lack. Otherwise it exits
+  with 1 and changes nothing. Its `--grace` applies only if the horn is yet to sound.
 - If any one byte of a saved heat is altered, or it's cut short, the run says that it's damaged,
   exits with 1, and leaves the folder as it is. A heat that was saved before there was a checksum
   opens unchecked, and has one from then on.
