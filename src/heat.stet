@@ -110,19 +110,23 @@ pub fn Heat.add_score(edit self, card: Card, score: Score, now: Moment) -> Answe
   claim result is :recorded | :held or identical(self, old self)
 
   if not @lineup.judges.has(card.judge) { return :refused(:unknown_judge) }
-  has_begun = @waves.has(card.wave)
-  if not has_begun {
-    if not @lineup.surfers.has(card.wave.surfer) { return :refused(:unknown_surfer) }
-    if @horn is not none { return :refused(:not_before_horn) }
-  }
-
   if @scores.get(card) is some(first) {
     return if first == score { :repeated } else { :refused(:already_scored(first)) }
   }
 
-  if @is_past_deadline(now) { return :refused(:past_deadline) }
+  if @refusal_to_score(card.wave, now) is some(refusal) { return :refused(refusal) }
   @scores[card] = score
-  if has_begun { :recorded } else { :held }
+  if @waves.has(card.wave) { :recorded } else { :held }
+}
+
+// Returns why this wave can't be scored now, or none if it can.
+fn Heat.refusal_to_score(self, wave: Wave, now: Moment) -> Refusal? {
+  if not @waves.has(wave) {
+    if not @lineup.surfers.has(wave.surfer) { return :unknown_surfer }
+    if @horn is not none { return :not_before_horn }
+  }
+
+  if @is_past_deadline(now) { :past_deadline } else { none }
 }
 
 // Notes what the machine's date is at this time. Returns whether it has been set since the last

@@ -38,6 +38,15 @@ test "what's resent changes nothing, and the first score stands" {
   expect heat == before
 }
 
+test "a held score that's resent after the horn is a repeat" {
+  var heat = new_heat()
+  expect heat.add_score(card("bo", "kai", 1), 6, at(1s)) == :held
+  _ = heat.sound_horn(at(2s), 1m)
+  expect heat.add_score(card("bo", "kai", 1), 6, at(each(3s, 1h))) == :repeated
+  expect heat.add_score(card("bo", "kai", 1), 7, at(3s)) == :refused(:already_scored(6))
+  expect heat.add_score(card("cy", "kai", 1), 6, at(3s)) == :refused(:not_before_horn)
+}
+
 test "only the lineup takes part" {
   var heat = new_heat()
   expect heat.begin_wave(wave("zed", 1), at(1s)) == :refused(:unknown_surfer)

@@ -104,7 +104,11 @@ fn Model.results(self) -> Text {
   text + "\nend\n"
 }
 
-// These three take a line, and return how its reply has to begin.
+fn Model.may_score(self, ride: Ride) -> Bool {
+  @rides.has(ride) or (@pauses_since_horn is none and @surfers.has(ride.surfer))
+}
+
+// These take a line, and return how its reply has to begin.
 fn Model.begin(edit self, ride: Ride) -> Str {
   if @rides.has(ride) { return "ok repeated\n" }
   if @pauses_since_horn is not none or not @surfers.has(ride.surfer) { return "refused: " }
@@ -119,12 +123,11 @@ fn Model.sound_horn(edit self) -> Str {
 }
 
 fn Model.score(edit self, mark: Mark) -> Str {
-  may_yet_begin = @pauses_since_horn is none and @surfers.has(mark.ride.surfer)
-  if not (@rides.has(mark.ride) or may_yet_begin) { return "refused: " }
   if @first_mark(mark.ride, mark.judge) is some(first) {
     return if first == mark.tenths { "ok repeated\n" } else { "refused: " }
   }
 
+  if not @may_score(mark.ride) { return "refused: " }
   @marks.push(mark)
   if @rides.has(mark.ride) { "ok\n" } else { "ok held\n" }
 }
