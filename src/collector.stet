@@ -27,6 +27,7 @@ fn apply(edit heat: Heat, request: Request, now: Moment, grace: Duration) -> Ans
     :wave(wave) => heat.waves.has(wave)
     :horn => heat.horn is not none
     :score(card, score) => heat.scores.get(card) == score
+    :correct(card, score, number) => heat.corrections_of(card).get(number - 1) == score
   }
 
   claim heat.keeps_all_of(old heat)
@@ -37,6 +38,7 @@ fn apply(edit heat: Heat, request: Request, now: Moment, grace: Duration) -> Ans
       == ((old heat).waves.has(wave)
         or (heat.horn is none and heat.lineup.surfers.has(wave.surfer)))
     :horn => heat.horn is not none
+    :correct(_, _, _) => true
     :score(card, score) => if (old heat).awaits(card) {
       heat.scores.get(card)
         == if heat.horn is some(horn) and now >= horn.deadline { none } else { score }
@@ -51,6 +53,7 @@ fn apply(edit heat: Heat, request: Request, now: Moment, grace: Duration) -> Ans
     :wave(wave) => heat.begin_wave(wave, now)
     :horn => heat.sound_horn(now, grace)
     :score(card, score) => heat.add_score(card, score, now)
+    :correct(card, score, number) => heat.correct_score(card, score, number, now)
   }
 }
 

@@ -9,6 +9,9 @@ pub type Score = Points where 0 <= it <= 10
 // The limit bounds what a runaway feed can make the collector keep.
 pub type WaveNumber = Int where 1 <= it <= 999
 
+// A feed numbers its changes to each wave, so that a resent one can be told from a new one.
+pub type ChangeNumber = Int where 1 <= it <= 10
+
 // Each surfer's waves are numbered separately, so a judge can name one without the timekeeper.
 pub data Wave { surfer: Text, number: WaveNumber }
 
@@ -27,8 +30,11 @@ pub type Heat {
   pub readonly lineup: Lineup,
   // The waves that count, and when each began.
   pub readonly waves: Map<Wave, Moment> = Map(),
-  // The feeds race each other, so a score may be here before its wave is, or without it.
+  // Each card's first score. The feeds race each other, so it may be here before its wave is, or
+  // without it. `standing_score` gives the one that goes into the average.
   pub readonly scores: Map<Card, Score> = Map(),
+  // The scores that have replaced a card's first, in order.
+  pub readonly corrections: Map<Card, List<Score>> = Map(),
   pub readonly horn: Horn? = none,
   // How far the machine's date is ahead of the clock that the times above were read from.
   pub readonly date_offset: Duration = 0s,
@@ -41,6 +47,11 @@ pub type Heat {
   claim every method {
     every card, score in old @scores { @scores.get(card) == score }
   }
+  claim every method {
+    every card: Card {
+      @corrections_of(card).starts_with((old self).corrections_of(card))
+    }
+  }
   // After the horn, no wave is added and the deadline doesn't move.
   claim every method {
     if old @horn is not none { identical(@waves, old @waves) and @horn == old @horn }
@@ -50,7 +61,7 @@ pub Heat is Bytes { is_saved = true }
 
 pub type Answer =
   | recorded
-  | held      // a score that's kept until the timekeeper reports its wave
+  | held      // a score or a correction for a wave that doesn't count just now
   | repeated  // known already, so nothing changed
   | refused(Refusal)
 
@@ -59,7 +70,10 @@ pub type Refusal =
   | unknown_judge
   | not_before_horn
   | past_deadline
-  | already_scored(Score)
+  | results_due
+  | already_scored(standing: Score)
+  | not_scored
+  | wrong_number(next: ChangeNumber?)
 
 pub fn Heat.new(lineup: Lineup) -> Heat { Heat { lineup } }
 
@@ -111,12 +125,70 @@ pub fn Heat.add_score(edit self, card: Card, score: Score, now: Moment) -> Answe
 
   if not @lineup.judges.has(card.judge) { return :refused(:unknown_judge) }
   if @scores.get(card) is some(first) {
-    return if first == score { :repeated } else { :refused(:already_scored(first)) }
+    if first == score { return :repeated }
+    return :refused(:already_scored(@corrections_of(card).last() else first))
   }
 
   if @refusal_to_score(card.wave, now) is some(refusal) { return :refused(refusal) }
   @scores[card] = score
   if @waves.has(card.wave) { :recorded } else { :held }
+}
+
+pub fn Heat.correct_score(
+  edit self,
+  card: Card,
+  score: Score,
+  number: ChangeNumber,
+  now: Moment,
+) -> Answer {
+  spec earlier = (old self).corrections_of(card)
+
+  // It's taken exactly when it has the next number, the judge's score is in, a first score for the
+  // wave would be taken, and the results aren't yet due.
+  claim (result is :recorded | :held)
+    == (number == earlier.size + 1
+      and @scores.has(card)
+      and (@waves.has(card.wave) or (@horn is none and @lineup.surfers.has(card.wave.surfer)))
+      and not (old self).are_results_due(now))
+  claim (result is :repeated) == (earlier.get(number - 1) == score)
+
+  // It then stands in place of that one score, and nothing else changes.
+  claim if result is :recorded | :held {
+    @corrections_of(card) == earlier + [score] and @standing_score(card) == score
+  }
+
+  claim every other: Card {
+    other == card or @corrections_of(other) == (old self).corrections_of(other)
+  }
+
+  claim identical(self, Heat { ..old self, corrections: @corrections })
+  claim result is :recorded | :held or identical(self, old self)
+
+  if answer_unless_next(@corrections_of(card), score, number) is some(answer) { return answer }
+  if @refusal_to_score(card.wave, now) is some(refusal) { return :refused(refusal) }
+  if not @scores.has(card) { return :refused(:not_scored) }
+
+  // The collector may have read this line together with the one that made the results due.
+  if @are_results_due(now) { return :refused(:results_due) }
+  @corrections.get_or_insert(card, []).push(score)
+  if @waves.has(card.wave) { :recorded } else { :held }
+}
+
+// Answers a change by its number alone, or returns none if it comes next after those accepted.
+fn answer_unless_next<T: Equal + Copy>(accepted: [T], change: T, number: ChangeNumber) -> Answer? {
+  if number == accepted.size + 1 { return none }
+  if accepted.get(number - 1) == change { return :repeated }
+  :refused(:wrong_number(ChangeNumber.of(accepted.size + 1)))
+}
+
+pub fn Heat.corrections_of(self, card: Card) -> [Score] {
+  if @corrections.get(card) is some(scores) { scores } else { [] }
+}
+
+// Returns the judge's score as last corrected, or none if they haven't given one.
+pub fn Heat.standing_score(self, card: Card) -> Score? {
+  first = try @scores.get(card)
+  @corrections_of(card).last() else first
 }
 
 // Returns why this wave can't be scored now, or none if it can.
@@ -187,5 +259,8 @@ pub spec fn Heat.allows_grace(self, grace: Duration) -> Bool {
 pub spec fn Heat.keeps_all_of(self, earlier: Heat) -> Bool {
   (earlier.horn is none or @horn == earlier.horn)
     and (every wave, _ in earlier.waves { @waves.has(wave) })
-    and every card, score in earlier.scores { @scores.get(card) == score }
+    and (every card, score in earlier.scores { @scores.get(card) == score })
+    and every card: Card {
+      @corrections_of(card).starts_with(earlier.corrections_of(card))
+    }
 }

@@ -64,3 +64,53 @@ test "the results are due at the last score, or at the deadline, which is too la
   expect heat.add_score(card("ann", "kai", 1), 5, at(70s - 1us)) == :recorded
   expect heat.are_results_due(at(70s - 1us))
 }
+
+// Returns a heat in which ann has given kai's first wave 1, and bo has yet to score it.
+fn scored_by_ann() -> Heat {
+  var heat = new_heat(["ann", "bo"])
+  _ = heat.begin_wave(wave("kai", 1), at(0s))
+  _ = heat.add_score(card("ann", "kai", 1), 1, at(0s))
+  heat
+}
+
+test "a judge has ten corrections for a wave, and each can be resent for good" {
+  var heat = scored_by_ann()
+  anns = card("ann", "kai", 1)
+  for number in 1..=10 {
+    for early in number + 1..=10 {
+      expect heat.correct_score(anns, 5, early, at(1s)) == :refused(:wrong_number(number))
+    }
+
+    expect heat.correct_score(anns, Points.units(number), number, at(1s)) == :recorded
+  }
+
+  _ = heat.sound_horn(at(2s), 1m)
+  before = copy heat
+  now = at(each(3s, 1h))
+  for number in 1..=10 {
+    expect heat.correct_score(anns, Points.units(number), number, now) == :repeated
+    expect heat.correct_score(anns, 5, number, now) == :refused(:wrong_number(none))
+  }
+
+  expect heat == before and heat.standing_score(anns) == 0.1
+}
+
+test "each judge has their own score and their own count" {
+  var heat = scored_by_ann()
+  expect heat.correct_score(card("ann", "kai", 1), 2, 1, at(1s)) == :recorded
+  expect heat.correct_score(card("bo", "kai", 1), 2, 1, at(1s)) == :refused(:not_scored)
+  _ = heat.add_score(card("bo", "kai", 1), 3, at(1s))
+  expect heat.correct_score(card("bo", "kai", 1), 4, 1, at(1s)) == :recorded
+  expect heat.standing_score(card("ann", "kai", 1)) == 2
+}
+
+test "a correction is held or refused just as a first score would be" {
+  var heat = scored_by_ann()
+  _ = heat.add_score(card("ann", "lea", 1), 1, at(0s))
+  expect heat.correct_score(card("ann", "lea", 1), 2, 1, at(0s)) == :held
+  expect heat.correct_score(card("ann", "zed", 1), 2, 1, at(0s)) == :refused(:unknown_surfer)
+  _ = heat.sound_horn(at(0s), 1m)
+  expect heat.correct_score(card("ann", "lea", 1), 3, 2, at(0s)) == :refused(:not_before_horn)
+  expect heat.correct_score(card("ann", "kai", 1), 2, 1, at(1m)) == :refused(:past_deadline)
+  expect heat.correct_score(card("ann", "kai", 1), 2, 1, at(1m - 1us)) == :recorded
+}

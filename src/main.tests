@@ -136,6 +136,66 @@ test "waves that were scored but never reported are listed, and change nothing e
   })
 }
 
+fn already_gave(score: Str) -> Text {
+  "refused: you already gave that wave {score}, which only `correct` can change\n"
+}
+
+fn next_is(number: Int) -> Text {
+  "refused: your next change to that wave is number {number}\n"
+}
+
+test "a judge corrects a slip, and resending after a crash neither undoes nor repeats it" {
+  with_heat(scene: first => {
+    expect say("timekeeper", "wave kai 1\nwave lea 1") == "ok\nok\n"
+    for judge in ["ann", "bo"] { expect say(judge, "score kai 1 7.5") == "ok\n" }
+    for judge in judges { expect say(judge, "score lea 1 6.5") == "ok\n" }
+    expect say("cy", "correct kai 1 7.5 1") == "refused: you haven't scored that wave\n"
+    expect say("cy", "score kai 1 0.75") == "ok\n"
+    expect say("cy", "score kai 1 7.5") == already_gave("0.75")
+    expect say("cy", "correct kai 1 7.5 2") == next_is(1)
+    expect say("cy", "correct kai 1 7 1") == "ok\n"
+    expect say("cy", "correct kai 1 7.5 2") == "ok\n"
+
+    first.signal(:kill)
+    process = restart()
+    expect say("cy", "correct kai 1 7.00 1") == "ok repeated\n"
+    expect say("cy", "score kai 1 0.75") == "ok repeated\n"
+    expect say("cy", "correct kai 1 8 1") == next_is(3)
+    expect say("cy", "score kai 1 {each("9", "7.5")}") == already_gave("7.50")
+    expect say("timekeeper", "horn") == "ok\n" + process.stdout()
+    expect process.stdout() == """
+      results complete
+      place 1 kai 7.50 from 7.50
+      place 2 lea 6.50 from 6.50
+      wave kai 1 7.50
+      wave lea 1 6.50
+      corrected kai 1 by cy from 0.75 to 7.00
+      corrected kai 1 by cy from 7.00 to 7.50
+      end
+
+      """
+  })
+}
+
+const results_due = "refused: the results are already due\n"
+
+test "the last score can't be corrected, even by a line that arrives with it" {
+  with_heat(scene: _ => {
+    _ = say("timekeeper", "wave kai 1\nhorn")
+    expect say("ann", "score kai 1 1\ncorrect kai 1 7 1") == "ok\nok\n"
+    _ = say("bo", "score kai 1 7")
+    expect say("cy", "score kai 1 1\ncorrect kai 1 7 1") == "ok\n{results_due}" + """
+      results complete
+      place 1 kai 5.00 from 5.00
+      place 2 lea 0.00
+      wave kai 1 5.00
+      corrected kai 1 by ann from 1.00 to 7.00
+      end
+
+      """
+  })
+}
+
 test "only a slow judge is reminded, again and again, until the score comes" {
   with_heat("--remind-every 10s", _ => {
     _ = say("timekeeper", "wave kai 1")
@@ -452,14 +512,15 @@ test "a score that's split between packets is read whole, and one that's cut off
     close("ann")
     expect send("ann", "judge ann\r\n\r\nscore kai 1 7") == "ok\n"
     expect send("ann", ".5\r\n") == "ok\n"
-    expect say("ann", "score kai 1 7") == "refused: you already gave that wave 7.50\n"
+    expect say("ann", "score kai 1 7") == already_gave("7.50")
   })
 }
 
 test "a judge may carry on after a mistake, but not a stranger or an endless line" {
   with_heat(scene: process => {
     expect say("ann", "horn\nscore kai 1 7")
-      == "refused: expected `score SURFER NUMBER POINTS`\nok held\n"
+      == "refused: expected `score SURFER NUMBER POINTS` or `correct SURFER NUMBER POINTS K`\n"
+        + "ok held\n"
     stranger = write_bytes("browser", "POST / HTTP/1.1\n\ntimekeeper\nhorn\n", 1s)
     expect stranger.body.starts_with("refused: ") and stranger.is_closed()
     endless = write_bytes("bo", "x".repeat(5000), 1s)

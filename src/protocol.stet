@@ -1,18 +1,19 @@
 // The lines that a feed sends, and those that it gets back.
-import ./heat { Answer, Card, Lineup, Points, Refusal, Score, Wave, WaveNumber }
+import ./heat { Answer, Card, ChangeNumber, Lineup, Points, Refusal, Score, Wave, WaveNumber }
 
 // Who is at the other end of a connection, as its first line says.
 pub type Role = timekeeper | judge(Text)
 
-pub type Request = wave(Wave) | horn | score(Card, Score)
+pub type Request = wave(Wave) | horn | score(Card, Score) | correct(Card, Score, ChangeNumber)
 
 // Why a line couldn't be read.
 pub table Mistake | message: Str {
   greeting        | "expected `timekeeper`, or `judge NAME` with one of this heat's judges"
   timekeeper      | "expected `wave SURFER NUMBER` or `horn`"
-  judge           | "expected `score SURFER NUMBER POINTS`"
+  judge           | "expected `score SURFER NUMBER POINTS` or `correct SURFER NUMBER POINTS K`"
   number          | "a wave's number is from 1 to 999"
   points          | "a score is from 0 to 10, with at most two decimal places"
+  change_number   | "a change's number is from 1 to 10"
   too_long        | "the line is too long"
   unfinished      | "the line has no end"
 }
@@ -37,11 +38,11 @@ pub fn read_greeting(line: [u8], lineup: Lineup) -> Role {
 }
 
 pub fn read_request(role: Role, line: [u8]) -> Request {
-  // A judge can only score, and only in their own name. The timekeeper can't score.
+  // A judge can only score or correct, and only in their own name. The timekeeper can do neither.
   claim if succeeds {
     match role {
       :timekeeper => result is :wave(_) | :horn
-      :judge(judge) => result is :score(card, _) and card.judge == judge
+      :judge(judge) => result is :score(card, _) | :correct(card, _, _) and card.judge == judge
     }
   }
 
@@ -62,9 +63,15 @@ fn read_timekeeper(line: [u8]) -> Request {
 
 fn read_judge(judge: Str, line: [u8]) -> Request {
   text = line.utf8() else fail Mistake.judge
-  ["score", surfer, number, points] = text.words().list() else fail Mistake.judge
-  card = Card { wave: read_wave(surfer, number), judge }
-  :score(card, read_score(points) else fail Mistake.points)
+  match text.words().list() {
+    ["score", surfer, number, points] =>
+      :score(Card { wave: read_wave(surfer, number), judge }, read_score(points))
+    ["correct", surfer, number, points, change] => {
+      card = Card { wave: read_wave(surfer, number), judge }
+      :correct(card, read_score(points), read_change_number(change))
+    }
+    else => fail Mistake.judge
+  }
 }
 
 fn read_wave(surfer: Str, digits: Str) -> Wave {
@@ -72,7 +79,15 @@ fn read_wave(surfer: Str, digits: Str) -> Wave {
   Wave { surfer, number: WaveNumber.of(number) else fail Mistake.number }
 }
 
-fn read_score(text: Str) -> Score? { Score.of(try Points.read(text)) }
+fn read_score(text: Str) -> Score {
+  points = Points.read(text) else fail Mistake.points
+  Score.of(points) else fail Mistake.points
+}
+
+fn read_change_number(digits: Str) -> ChangeNumber {
+  number = digits.parse_digits(10) else fail Mistake.change_number
+  ChangeNumber.of(number) else fail Mistake.change_number
+}
 
 pub fn answer_line(answer: Answer) -> Text {
   match answer {
@@ -103,6 +118,10 @@ fn explain(refusal: Refusal) -> Text {
     :unknown_judge => "that judge isn't in this heat"
     :not_before_horn => "that wave wasn't begun before the horn"
     :past_deadline => "the deadline has passed"
-    :already_scored(first) => "you already gave that wave {first}"
+    :results_due => "the results are already due"
+    :already_scored(score) => "you already gave that wave {score}, which only `correct` can change"
+    :not_scored => "you haven't scored that wave"
+    :wrong_number(some(next)) => "your next change to that wave is number {next}"
+    :wrong_number(none) => "you have no changes left for that wave"
   }
 }

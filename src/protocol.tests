@@ -36,6 +36,16 @@ test "the timekeeper reports waves and the horn, and nothing else" {
   expect read_request(:timekeeper, line) fails Mistake.timekeeper
 }
 
+test "only a judge corrects, and with a number from 1 to 10" {
+  expect read_request(:judge("ann"), "correct kai 2 7.5 10")
+    == :correct(card("ann", "kai", 2), 7.5, 10)
+  expect read_request(:timekeeper, "correct kai 2 7.5 1") fails Mistake.timekeeper
+  expect read_request(:judge("ann"), "correct kai 2 7.5") fails Mistake.judge
+  expect read_request(:judge("ann"), "correct kai 2 10.01 1") fails Mistake.points
+  number = each("0", "11", "-1", "1.0", "99999999999999999999")
+  expect read_request(:judge("ann"), "correct kai 2 7.5 {number}") fails Mistake.change_number
+}
+
 test "a judge can't begin a wave or sound the horn" {
   expect read_request(:judge("ann"), each("wave kai 1", "horn")) fails Mistake.judge
 }
@@ -60,5 +70,6 @@ test answer_line {
   :recorded                      => "ok\n"
   :held                          => "ok held\n"
   :repeated                      => "ok repeated\n"
-  :refused(:already_scored(7.5)) => "refused: you already gave that wave 7.50\n"
+  :refused(:already_scored(7.5)) => "refused: you already gave that wave 7.50, which only `correct` can change\n"
+  :refused(:wrong_number(none))  => "refused: you have no changes left for that wave\n"
 }

@@ -24,14 +24,14 @@ fn mean(scores: [Score]) -> Score {
 
 // Returns none unless at least half of the judges have scored the wave.
 pub fn average(heat: Heat, wave: Wave) -> Score? {
-  // Each judge's score goes into the average exactly once.
+  // Each judge's score, as last corrected, goes into the average exactly once.
   spec judges = heat.lineup.judges.keys()
   spec count = judges.count(judge => heat.scores.has(Card { wave, judge }))
-  spec total = judges.sum(judge => heat.scores.get(Card { wave, judge })?.units else 0)
+  spec total = judges.sum(judge => heat.standing_score(Card { wave, judge })?.units else 0)
   claim (result is not none) == (count > 0 and 2 * count >= judges.size)
   claim if result is some(score) { -count < 2 * (score.units * count - total) <= count }
 
-  scores = heat.lineup.judges.keys().filter_map(judge => heat.scores.get(Card { wave, judge }))
+  scores = heat.lineup.judges.keys().filter_map(judge => heat.standing_score(Card { wave, judge }))
   prove scores.size == count and scores.sum(score => score.units) == total
   if scores.is_empty() or 2 * scores.size < heat.lineup.judges.size { none } else { mean(scores) }
 }

@@ -1,5 +1,5 @@
 // The text of the results, which is the same wherever they go.
-import ./heat { Card, Heat, Wave }
+import ./heat { Card, Heat, Score, Wave }
 import ./ranking { Standing }
 
 // Returns the judges who haven't scored some wave that counts, in the lineup's order.
@@ -38,6 +38,13 @@ fn wave_line(heat: Heat, wave: Wave) -> Text {
   if missing.is_empty() { line } else { "{line} missing {missing.join(" ")}" }
 }
 
+// Only an unchecked saved heat can hold a name that isn't in the lineup. It goes last.
+fn name_order(names: Set<Text>, name: Str) -> Int { names.position(name) else names.size }
+
+fn wave_order(heat: Heat, wave: Wave) -> (Int, Int) {
+  (name_order(heat.lineup.surfers, wave.surfer), wave.number)
+}
+
 // Returns the waves that have a score and don't count, by surfer and then by number.
 fn uncounted_waves(heat: Heat) -> List<Wave> {
   claim every card, _ in heat.scores { heat.waves.has(card.wave) or result.has(card.wave) }
@@ -48,11 +55,7 @@ fn uncounted_waves(heat: Heat) -> List<Wave> {
   held =
     heat.scores.filter_map((card, _) => if heat.waves.has(card.wave) { none } else { card.wave })
 
-  // Only an unchecked saved heat can name a surfer who isn't in the lineup. They go last.
-  surfers = heat.lineup.surfers
-  Set.of(held)
-    .keys()
-    .sorted_by(wave => (surfers.position(wave.surfer) else surfers.size, wave.number))
+  Set.of(held).keys().sorted_by(wave => wave_order(heat, wave))
 }
 
 // Returns the judges who have scored this wave, in the lineup's order.
@@ -68,6 +71,23 @@ fn uncounted_line(heat: Heat, wave: Wave) -> Text {
   "uncounted {wave.surfer} {wave.number} scored by {scorers(heat, wave).join(" ")}"
 }
 
+fn corrected_line(card: Card, from: Score, to: Score) -> Text {
+  "corrected {card.wave.surfer} {card.wave.number} by {card.judge} from {from} to {to}"
+}
+
+// Returns a line for each correction of this card, in order.
+fn corrected_lines(heat: Heat, card: Card) -> List<Text> {
+  first = heat.scores.get(card) else return []
+  scores = [first] + heat.corrections_of(card)
+  List.filled_by(scores.size - 1, at => corrected_line(card, scores[at], scores[at + 1]))
+}
+
+// Returns the cards that have been corrected, by wave and then by judge.
+fn corrected_cards(heat: Heat) -> List<Card> {
+  heat.corrections.keys()
+    .sorted_by(card => (wave_order(heat, card.wave), name_order(heat.lineup.judges, card.judge)))
+}
+
 // Returns the lines after the first. The last lets a reader of a feed tell that it has them all.
 fn later_lines(heat: Heat) -> List<Text> {
   claim every wave in uncounted_waves(heat) { result.has(uncounted_line(heat, wave)) }
@@ -75,6 +95,7 @@ fn later_lines(heat: Heat) -> List<Text> {
   ranking.rank(heat).map(standing_line)
     + heat.waves.map((wave, _) => wave_line(heat, wave))
     + uncounted_waves(heat).map(wave => uncounted_line(heat, wave))
+    + corrected_cards(heat).flat_map(card => corrected_lines(heat, card))
     + ["end\n"]
 }
 

@@ -30,3 +30,31 @@ test "missing judges are named for the heat and for each wave" {
 
     """
 }
+
+test "corrections are listed by surfer, wave, judge and number, whether or not they count" {
+  var heat = new_heat(["cy", "ann"])
+  _ = heat.begin_wave(wave("kai", 10), at(0s))
+  cards = [
+    card("ann", "lea", 1),
+    card("ann", "kai", 10),
+    card("cy", "kai", 10),
+    card("cy", "kai", 2),
+  ]
+  for each in cards {
+    _ = heat.add_score(each, 1, at(0s))
+    _ = heat.correct_score(each, 9, 1, at(0s))
+  }
+
+  _ = heat.correct_score(card("cy", "kai", 10), 9, 2, at(0s))
+  expect text(heat).lines()[4..].join("\n") == """
+    wave kai 10 9.00
+    uncounted kai 2 scored by cy
+    uncounted lea 1 scored by ann
+    corrected kai 2 by cy from 1.00 to 9.00
+    corrected kai 10 by cy from 1.00 to 9.00
+    corrected kai 10 by cy from 9.00 to 9.00
+    corrected kai 10 by ann from 1.00 to 9.00
+    corrected lea 1 by ann from 1.00 to 9.00
+    end
+    """
+}
