@@ -24,7 +24,8 @@ fn HeatClock.now(self) -> Moment { @started + (Clock.monotonic() - @started_tick
 fn apply(edit heat: Heat, request: Request, now: Moment, grace: Duration) -> Answer {
   // Only what the heat now holds gets an ok.
   claim result is :refused(_) or match request {
-    :wave(wave) => heat.waves.has(wave)
+    :wave(wave) => heat.is_reported(wave)
+    :change_wave(wave, change, number) => heat.changes_to(wave).get(number - 1) == change
     :horn => heat.horn is not none
     :score(card, score) => heat.scores.get(card) == score
     :correct(card, score, number) => heat.corrections_of(card).get(number - 1) == score
@@ -36,9 +37,11 @@ fn apply(edit heat: Heat, request: Request, now: Moment, grace: Duration) -> Ans
   claim match request {
     :wave(wave) => heat.waves.has(wave)
       == ((old heat).waves.has(wave)
-        or (heat.horn is none and heat.lineup.surfers.has(wave.surfer)))
+        or (heat.horn is none
+          and heat.lineup.surfers.has(wave.surfer)
+          and not (old heat).is_withdrawn(wave)))
     :horn => heat.horn is not none
-    :correct(_, _, _) => true
+    :change_wave(_, _, _) | :correct(_, _, _) => true
     :score(card, score) => if (old heat).awaits(card) {
       heat.scores.get(card)
         == if heat.horn is some(horn) and now >= horn.deadline { none } else { score }
@@ -51,6 +54,7 @@ fn apply(edit heat: Heat, request: Request, now: Moment, grace: Duration) -> Ans
 
   match request {
     :wave(wave) => heat.begin_wave(wave, now)
+    :change_wave(wave, change, number) => heat.change_wave(wave, change, number, now)
     :horn => heat.sound_horn(now, grace)
     :score(card, score) => heat.add_score(card, score, now)
     :correct(card, score, number) => heat.correct_score(card, score, number, now)

@@ -18,6 +18,9 @@ pub data Wave { surfer: Text, number: WaveNumber }
 // One judge's scorecard for one wave. It holds at most one score.
 pub data Card { wave: Wave, judge: Text }
 
+// What the timekeeper may do to a wave after reporting it.
+pub type WaveChange = withdraw | restore
+
 // A smaller change may only be the delay between reading one clock and the other.
 const smallest_date_change = 100ms
 
@@ -28,8 +31,10 @@ pub data Horn { sounded: Moment, deadline: Moment }
 
 pub type Heat {
   pub readonly lineup: Lineup,
-  // The waves that count, and when each began.
+  // The waves that count, and when each began or was last restored, in that order.
   pub readonly waves: Map<Wave, Moment> = Map(),
+  // The timekeeper's changes to each wave that has ever been withdrawn, in order.
+  pub readonly wave_changes: Map<Wave, List<WaveChange>> = Map(),
   // Each card's first score. The feeds race each other, so it may be here before its wave is, or
   // without it. `standing_score` gives the one that goes into the average.
   pub readonly scores: Map<Card, Score> = Map(),
@@ -39,10 +44,15 @@ pub type Heat {
   // How far the machine's date is ahead of the clock that the times above were read from.
   pub readonly date_offset: Duration = 0s,
 }
-  // Whatever has been accepted is never removed or changed.
+  // Whatever has been accepted is kept, and only a new change takes a wave out.
   claim every method { identical(@lineup, old @lineup) }
   claim every method {
-    every wave, began in old @waves { @waves.get(wave) == began }
+    every wave, began in old @waves {
+      @waves.get(wave) == began or @changes_to(wave) == (old self).changes_to(wave) + [:withdraw]
+    }
+  }
+  claim every method {
+    every wave: Wave { @changes_to(wave).starts_with((old self).changes_to(wave)) }
   }
   claim every method {
     every card, score in old @scores { @scores.get(card) == score }
@@ -54,7 +64,9 @@ pub type Heat {
   }
   // After the horn, no wave is added and the deadline doesn't move.
   claim every method {
-    if old @horn is not none { identical(@waves, old @waves) and @horn == old @horn }
+    if old @horn is not none {
+      @horn == old @horn and every wave, _ in @waves { (old @waves).has(wave) }
+    }
   }
 
 pub Heat is Bytes { is_saved = true }
@@ -71,6 +83,10 @@ pub type Refusal =
   | not_before_horn
   | past_deadline
   | results_due
+  | withdrawn
+  | not_withdrawn
+  | not_counting
+  | after_horn
   | already_scored(standing: Score)
   | not_scored
   | wrong_number(next: ChangeNumber?)
@@ -78,23 +94,87 @@ pub type Refusal =
 pub fn Heat.new(lineup: Lineup) -> Heat { Heat { lineup } }
 
 pub fn Heat.begin_wave(edit self, wave: Wave, now: Moment) -> Answer {
-  // A surfer's wave counts if, and only if, it was begun before the horn.
+  // A surfer's wave counts if, and only if, it was begun before the horn and isn't withdrawn.
   claim @waves.has(wave)
-    == ((old @waves).has(wave) or (@horn is none and @lineup.surfers.has(wave.surfer)))
+    == ((old @waves).has(wave)
+      or (@horn is none and @lineup.surfers.has(wave.surfer) and not (old self).is_withdrawn(wave)))
   claim every other: Wave {
     other == wave or @waves.has(other) == (old @waves).has(other)
   }
 
-  claim (result is :refused(_)) == not @waves.has(wave)
+  claim (result is :refused(_)) == not @is_reported(wave)
   claim identical(self, Heat { ..old self, waves: @waves })
   claim result is :recorded or identical(self, old self)
 
-  if @waves.has(wave) { return :repeated }
+  if @waves.has(wave) or @is_withdrawn(wave) { return :repeated }
   if not @lineup.surfers.has(wave.surfer) { return :refused(:unknown_surfer) }
   if @horn is not none { return :refused(:not_before_horn) }
   @waves[wave] = now
   :recorded
 }
+
+pub fn Heat.change_wave(
+  edit self,
+  wave: Wave,
+  change: WaveChange,
+  number: ChangeNumber,
+  now: Moment,
+) -> Answer {
+  spec earlier = (old self).changes_to(wave)
+
+  // With the next number, a wave that counts can be withdrawn until the results are due, and one
+  // that's withdrawn can be restored until the horn.
+  claim (result is :recorded)
+    == (number == earlier.size + 1 and match change {
+      :withdraw => (old @waves).has(wave) and not (old self).are_results_due(now)
+      :restore => (old self).is_withdrawn(wave) and @horn is none
+    })
+
+  claim (result is :repeated) == (earlier.get(number - 1) == change)
+  claim result is not :held
+
+  // That one wave is then out, or counts from this moment, and nothing else changes.
+  claim if result is :recorded {
+    @changes_to(wave) == earlier + [change]
+      and if change is :withdraw { @is_withdrawn(wave) } else { @waves.get(wave) == now }
+  }
+
+  claim every other: Wave {
+    other == wave
+      or (@waves.get(other) == (old @waves).get(other)
+        and @changes_to(other) == (old self).changes_to(other))
+  }
+
+  claim identical(self, Heat { ..old self, waves: @waves, wave_changes: @wave_changes })
+  claim result is :recorded or identical(self, old self)
+
+  if answer_unless_next(@changes_to(wave), change, number) is some(answer) { return answer }
+  match change {
+    :withdraw => {
+      if not @waves.has(wave) { return :refused(:not_counting) }
+      if @are_results_due(now) { return :refused(:results_due) }
+      @waves.retain((other, _) => other != wave)
+    }
+    :restore => {
+      if not @is_withdrawn(wave) { return :refused(:not_withdrawn) }
+      if @horn is not none { return :refused(:after_horn) }
+      @waves[wave] = now
+    }
+  }
+
+  @wave_changes.get_or_insert(wave, []).push(change)
+  :recorded
+}
+
+pub fn Heat.changes_to(self, wave: Wave) -> [WaveChange] {
+  if @wave_changes.get(wave) is some(changes) { changes } else { [] }
+}
+
+pub fn Heat.is_withdrawn(self, wave: Wave) -> Bool {
+  not @waves.has(wave) and not @changes_to(wave).is_empty()
+}
+
+pub spec fn Heat.is_reported(self, wave: Wave) -> Bool { @waves.has(wave) or @is_withdrawn(wave) }
 
 pub fn Heat.sound_horn(edit self, now: Moment, grace: Duration) -> Answer {
   claim if old @horn is none { @horn == Horn { sounded: now, deadline: now + grace } }
@@ -195,7 +275,9 @@ pub fn Heat.standing_score(self, card: Card) -> Score? {
 fn Heat.refusal_to_score(self, wave: Wave, now: Moment) -> Refusal? {
   if not @waves.has(wave) {
     if not @lineup.surfers.has(wave.surfer) { return :unknown_surfer }
-    if @horn is not none { return :not_before_horn }
+    if @horn is not none {
+      return if @is_withdrawn(wave) { :withdrawn } else { :not_before_horn }
+    }
   }
 
   if @is_past_deadline(now) { :past_deadline } else { none }
@@ -258,7 +340,10 @@ pub spec fn Heat.allows_grace(self, grace: Duration) -> Bool {
 
 pub spec fn Heat.keeps_all_of(self, earlier: Heat) -> Bool {
   (earlier.horn is none or @horn == earlier.horn)
-    and (every wave, _ in earlier.waves { @waves.has(wave) })
+    and (every wave, _ in earlier.waves {
+      @waves.has(wave) or @changes_to(wave).size > earlier.changes_to(wave).size
+    })
+    and (every wave: Wave { @changes_to(wave).starts_with(earlier.changes_to(wave)) })
     and (every card, score in earlier.scores { @scores.get(card) == score })
     and every card: Card {
       @corrections_of(card).starts_with(earlier.corrections_of(card))

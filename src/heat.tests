@@ -114,3 +114,42 @@ test "a correction is held or refused just as a first score would be" {
   expect heat.correct_score(card("ann", "kai", 1), 2, 1, at(1m)) == :refused(:past_deadline)
   expect heat.correct_score(card("ann", "kai", 1), 2, 1, at(1m - 1us)) == :recorded
 }
+
+test "the timekeeper has ten changes for a wave, and each can be resent for good" {
+  var heat = scored_by_ann()
+  kai = wave("kai", 1)
+  turns: [WaveChange] = [:restore, :withdraw]
+  for number in 1..=10 {
+    wrong = heat.change_wave(kai, turns[1 - number % 2], number, at(1s))
+    expect wrong == :refused(if number % 2 == 1 { :not_withdrawn } else { :not_counting })
+    expect heat.change_wave(kai, turns[number % 2], number, at(1s * number)) == :recorded
+    expect heat.begin_wave(kai, at(1s * number)) == :repeated
+    expect heat.waves.has(kai) == (number % 2 == 0)
+  }
+
+  _ = heat.sound_horn(at(10s), 1m)
+  before = copy heat
+  now = at(each(11s, 1h))
+  for number in 1..=10 {
+    expect heat.change_wave(kai, turns[number % 2], number, now) == :repeated
+    expect heat.change_wave(kai, turns[1 - number % 2], number, now)
+      == :refused(:wrong_number(none))
+  }
+
+  expect heat == before and heat.waves.get(kai) == at(10s)
+}
+
+test "a withdrawal keeps the other waves in order, and a restored wave goes last" {
+  var heat = new_heat()
+  for number in 1..=4 { _ = heat.begin_wave(wave("kai", number), at(0s)) }
+  expect heat.change_wave(wave("kai", 1), :withdraw, 1, at(0s)) == :recorded
+  expect heat.change_wave(wave("kai", 1), :restore, 2, at(0s)) == :recorded
+  expect heat.waves.map((each, _) => each.number) == [2, 3, 4, 1]
+}
+
+test "a wave can be withdrawn until the deadline" {
+  var heat = scored_by_ann()
+  _ = heat.sound_horn(at(0s), 1m)
+  expect heat.change_wave(wave("kai", 1), :withdraw, 1, at(1m)) == :refused(:results_due)
+  expect heat.change_wave(wave("kai", 1), :withdraw, 1, at(1m - 1us)) == :recorded
+}

@@ -1,15 +1,22 @@
 // The lines that a feed sends, and those that it gets back.
-import ./heat { Answer, Card, ChangeNumber, Lineup, Points, Refusal, Score, Wave, WaveNumber }
+import ./heat {
+  Answer, Card, ChangeNumber, Lineup, Points, Refusal, Score, Wave, WaveChange, WaveNumber,
+}
 
 // Who is at the other end of a connection, as its first line says.
 pub type Role = timekeeper | judge(Text)
 
-pub type Request = wave(Wave) | horn | score(Card, Score) | correct(Card, Score, ChangeNumber)
+pub type Request =
+  | wave(Wave)
+  | change_wave(Wave, WaveChange, ChangeNumber)
+  | horn
+  | score(Card, Score)
+  | correct(Card, Score, ChangeNumber)
 
 // Why a line couldn't be read.
 pub table Mistake | message: Str {
   greeting        | "expected `timekeeper`, or `judge NAME` with one of this heat's judges"
-  timekeeper      | "expected `wave SURFER NUMBER` or `horn`"
+  timekeeper      | "expected `wave SURFER NUMBER`, `horn`, or `withdraw` or `restore` with `SURFER NUMBER K`"
   judge           | "expected `score SURFER NUMBER POINTS` or `correct SURFER NUMBER POINTS K`"
   number          | "a wave's number is from 1 to 999"
   points          | "a score is from 0 to 10, with at most two decimal places"
@@ -41,7 +48,7 @@ pub fn read_request(role: Role, line: [u8]) -> Request {
   // A judge can only score or correct, and only in their own name. The timekeeper can do neither.
   claim if succeeds {
     match role {
-      :timekeeper => result is :wave(_) | :horn
+      :timekeeper => result is :wave(_) | :change_wave(_, _, _) | :horn
       :judge(judge) => result is :score(card, _) | :correct(card, _, _) and card.judge == judge
     }
   }
@@ -56,6 +63,8 @@ fn read_timekeeper(line: [u8]) -> Request {
   text = line.utf8() else fail Mistake.timekeeper
   match text.words().list() {
     ["wave", surfer, number] => :wave(read_wave(surfer, number))
+    [word, surfer, number, digits] if WaveChange.from_name(word) is some(change) =>
+      :change_wave(read_wave(surfer, number), change, read_change_number(digits))
     ["horn"] => :horn
     else => fail Mistake.timekeeper
   }
@@ -119,6 +128,10 @@ fn explain(refusal: Refusal) -> Text {
     :not_before_horn => "that wave wasn't begun before the horn"
     :past_deadline => "the deadline has passed"
     :results_due => "the results are already due"
+    :withdrawn => "that wave has been withdrawn"
+    :not_withdrawn => "that wave isn't withdrawn"
+    :not_counting => "that wave doesn't count"
+    :after_horn => "a wave can't be restored after the horn"
     :already_scored(score) => "you already gave that wave {score}, which only `correct` can change"
     :not_scored => "you haven't scored that wave"
     :wrong_number(some(next)) => "your next change to that wave is number {next}"

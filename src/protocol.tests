@@ -29,11 +29,19 @@ test "a judge's name isn't taken for the heat's" {
   expect read_greeting("judge bo bo", lineup) == :judge("bo")
 }
 
-test "the timekeeper reports waves and the horn, and nothing else" {
+test "the timekeeper reports waves and the horn, and can't score" {
   expect read_request(:timekeeper, "wave kai 999") == :wave(wave("kai", 999))
   expect read_request(:timekeeper, "horn") == :horn
   line = each("score kai 1 7", "horn now", "wave kai")
   expect read_request(:timekeeper, line) fails Mistake.timekeeper
+}
+
+test "only the timekeeper withdraws and restores, and with a number from 1 to 10" {
+  (word, change): (Str, WaveChange) = each(("withdraw", :withdraw), ("restore", :restore))
+  expect read_request(:timekeeper, "{word} kai 2 10") == :change_wave(wave("kai", 2), change, 10)
+  expect read_request(:judge("ann"), "{word} kai 2 1") fails Mistake.judge
+  expect read_request(:timekeeper, "{word} kai 2") fails Mistake.timekeeper
+  expect read_request(:timekeeper, "{word} kai 2 {each(0, 11)}") fails Mistake.change_number
 }
 
 test "only a judge corrects, and with a number from 1 to 10" {

@@ -71,6 +71,16 @@ fn uncounted_line(heat: Heat, wave: Wave) -> Text {
   "uncounted {wave.surfer} {wave.number} scored by {scorers(heat, wave).join(" ")}"
 }
 
+// Returns the waves that are still withdrawn, by surfer and then by number.
+fn withdrawn_waves(heat: Heat) -> List<Wave> {
+  claim every wave: Wave { result.has(wave) == heat.is_withdrawn(wave) }
+
+  waves = heat.wave_changes.keys().filter(wave => heat.is_withdrawn(wave))
+  waves.sorted_by(wave => wave_order(heat, wave))
+}
+
+fn withdrawn_line(wave: Wave) -> Text { "withdrawn {wave.surfer} {wave.number}" }
+
 fn corrected_line(card: Card, from: Score, to: Score) -> Text {
   "corrected {card.wave.surfer} {card.wave.number} by {card.judge} from {from} to {to}"
 }
@@ -95,6 +105,7 @@ fn later_lines(heat: Heat) -> List<Text> {
   ranking.rank(heat).map(standing_line)
     + heat.waves.map((wave, _) => wave_line(heat, wave))
     + uncounted_waves(heat).map(wave => uncounted_line(heat, wave))
+    + withdrawn_waves(heat).map(withdrawn_line)
     + corrected_cards(heat).flat_map(card => corrected_lines(heat, card))
     + ["end\n"]
 }
