@@ -51,6 +51,11 @@ pub fn Folder.load(self, lineup: Lineup) -> Heat {
     )
   }
 
+  if heat.lineup.drop_high_low != lineup.drop_high_low {
+    option: Str = if lineup.drop_high_low { "without" } else { "with" }
+    fail error.other("{@path.display()} holds a heat that was started {option} --drop-high-low")
+  }
+
   if heat.lineup != lineup {
     fail error.other("{@path.display()} holds a heat with other surfers or judges")
   }

@@ -24,8 +24,13 @@ pub type WaveChange = withdraw | restore
 // A smaller change may only be the delay between reading one clock and the other.
 const smallest_date_change = 100ms
 
-// Which heat this is, and who is in it.
-pub data Lineup { heat_name: Text? = none, surfers: Set<Text>, judges: Set<Text> }
+// Which heat this is, who is in it, and how it's scored.
+pub data Lineup {
+  heat_name: Text? = none,
+  surfers: Set<Text>,
+  judges: Set<Text>,
+  drop_high_low: Bool = false,
+}
 
 pub data Horn { sounded: Moment, deadline: Moment }
 

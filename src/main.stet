@@ -39,14 +39,15 @@ claim never uses files except [files.read, Folder.open, Folder.save, Folder.publ
 
 // Collects the judges' scores for a surfing heat, and publishes the ranking after the horn.
 data Options {
-  folder: cli.File,                        // where this heat is kept
-  listen: net.Address,                     // where the timekeeper and the judges connect
-  surfers: Names,                          // a surfer in the heat; repeat it for each
-  judges: Names,                           // a judge on the panel; repeat it for each
-  heat: Name?,                             // this heat's name, which every feed then has to give
-  grace: Grace = 2m,                       // how long to wait for scores after the horn
+  folder: cli.File,  // where this heat is kept
+  listen: net.Address,  // where the timekeeper and the judges connect
+  surfers: Names,  // a surfer in the heat; repeat it for each
+  judges: Names,  // a judge on the panel; repeat it for each
+  heat: Name?,  // this heat's name, which every feed then has to give
+  grace: Grace = 2m,  // how long to wait for scores after the horn
   remind_every: reminders.Interval = 15s,  // how often to ask for a missing score
-}
+  drop_high_low: Bool,  // leave each wave's highest and lowest score out of its average
+} where not drop_high_low or judges.size >= 4, "--drop-high-low needs at least four judges"
 
 Options is cli.Cli {
   folder as "--folder FOLDER"
@@ -56,6 +57,7 @@ Options is cli.Cli {
   heat as "--heat NAME"
   grace as "--grace DURATION"
   remind_every as "--remind-every DURATION"
+  drop_high_low as "--drop-high-low"
 }
 
 type Name = Text where is_name(it), "has to be one word of at most 200 bytes"
@@ -94,10 +96,14 @@ fn run(options: Options) {
   claim before Folder.load(_, expected) { expected.heat_name == options.heat }
   claim before Feeds.new(_, expected) { expected.heat_name == options.heat }
 
+  // It's only scored in the way that it was asked to be.
+  claim before Folder.load(_, expected) { expected.drop_high_low == options.drop_high_low }
+
   lineup = Lineup {
     heat_name: options.heat,
     surfers: Set.of<Text>(options.surfers),
     judges: Set.of<Text>(options.judges),
+    drop_high_low: options.drop_high_low,
   }
 
   folder = Folder.open(options.folder.path())

@@ -295,6 +295,68 @@ test "changes after the horn survive a power cut, and don't move the deadline" {
   })
 }
 
+test "the highest and lowest of four or more scores are dropped, and a later run has to agree" {
+  scenarios.run(main, autostart: false, () => {
+    options = "--judge di --judge ed --grace 1m"
+    first = start_collector("{options} --drop-high-low")
+    waves: [Str] = ["kai 1", "kai 2", "lea 1", "lea 2"]
+    _ = say("timekeeper", "timekeeper\nwave " + waves.join("\nwave "))
+    for row in [
+      "ann 7.5 5 4 8", "bo 7.5 6 5 7", "cy 0.75 6.25 9 7.5", "di 7.5 9 - 9", "ed 7.5 - - 1",
+    ] {
+      cells = row.words().list()
+      _ = say(cells[0], "judge {cells[0]}")
+      for index, points in cells[1..] {
+        if points != "-" {
+          expect say(cells[0], "score {waves[index]} {points}") == "ok\n"
+        }
+      }
+    }
+
+    first.signal(:int)
+    expect first.wait_for_exit(1s) == 130
+    saved = read_file_bytes("heat/heat.saved")
+    expect_failure("{place} {lineup} {options}", "started with --drop-high-low")
+    expect read_file_bytes("heat/heat.saved") == saved
+
+    process = restart("{options} --drop-high-low")
+    expect say("timekeeper", "horn") == "ok\n"
+    expect say("ed 2", "judge ed\ncorrect lea 2 10 1") == "ok\nok\n"
+    expect_results_in(process, 59.8s)
+    expect process.stdout() == """
+      results missing di ed
+      place 1 lea 14.17 from 8.17 6.00
+      place 2 kai 13.63 from 7.50 6.13
+      wave kai 1 7.50
+      wave kai 2 6.13 missing ed
+      wave lea 1 6.00 missing di ed
+      wave lea 2 8.17
+      corrected lea 2 by ed from 1.00 to 10.00
+      end
+
+      """
+  })
+}
+
+test "--drop-high-low needs four judges, whatever the folder holds" {
+  scenarios.run(main, autostart: false, () => {
+    is_out = each(false, true)
+    if is_out {
+      write_file("heat/results.txt", "results complete\nplace 1 kai 0.00\nend\n")
+    } else {
+      write_file("heat/heat.saved", "heat")
+    }
+
+    outcome = run_command("{place} {each(lineup, "--surfer kai --judge ann")} --drop-high-low")
+    expect outcome.exit_code == 2 and outcome.stdout == "" and outcome.stderr.contains("four")
+    panel = each("--judge di", "--judge di --judge ed")
+    expect_failure(
+      "{place} {lineup} {panel} --drop-high-low",
+      if is_out { "already" } else { "damaged" },
+    )
+  })
+}
+
 test "only a slow judge is reminded, again and again, until the score comes" {
   with_heat("--remind-every 10s", _ => {
     _ = say("timekeeper", "wave kai 1")
@@ -999,6 +1061,22 @@ test "a heat that an earlier build saved carries on, and is checked from then on
 
     saved = read_file_bytes("heat/heat.saved") else panic("the heat was saved")
     expect_damaged(saved.replace("kai", "jai"))
+  })
+}
+
+test "a heat from before corrections carries on without --drop-high-low, and can be changed" {
+  scenarios.run(main, autostart: false, () => {
+    command = "{place} --surfer kai --judge ann --judge bo --judge cy --judge di --grace 0s"
+    write_file("heat/heat.saved", samples.heat_before_corrections())
+    expect_failure("{command} --drop-high-low", "started without --drop-high-low")
+    expect read_file_bytes("heat/heat.saved") == samples.heat_before_corrections()
+
+    process = start_command(command)
+    wait(100ms)
+    _ = say("ann", "judge ann\ncorrect kai 1 8 1")
+    _ = say("timekeeper", "timekeeper\nwithdraw kai 1 1\nhorn")
+    expect process.stdout()
+      .ends_with("\nwithdrawn kai 1\ncorrected kai 1 by ann from 7.00 to 8.00\nend\n")
   })
 }
 

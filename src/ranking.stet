@@ -22,6 +22,13 @@ fn mean(scores: [Score]) -> Score {
   Points.units((2 * total + scores.size) / (2 * scores.size))
 }
 
+// Returns the mean of all but one highest and one lowest score.
+fn mean_of_middle(scores: [Score]) -> Score {
+  require scores.size >= 3
+
+  mean(scores.sorted()[1..scores.size - 1])
+}
+
 // Returns none unless at least half of the judges have scored the wave.
 pub fn average(heat: Heat, wave: Wave) -> Score? {
   // Each judge's score, as last corrected, goes into the average exactly once.
@@ -29,11 +36,14 @@ pub fn average(heat: Heat, wave: Wave) -> Score? {
   spec count = judges.count(judge => heat.scores.has(Card { wave, judge }))
   spec total = judges.sum(judge => heat.standing_score(Card { wave, judge })?.units else 0)
   claim (result is not none) == (count > 0 and 2 * count >= judges.size)
-  claim if result is some(score) { -count < 2 * (score.units * count - total) <= count }
+  claim if result is some(score) and not (heat.lineup.drop_high_low and count >= 4) {
+    -count < 2 * (score.units * count - total) <= count
+  }
 
   scores = heat.lineup.judges.keys().filter_map(judge => heat.standing_score(Card { wave, judge }))
   prove scores.size == count and scores.sum(score => score.units) == total
-  if scores.is_empty() or 2 * scores.size < heat.lineup.judges.size { none } else { mean(scores) }
+  if scores.is_empty() or 2 * scores.size < heat.lineup.judges.size { return none }
+  if heat.lineup.drop_high_low and scores.size >= 4 { mean_of_middle(scores) } else { mean(scores) }
 }
 
 // A surfer with fewer than two waves gets nothing for those that are lacking.

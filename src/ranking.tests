@@ -1,4 +1,4 @@
-import ./heat { WaveNumber }
+import ./heat { Lineup, WaveNumber }
 import ./samples { at, card, new_heat, wave }
 
 test mean {
@@ -20,6 +20,26 @@ test "a wave needs scores from at least half of the judges" {
   }
 
   expect average(heat, wave("kai", 1)) == 6
+}
+
+// Returns a wave's average under --drop-high-low, once the panel's first judges have scored it.
+fn average_with_drops(panel_size: Int, scores: [Score]) -> Score? {
+  judges = List.filled_by(panel_size, index => "judge{index}")
+  var heat = Heat.new(Lineup { ..new_heat(judges).lineup, drop_high_low: true })
+  for index, score in scores {
+    _ = heat.add_score(card(judges[index], "kai", 1), score, at(0s))
+  }
+
+  average(heat, wave("kai", 1))
+}
+
+test average_with_drops {
+  4, [4, 5, 9]          => 6
+  4, [9, 6, 5, 6.25]    => 6.13
+  4, [7, 7, 7, 7]       => 7
+  6, [0, 10, 0, 10, 10] => 6.67
+  8, [1, 2, 3, 10]      => 2.5
+  9, [1, 2, 3, 10]      => none
 }
 
 // Ranks a heat that has one judge, and returns each surfer's place and total.

@@ -24,3 +24,11 @@ const unchecked_heats: [Str] = [
 ]
 
 pub fn unchecked_heat() -> List<u8> { codec.from_hex(each(unchecked_heats)) else panic("it's hex") }
+
+// The same heat with four judges, as the first build with a checksum saved it.
+pub fn heat_before_corrections() -> List<u8> {
+  hex = "68656174000000000000005210e3f94d851010b1633fa6f3dcbcfd6282766ba6c001436b61691e440305ba"
+    + "636406835a0b7e328ed66443616e6e42626f42637942646961436b6169e0006282464f24be43616e6e8276"
+    + "6ba6c001436b616919bc02e0"
+  codec.from_hex(hex) else panic("it's hex")
+}
