@@ -1131,8 +1131,8 @@ fn expect_scripted_results(results: Str, heard: [Text]) {
 }
 
 // Has every feed connect and send its whole script at the same time, and returns what each heard.
-fn play_scripts() -> List<Text> {
-  tasks.map(scripts, ((who, script)) => {
+fn play_scripts(played: [(Str, Str)]) -> List<Text> {
+  tasks.map(played, ((who, script)) => {
     // A reply waits for its save, and a simulation's disk can take over a second for those.
     heard = write_bytes(who, script, 30s).body
     close(who)
@@ -1143,7 +1143,7 @@ fn play_scripts() -> List<Text> {
 test "feeds that race each other get the same ranking in any order" {
   scenarios.run(main, autostart: false, () => {
     process = start_collector()
-    heard = simulate(only: [], play_scripts)
+    heard = simulate(only: [], () => play_scripts(scripts))
     expect process.wait_for_exit(5s) == 0
     expect judges.all(judge => was_held(judge, heard) is not none)
     expect_scripted_results(process.stdout(), heard)
@@ -1155,7 +1155,7 @@ test "whatever fails, nothing that got an ok is lost, and the results go out onc
   scenarios.run(main, autostart: false, () => {
     // No fault lasts as long as this grace period.
     first = start_collector("--grace 24h")
-    heard = simulate(play_scripts)
+    heard = simulate(() => play_scripts(scripts))
     power_loss()
 
     // Only a feed that didn't get all of its replies sends its script again.
@@ -1170,6 +1170,51 @@ test "whatever fails, nothing that got an ok is lost, and the results go out onc
     printed = first.stdout() + second.stdout()
     expect printed == results or printed == ""
     if heard.any(text => text.contains("results")) { expect second.stdout() == "" }
+  })
+}
+
+// Each feed takes back some of its own changes, so a resend that was taken as new would show.
+const changing_scripts: [(Str, Str)] = [
+  (
+    "timekeeper",
+    "timekeeper\nwave kai 1\nwave lea 1\nwithdraw kai 1 1\nrestore kai 1 2\nwithdraw lea 1 1\n",
+  ),
+  ("ann", "judge ann\nscore kai 1 1\ncorrect kai 1 2 1\ncorrect kai 1 6 2\n"),
+  ("bo", "judge bo\nscore kai 1 7\ncorrect kai 1 1 1\ncorrect kai 1 7 2\nscore lea 1 9\n"),
+  ("cy", "judge cy\nscore kai 1 9.5\n"),
+]
+
+test "whatever fails while feeds race to make changes, resending makes each change just once" {
+  scenarios.run(main, autostart: false, () => {
+    _ = start_collector("--remind-every 24h")
+    heard = simulate(() => play_scripts(changing_scripts))
+    power_loss()
+
+    // Each feed resends what was answered, last first, and then the rest in its first order.
+    process = start_collector("--remind-every 24h")
+    for index, (who, script) in changing_scripts {
+      lines = script.lines()
+      expect say(who, lines[0]) == "ok\n"
+      answered = max(heard[index].count("\n"), 1)
+      for line in lines[1..answered].reversed() { expect say(who, line) == "ok repeated\n" }
+      for line in lines[answered..] { expect say(who, line).starts_with("ok") }
+    }
+
+    expect say("timekeeper", "horn") == "ok\n" + process.stdout()
+    expect process.stdout() == """
+      results complete
+      place 1 kai 7.50 from 7.50
+      place 2 lea 0.00
+      wave kai 1 7.50
+      uncounted lea 1 scored by bo
+      withdrawn lea 1
+      corrected kai 1 by ann from 1.00 to 2.00
+      corrected kai 1 by ann from 2.00 to 6.00
+      corrected kai 1 by bo from 7.00 to 1.00
+      corrected kai 1 by bo from 1.00 to 7.00
+      end
+
+      """
   })
 }
 

@@ -12,6 +12,9 @@ type Number = Int where 1 <= it <= 3
 type Tenths = Int where 0 <= it <= 100
 data Ride { surfer: Surfer, number: Number }
 data Mark { ride: Ride, judge: Judge, tenths: Tenths }
+data Correction { mark: Mark, k: Int }
+type Verb = withdraw | restore
+data Ruling { ride: Ride, verb: Verb, k: Int }
 
 type Step =
   | wave(Ride)
@@ -24,6 +27,13 @@ type Step =
   | pause  // One fits in the grace period, and two don't.
   | power_cut
   | stray(HeatName?, StrayLine)  // from a feed that's meant for this other heat
+  | correct(Mark, k: Number)
+  | rule(Ride, Verb, k: Number)
+  // These choose among what's been accepted, since the two above are usually refused.
+  | correct_one(choice: u8, Tenths, k: Number?)  // With no k, it gives the next.
+  | rule_on_one(choice: u8, Verb, k: Number?)
+  | withdraw_and_restore(choice: u8)
+  | resend(choices: [u8; 4])
 
 type StrayLine = wave(Ride) | score(Mark) | horn
 type Steps = List<Step> where it.size <= 16
@@ -32,14 +42,28 @@ data Model {
   name: HeatName?,
   surfers: List<Surfer>,
   judges: List<Judge>,
+  drops_extremes: Bool,
   rides: List<Ride> = [],
+  withdrawn: List<Ride> = [],
   marks: List<Mark> = [],
+  corrections: List<Correction> = [],
+  rulings: List<Ruling> = [],
+  accepted: List<(Text, Text)> = [],  // each line that got an ok, and who sent it
   pauses_since_horn: Int? = none,
 }
 
 fn Model.first_mark(self, ride: Ride, judge: Judge) -> Tenths? {
   @marks.first_where(mark => mark.ride == ride and mark.judge == judge)?.tenths
 }
+
+// The judge's first score, and then each correction.
+fn Model.history(self, ride: Ride, judge: Judge) -> List<Tenths> {
+  marks = @marks + @corrections.map(correction => correction.mark)
+  marks.filter(mark => mark.ride == ride and mark.judge == judge).map(mark => mark.tenths)
+}
+
+fn Model.next_correction(self, mark: Mark) -> Int { max(@history(mark.ride, mark.judge).size, 1) }
+fn Model.next_ruling(self, ride: Ride) -> Int { 1 + @rulings.count(each => each.ride == ride) }
 
 fn Model.missing(self, ride: Ride) -> List<Judge> {
   @judges.filter(judge => @first_mark(ride, judge) is none)
@@ -52,8 +76,13 @@ fn Model.is_over(self) -> Bool {
 
 // In hundredths.
 fn Model.average(self, ride: Ride) -> Int? {
-  tenths = @judges.filter_map(judge => @first_mark(ride, judge))
+  var tenths = @judges.filter_map(judge => @history(ride, judge).last())
   if tenths.size < @missing(ride).size { return none }
+  if @drops_extremes and tenths.size >= 4 {
+    _ = tenths.remove(try tenths.find_max_by(each => each))
+    _ = tenths.remove(try tenths.find_min_by(each => each))
+  }
+
   (F64(tenths.sum(each => each * 10)) / F64(tenths.size)).round().to_int()
 }
 
@@ -101,7 +130,26 @@ fn Model.results(self) -> Text {
     }
   }
 
-  text + "\nend\n"
+  text + @changes() + "\nend\n"
+}
+
+fn Model.changes(self) -> Text {
+  var withdrawn = "", corrected = ""
+  for surfer in @surfers {
+    for number in 1..=3 {
+      ride = Ride { surfer, number }
+      if @withdrawn.has(ride) { withdrawn.add("\nwithdrawn {surfer.name} {number}") }
+      for judge in @judges {
+        history = @history(ride, judge).map(tenths => points(tenths * 10))
+        for k in 1..history.size {
+          corrected.add("\ncorrected {surfer.name} {number} by {judge.name}")
+          corrected.add(" from {history[k - 1]} to {history[k]}")
+        }
+      }
+    }
+  }
+
+  withdrawn + corrected
 }
 
 fn Model.may_score(self, ride: Ride) -> Bool {
@@ -110,7 +158,7 @@ fn Model.may_score(self, ride: Ride) -> Bool {
 
 // These take a line, and return how its reply has to begin.
 fn Model.begin(edit self, ride: Ride) -> Str {
-  if @rides.has(ride) { return "ok repeated\n" }
+  if @rides.has(ride) or @withdrawn.has(ride) { return "ok repeated\n" }
   if @pauses_since_horn is not none or not @surfers.has(ride.surfer) { return "refused: " }
   @rides.push(ride)
   "ok\n"
@@ -132,11 +180,48 @@ fn Model.score(edit self, mark: Mark) -> Str {
   if @rides.has(mark.ride) { "ok\n" } else { "ok held\n" }
 }
 
+fn wrong_k(next: Int) -> Text {
+  if next > 10 { "refused: " } else { "refused: your next change to that wave is number {next}\n" }
+}
+
+fn Model.correct(edit self, correction: Correction) -> Text {
+  mark = correction.mark
+  if @corrections.has(correction) { return "ok repeated\n" }
+  if correction.k != @next_correction(mark) or correction.k > 10 {
+    return wrong_k(@next_correction(mark))
+  }
+
+  if @first_mark(mark.ride, mark.judge) is none or not @may_score(mark.ride) { return "refused: " }
+  @corrections.push(correction)
+  if @rides.has(mark.ride) { "ok\n" } else { "ok held\n" }
+}
+
+fn Model.rule(edit self, ruling: Ruling) -> Text {
+  ride = ruling.ride
+  if @rulings.has(ruling) { return "ok repeated\n" }
+  if ruling.k != @next_ruling(ride) or ruling.k > 10 { return wrong_k(@next_ruling(ride)) }
+  match ruling.verb {
+    :withdraw => {
+      at = @rides.find(ride) else return "refused: "
+      @withdrawn.push(@rides.remove(at))
+    }
+    :restore => {
+      at = @withdrawn.find(ride) else return "refused: "
+      if @pauses_since_horn is not none { return "refused: " }
+      @rides.push(@withdrawn.remove(at))
+    }
+  }
+
+  @rulings.push(ruling)
+  "ok\n"
+}
+
 fn start_collector(model: Model) -> HostProcess {
   var command = "--folder heat --listen 127.0.0.1:8090 --remind-every 2m"
   if model.name is some(heat) { command.add(" --heat {heat.name}") }
   for surfer in model.surfers { command.add(" --surfer {surfer.name}") }
   for judge in model.judges { command.add(" --judge {judge.name}") }
+  if model.drops_extremes { command.add(" --drop-high-low") }
 
   // After the horn, this option mustn't matter.
   command.add(if model.pauses_since_horn is none { " --grace 5m" } else { " --grace 1h" })
@@ -156,10 +241,26 @@ fn score_line(mark: Mark) -> Text {
 }
 
 // Sends one line on a connection of its own.
-fn say(who: Str, heat: HeatName?, line: Str, reply: Str) {
-  heard = write_bytes("feed", "{greeting(who, heat)}\n{line}\n", 1s).body
+fn Model.say(edit self, who: Str, line: Str, reply: Str) {
+  heard = write_bytes("feed", "{greeting(who, @name)}\n{line}\n", 1s).body
   expect heard.starts_with("ok\n{reply}")
   close("feed")
+  if reply.starts_with("ok") { @accepted.push_unique((who, line)) }
+}
+
+fn Model.send_correction(edit self, mark: Mark, k: Int) {
+  reply = @correct(Correction { mark, k })
+  line = "correct {mark.ride.surfer.name} {mark.ride.number} {points(mark.tenths * 10)} {k}"
+  @say("judge {mark.judge.name}", line, reply)
+}
+
+fn Model.send_ruling(edit self, ride: Ride, verb: Verb, k: Int) {
+  reply = @rule(Ruling { ride, verb, k })
+  @say("timekeeper", "{verb.name} {ride.surfer.name} {ride.number} {k}", reply)
+}
+
+fn choose<T: Copy>(items: [T], choice: u8) -> T? {
+  if items.is_empty() { none } else { items[Int(choice) % items.size] }
 }
 
 // The stray gets one refusal, even if it goes on to name the right heat.
@@ -181,9 +282,9 @@ fn send_stray(other: HeatName?, line: StrayLine, heat: HeatName?) {
 fn play(step: Step, edit model: Model, edit process: HostProcess) {
   if model.is_over() { return }
   match step {
-    :wave(ride) => say("timekeeper", model.name, wave_line(ride), model.begin(ride))
+    :wave(ride) => model.say("timekeeper", wave_line(ride), model.begin(ride))
     :score(mark) => if model.judges.has(mark.judge) {
-      say("judge {mark.judge.name}", model.name, score_line(mark), model.score(mark))
+      model.say("judge {mark.judge.name}", score_line(mark), model.score(mark))
     }
     :scored_wave(ride, [a, b, c, d, e]) =>
       play(:partly_scored_wave(ride, [a, b, c, d, e]), edit model, edit process)
@@ -198,7 +299,7 @@ fn play(step: Step, edit model: Model, edit process: HostProcess) {
     :same_for_all(number, tenths) => for surfer in copy model.surfers {
       play(:scored_wave(Ride { surfer, number }, [tenths; 5]), edit model, edit process)
     }
-    :horn => say("timekeeper", model.name, "horn", model.sound_horn())
+    :horn => model.say("timekeeper", "horn", model.sound_horn())
     :pause => {
       wait(200s)
       model.pauses_since_horn = model.pauses_since_horn.map(pauses => pauses + 1)
@@ -208,6 +309,28 @@ fn play(step: Step, edit model: Model, edit process: HostProcess) {
       process = start_collector(model)
     }
     :stray(other, line) => if other != model.name { send_stray(other, line, model.name) }
+    :correct(mark, k) => if model.judges.has(mark.judge) { model.send_correction(mark, k) }
+    :rule(ride, verb, k) => model.send_ruling(ride, verb, k)
+    :correct_one(choice, tenths, k) => if choose(model.marks, choice) is some(mark) {
+      model.send_correction(
+        Mark { ..mark, tenths },
+        k.map(given => Int(given)) else model.next_correction(mark),
+      )
+    }
+    :rule_on_one(choice, verb, k) => if choose(model.rides + model.withdrawn, choice)
+        is some(ride) {
+      model.send_ruling(ride, verb, k.map(given => Int(given)) else model.next_ruling(ride))
+    }
+    :withdraw_and_restore(choice) => if choose(model.rides, choice) is some(ride) {
+      for verb in Verb.all {
+        if not model.is_over() { model.send_ruling(ride, verb, model.next_ruling(ride)) }
+      }
+    }
+    // The model isn't told, since a resent line mustn't change anything.
+    :resend(choices) => for choice in choices {
+      (who, line) = choose(model.accepted, choice) else break
+      model.say(who, line, "ok repeated\n")
+    }
   }
 
   expect process.stdout() == if model.is_over() { model.results() } else { "" }
@@ -228,8 +351,15 @@ fn play_heat(
   judges: PanelSize,
   steps: [Step],
   name: HeatName? = none,
+  drops_extremes: Bool = false,
 ) -> Text {
-  var model = Model { name, surfers: Surfer.all[..surfers], judges: Judge.all[..judges] }
+  var model = Model {
+    name,
+    surfers: Surfer.all[..surfers],
+    judges: Judge.all[..judges],
+    drops_extremes,
+  }
+
   scenarios.run(main.main, autostart: false, () => {
     var process = start_collector(model)
     for step in steps + [:horn, :pause, :pause] { play(step, edit model, edit process) }
@@ -244,11 +374,13 @@ test "the collector agrees with a plain model" (
   name: HeatName?,
   surfers: SurferCount,
   judges: PanelSize,
+  drops_extremes: Bool,
   first: Steps,
   then: Steps,
 ) with scenarios {
   // Keeping the horn out of the first steps makes for longer heats.
-  _ = play_heat(surfers, judges, first.filter(each => each is not :horn) + then, name)
+  steps = first.filter(each => each is not :horn) + then
+  _ = play_heat(surfers, judges, steps, name, drops_extremes and judges >= 4)
 }
 
 test "half of an even panel can break a tie among three, but fewer can't" with scenarios {
