@@ -6,6 +6,7 @@ import ./folder { Folder }
 import ./heat { Answer, Heat }
 import ./protocol { Request }
 import ./reminders
+import ./watch { Watch }
 
 pub data Timing { grace: Duration, remind_every: reminders.Interval }
 
@@ -21,7 +22,17 @@ fn HeatClock.start(heat: Heat) -> HeatClock {
 
 fn HeatClock.now(self) -> Moment { @started + (Clock.monotonic() - @started_tick) }
 
-fn apply(edit heat: Heat, request: Request, now: Moment, grace: Duration) -> Answer {
+fn apply(
+  edit heat: Heat,
+  edit watch: Watch,
+  request: Request,
+  now: Moment,
+  grace: Duration,
+) -> Answer {
+  proved require watch.covers(heat)
+
+  claim watch.covers(heat)
+
   // Only what the heat now holds gets an ok.
   claim result is :refused(_) or match request {
     :wave(wave) => heat.is_reported(wave)
@@ -54,10 +65,12 @@ fn apply(edit heat: Heat, request: Request, now: Moment, grace: Duration) -> Ans
 
   match request {
     :wave(wave) => heat.begin_wave(wave, now)
-    :change_wave(wave, change, number) => heat.change_wave(wave, change, number, now)
+    :change_wave(wave, change, number) =>
+      heat.change_wave(wave, change, number, now, watch.are_results_due(heat, now))
     :horn => heat.sound_horn(now, grace)
     :score(card, score) => heat.add_score(card, score, now)
-    :correct(card, score, number) => heat.correct_score(card, score, number, now)
+    :correct(card, score, number) =>
+      heat.correct_score(card, score, number, now, watch.are_results_due(heat, now))
   }
 }
 
@@ -150,14 +163,15 @@ pub fn collect(take heat: Heat, edit feeds: Feeds, folder: Folder, timing: Timin
     if heat.note_date(now, Clock.now()) { folder.save(heat) }
     if tasks.is_canceled() { return none }
 
-    var has_changed = false
+    var has_changed = false, watch = Watch.new()
     spec before = heat
     feeds.answer(request => {
       invariant has_changed or identical(heat, before)
+      invariant watch.covers(heat)
       invariant heat.keeps_all_of(loaded)  // as in the loop
       invariant loaded.horn is not none or heat.allows_grace(timing.grace)
 
-      answer = apply(edit heat, request, now, timing.grace)
+      answer = apply(edit heat, edit watch, request, now, timing.grace)
       if answer is :recorded | :held { has_changed = true }
       answer
     })

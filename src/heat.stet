@@ -124,7 +124,10 @@ pub fn Heat.change_wave(
   change: WaveChange,
   number: ChangeNumber,
   now: Moment,
+  is_due: Bool,
 ) -> Answer {
+  proved require is_due == @are_results_due(now)
+
   spec earlier = (old self).changes_to(wave)
 
   // With the next number, a wave that counts can be withdrawn until the results are due, and one
@@ -157,7 +160,7 @@ pub fn Heat.change_wave(
   match change {
     :withdraw => {
       if not @waves.has(wave) { return :refused(:not_counting) }
-      if @are_results_due(now) { return :refused(:results_due) }
+      if is_due { return :refused(:results_due) }
       @waves.retain((other, _) => other != wave)
     }
     :restore => {
@@ -225,7 +228,10 @@ pub fn Heat.correct_score(
   score: Score,
   number: ChangeNumber,
   now: Moment,
+  is_due: Bool,
 ) -> Answer {
+  proved require is_due == @are_results_due(now)
+
   spec earlier = (old self).corrections_of(card)
 
   // It's taken exactly when it has the next number, the judge's score is in, a first score for the
@@ -254,7 +260,7 @@ pub fn Heat.correct_score(
   if not @scores.has(card) { return :refused(:not_scored) }
 
   // The collector may have read this line together with the one that made the results due.
-  if @are_results_due(now) { return :refused(:results_due) }
+  if is_due { return :refused(:results_due) }
   @corrections.get_or_insert(card, []).push(score)
   if @waves.has(card.wave) { :recorded } else { :held }
 }

@@ -65,6 +65,26 @@ test "the results are due at the last score, or at the deadline, which is too la
   expect heat.are_results_due(at(70s - 1us))
 }
 
+fn Heat.correct(
+  edit self,
+  corrected: Card,
+  score: Score,
+  number: ChangeNumber,
+  now: Moment,
+) -> Answer {
+  @correct_score(corrected, score, number, now, @are_results_due(now))
+}
+
+fn Heat.change(
+  edit self,
+  changed: Wave,
+  change: WaveChange,
+  number: ChangeNumber,
+  now: Moment,
+) -> Answer {
+  @change_wave(changed, change, number, now, @are_results_due(now))
+}
+
 // Returns a heat in which ann has given kai's first wave 1, and bo has yet to score it.
 fn scored_by_ann() -> Heat {
   var heat = new_heat(["ann", "bo"])
@@ -78,18 +98,18 @@ test "a judge has ten corrections for a wave, and each can be resent for good" {
   anns = card("ann", "kai", 1)
   for number in 1..=10 {
     for early in number + 1..=10 {
-      expect heat.correct_score(anns, 5, early, at(1s)) == :refused(:wrong_number(number))
+      expect heat.correct(anns, 5, early, at(1s)) == :refused(:wrong_number(number))
     }
 
-    expect heat.correct_score(anns, Points.units(number), number, at(1s)) == :recorded
+    expect heat.correct(anns, Points.units(number), number, at(1s)) == :recorded
   }
 
   _ = heat.sound_horn(at(2s), 1m)
   before = copy heat
   now = at(each(3s, 1h))
   for number in 1..=10 {
-    expect heat.correct_score(anns, Points.units(number), number, now) == :repeated
-    expect heat.correct_score(anns, 5, number, now) == :refused(:wrong_number(none))
+    expect heat.correct(anns, Points.units(number), number, now) == :repeated
+    expect heat.correct(anns, 5, number, now) == :refused(:wrong_number(none))
   }
 
   expect heat == before and heat.standing_score(anns) == 0.1
@@ -97,22 +117,22 @@ test "a judge has ten corrections for a wave, and each can be resent for good" {
 
 test "each judge has their own score and their own count" {
   var heat = scored_by_ann()
-  expect heat.correct_score(card("ann", "kai", 1), 2, 1, at(1s)) == :recorded
-  expect heat.correct_score(card("bo", "kai", 1), 2, 1, at(1s)) == :refused(:not_scored)
+  expect heat.correct(card("ann", "kai", 1), 2, 1, at(1s)) == :recorded
+  expect heat.correct(card("bo", "kai", 1), 2, 1, at(1s)) == :refused(:not_scored)
   _ = heat.add_score(card("bo", "kai", 1), 3, at(1s))
-  expect heat.correct_score(card("bo", "kai", 1), 4, 1, at(1s)) == :recorded
+  expect heat.correct(card("bo", "kai", 1), 4, 1, at(1s)) == :recorded
   expect heat.standing_score(card("ann", "kai", 1)) == 2
 }
 
 test "a correction is held or refused just as a first score would be" {
   var heat = scored_by_ann()
   _ = heat.add_score(card("ann", "lea", 1), 1, at(0s))
-  expect heat.correct_score(card("ann", "lea", 1), 2, 1, at(0s)) == :held
-  expect heat.correct_score(card("ann", "zed", 1), 2, 1, at(0s)) == :refused(:unknown_surfer)
+  expect heat.correct(card("ann", "lea", 1), 2, 1, at(0s)) == :held
+  expect heat.correct(card("ann", "zed", 1), 2, 1, at(0s)) == :refused(:unknown_surfer)
   _ = heat.sound_horn(at(0s), 1m)
-  expect heat.correct_score(card("ann", "lea", 1), 3, 2, at(0s)) == :refused(:not_before_horn)
-  expect heat.correct_score(card("ann", "kai", 1), 2, 1, at(1m)) == :refused(:past_deadline)
-  expect heat.correct_score(card("ann", "kai", 1), 2, 1, at(1m - 1us)) == :recorded
+  expect heat.correct(card("ann", "lea", 1), 3, 2, at(0s)) == :refused(:not_before_horn)
+  expect heat.correct(card("ann", "kai", 1), 2, 1, at(1m)) == :refused(:past_deadline)
+  expect heat.correct(card("ann", "kai", 1), 2, 1, at(1m - 1us)) == :recorded
 }
 
 test "the timekeeper has ten changes for a wave, and each can be resent for good" {
@@ -120,9 +140,9 @@ test "the timekeeper has ten changes for a wave, and each can be resent for good
   kai = wave("kai", 1)
   turns: [WaveChange] = [:restore, :withdraw]
   for number in 1..=10 {
-    wrong = heat.change_wave(kai, turns[1 - number % 2], number, at(1s))
+    wrong = heat.change(kai, turns[1 - number % 2], number, at(1s))
     expect wrong == :refused(if number % 2 == 1 { :not_withdrawn } else { :not_counting })
-    expect heat.change_wave(kai, turns[number % 2], number, at(1s * number)) == :recorded
+    expect heat.change(kai, turns[number % 2], number, at(1s * number)) == :recorded
     expect heat.begin_wave(kai, at(1s * number)) == :repeated
     expect heat.waves.has(kai) == (number % 2 == 0)
   }
@@ -131,9 +151,8 @@ test "the timekeeper has ten changes for a wave, and each can be resent for good
   before = copy heat
   now = at(each(11s, 1h))
   for number in 1..=10 {
-    expect heat.change_wave(kai, turns[number % 2], number, now) == :repeated
-    expect heat.change_wave(kai, turns[1 - number % 2], number, now)
-      == :refused(:wrong_number(none))
+    expect heat.change(kai, turns[number % 2], number, now) == :repeated
+    expect heat.change(kai, turns[1 - number % 2], number, now) == :refused(:wrong_number(none))
   }
 
   expect heat == before and heat.waves.get(kai) == at(10s)
@@ -142,14 +161,14 @@ test "the timekeeper has ten changes for a wave, and each can be resent for good
 test "a withdrawal keeps the other waves in order, and a restored wave goes last" {
   var heat = new_heat()
   for number in 1..=4 { _ = heat.begin_wave(wave("kai", number), at(0s)) }
-  expect heat.change_wave(wave("kai", 1), :withdraw, 1, at(0s)) == :recorded
-  expect heat.change_wave(wave("kai", 1), :restore, 2, at(0s)) == :recorded
+  expect heat.change(wave("kai", 1), :withdraw, 1, at(0s)) == :recorded
+  expect heat.change(wave("kai", 1), :restore, 2, at(0s)) == :recorded
   expect heat.waves.map((each, _) => each.number) == [2, 3, 4, 1]
 }
 
 test "a wave can be withdrawn until the deadline" {
   var heat = scored_by_ann()
   _ = heat.sound_horn(at(0s), 1m)
-  expect heat.change_wave(wave("kai", 1), :withdraw, 1, at(1m)) == :refused(:results_due)
-  expect heat.change_wave(wave("kai", 1), :withdraw, 1, at(1m - 1us)) == :recorded
+  expect heat.change(wave("kai", 1), :withdraw, 1, at(1m)) == :refused(:results_due)
+  expect heat.change(wave("kai", 1), :withdraw, 1, at(1m - 1us)) == :recorded
 }

@@ -42,10 +42,10 @@ test "corrections are listed by surfer, wave, judge and number, whether or not t
   ]
   for each in cards {
     _ = heat.add_score(each, 1, at(0s))
-    _ = heat.correct_score(each, 9, 1, at(0s))
+    _ = heat.correct_score(each, 9, 1, at(0s), is_due: false)
   }
 
-  _ = heat.correct_score(card("cy", "kai", 10), 9, 2, at(0s))
+  _ = heat.correct_score(card("cy", "kai", 10), 9, 2, at(0s), is_due: false)
   expect text(heat).lines()[4..].join("\n") == """
     wave kai 10 9.00
     uncounted kai 2 scored by cy

@@ -143,6 +143,53 @@ def test_the_most_uncounted_waves():
         ]
 
 
+def test_the_most_changes():
+    """Every wave that six surfers may have gets all the changes that each feed may make."""
+    surfers = [f"surfer{index}" for index in range(6)]
+    judges = [f"judge{index}" for index in range(7)]
+    waves = [f"{surfer} {number}" for surfer in surfers for number in range(1, 1000)]
+    options = ("--drop-high-low", "--remind-every=1h", f"--grace={PATIENCE}s")
+    with collector("changed", surfers, judges, *options) as (process, port):
+        def play(greeting, lines):
+            feed = Feed(port, greeting)
+            feed.send("".join(line + "\n" for line in lines))
+            assert all(feed.hear() == "ok" for _ in lines)
+            return feed
+
+        # A ninth of each surfer's waves are left for a last withdrawal, after the horn.
+        kept = [wave for index, wave in enumerate(waves) if index % 9]
+        spare = waves[::9]
+        changes = [
+            f"{'withdraw' if k % 2 else 'restore'} {wave} {k}"
+            for some, count in [(kept, 10), (spare, 8)] for wave in some for k in range(1, count + 1)
+        ]
+        timekeeper = play("timekeeper", [f"wave {wave}" for wave in waves] + changes + ["horn"])
+
+        # The last judge leaves a longer and longer run of fully scored waves before any that isn't.
+        for judge in judges:
+            lines = []
+            for wave in kept + spare[:-1]:
+                lines += [f"score {wave} 0", *(f"correct {wave} {k} {k}" for k in range(1, 11))]
+            play(f"judge {judge}", lines).socket.shutdown(socket.SHUT_WR)
+
+        timekeeper.send("".join(f"withdraw {wave} 9\n" for wave in spare))
+        assert all(timekeeper.hear() == "ok" for _ in spare)
+        announced = timekeeper.input.read()
+        assert results_of(process, "changed") == announced
+        assert announced.splitlines() == [
+            "results complete",
+            *(f"place 1 {surfer} 20.00 from 10.00 10.00" for surfer in surfers),
+            *(f"wave {wave} 10.00" for wave in kept),
+            *(f"uncounted {wave} scored by {' '.join(judges)}" for wave in spare[:-1]),
+            *(f"withdrawn {wave}" for wave in spare),
+            *(
+                f"corrected {wave} by {judge} from {k - 1}.00 to {k}.00"
+                for wave in waves if wave != spare[-1] for judge in judges for k in range(1, 11)
+            ),
+            "end",
+        ]
+
+
 def test_a_judge_on_250_connections():
     with collector("crowded", ["kai"], ["ann", "bo"]) as (process, port):
         ann = Feed(port, "judge ann")
@@ -201,3 +248,4 @@ test_a_feed_that_never_stops_talking()
 test_a_judge_on_250_connections()
 test_the_most_waves()
 test_the_most_uncounted_waves()
+test_the_most_changes()
