@@ -3,7 +3,7 @@ import conns
 import tasks
 import ./feeds { Feeds }
 import ./folder { Folder }
-import ./heat { Answer, Heat }
+import ./heat { Answer, Card, Heat }
 import ./protocol { Request }
 import ./reminders
 import ./watch { Watch }
@@ -22,6 +22,23 @@ fn HeatClock.start(heat: Heat) -> HeatClock {
 
 fn HeatClock.now(self) -> Moment { @started + (Clock.monotonic() - @started_tick) }
 
+// Whether this line has been accepted.
+spec fn holds(heat: Heat, request: Request) -> Bool {
+  match request {
+    :wave(wave) => heat.is_reported(wave)
+    :change_wave(wave, change, number) => heat.changes_to(wave).get(number - 1) == change
+    :horn => heat.horn is not none
+    :score(card, score) => heat.scores.get(card) == score and heat.lineup.judges.has(card.judge)
+    :correct(card, score, number) => heat.corrections_of(card).get(number - 1) == score
+  }
+}
+
+// Whatever comes after an accepted line, `apply` will take a resend of it as a repeat.
+pub proof fn a_line_stays_accepted(earlier: Heat, later: Heat, request: Request) {
+  require holds(earlier, request), later.keeps_all_of(earlier), later.lineup == earlier.lineup
+  claim holds(later, request)
+}
+
 fn apply(
   edit heat: Heat,
   edit watch: Watch,
@@ -29,30 +46,50 @@ fn apply(
   now: Moment,
   grace: Duration,
 ) -> Answer {
-  proved require watch.covers(heat)
+  // `collect` proves that its watch is always sound.
+  spec is_sound = (old watch).covers(old heat)
+  claim if is_sound { watch.covers(heat) }
 
-  claim watch.covers(heat)
-
-  // Only what the heat now holds gets an ok.
-  claim result is :refused(_) or match request {
-    :wave(wave) => heat.is_reported(wave)
-    :change_wave(wave, change, number) => heat.changes_to(wave).get(number - 1) == change
-    :horn => heat.horn is not none
-    :score(card, score) => heat.scores.get(card) == score
-    :correct(card, score, number) => heat.corrections_of(card).get(number - 1) == score
-  }
-
+  // Only what the heat now holds gets an ok, and what it held already changes nothing.
+  claim result is :refused(_) or holds(heat, request)
+  claim if holds(old heat, request) { result is :repeated and identical(heat, old heat) }
   claim heat.keeps_all_of(old heat)
 
-  // A wave is taken until the horn, and a first score for it until the deadline.
-  claim match request {
+  // A score only changes by a line for that judge's own card.
+  claim every card: Card {
+    heat.standing_score(card) == (old heat).standing_score(card)
+      or (request is :score(own, _) | :correct(own, _, _) and own == card)
+  }
+
+  // A wave only stops counting when it's withdrawn.
+  claim every wave, _ in (old heat).waves {
+    heat.waves.has(wave) or (request is :change_wave(named, :withdraw, _) and named == wave)
+  }
+
+  // Once the results are due, no line changes them.
+  claim if is_sound and (old heat).are_results_due(now) { identical(heat, old heat) }
+
+  // A wave is taken until the horn, a first score for it until the deadline, and a change to either
+  // until the results are due.
+  claim not is_sound or match request {
     :wave(wave) => heat.waves.has(wave)
       == ((old heat).waves.has(wave)
         or (heat.horn is none
           and heat.lineup.surfers.has(wave.surfer)
           and not (old heat).is_withdrawn(wave)))
     :horn => heat.horn is not none
-    :change_wave(_, _, _) | :correct(_, _, _) => true
+    :change_wave(wave, change, number) => if number == (old heat).changes_to(wave).size + 1
+        and not (old heat).are_results_due(now) {
+      heat.waves.has(wave)
+        == (change is :restore
+          and ((old heat).waves.has(wave) or (heat.horn is none and (old heat).is_withdrawn(wave))))
+    }
+    :correct(card, score, number) => if number == (old heat).corrections_of(card).size + 1
+        and not (old heat).are_results_due(now)
+        and heat.waves.has(card.wave)
+        and heat.scores.has(card) {
+      heat.standing_score(card) == score
+    }
     :score(card, score) => if (old heat).awaits(card) {
       heat.scores.get(card)
         == if heat.horn is some(horn) and now >= horn.deadline { none } else { score }
@@ -167,7 +204,7 @@ pub fn collect(take heat: Heat, edit feeds: Feeds, folder: Folder, timing: Timin
     spec before = heat
     feeds.answer(request => {
       invariant has_changed or identical(heat, before)
-      invariant watch.covers(heat)
+      invariant watch.covers(heat)         // Some of `apply`'s claims only hold if this does.
       invariant heat.keeps_all_of(loaded)  // as in the loop
       invariant loaded.horn is not none or heat.allows_grace(timing.grace)
 

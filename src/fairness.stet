@@ -78,6 +78,67 @@ pub proof fn only_equals_share_a_place(heat: Heat, a: Standing, b: Standing) {
   winner_places_better(rank(heat), b, a)  // the other way around
 }
 
+// Whatever one judge gives a wave, dropping the extremes keeps it within the range of the others.
+pub proof fn one_judge_cannot_decide_a_wave(
+  heat: Heat,
+  wave: Wave,
+  odd: Text,
+  low: Score,
+  high: Score,
+) {
+  spec judges = heat.lineup.judges.keys()
+
+  require heat.lineup.drop_high_low
+  require judges.count(judge => heat.scores.has(Card { wave, judge })) >= 4
+  require every judge in judges {
+    if judge != odd and heat.standing_score(Card { wave, judge }) is some(score) {
+      low <= score <= high
+    }
+  }
+
+  claim if average(heat, wave) is some(score) { low <= score <= high }
+
+  spec given = judges.filter_map(judge => heat.standing_score(Card { wave, judge }))
+  prove judges.count_of(odd) <= 1
+  only_one_is_outside(heat, wave, judges, odd, low, high)
+  middle_is_inside(given, low, high)
+}
+
+proof fn only_one_is_outside(
+  heat: Heat,
+  wave: Wave,
+  judges: [Text],
+  odd: Text,
+  low: Score,
+  high: Score,
+) {
+  require every judge in judges {
+    if judge != odd and heat.standing_score(Card { wave, judge }) is some(score) {
+      low <= score <= high
+    }
+  }
+
+  spec given = judges.filter_map(judge => heat.standing_score(Card { wave, judge }))
+  claim given.size == judges.count(judge => heat.scores.has(Card { wave, judge }))
+  claim given.count(score => score < low or score > high) <= judges.count_of(odd)
+
+  if judges.size > 0 {
+    only_one_is_outside(heat, wave, judges[..judges.size - 1], odd, low, high)
+  }
+}
+
+proof fn middle_is_inside(scores: [Score], low: Score, high: Score) {
+  require scores.size >= 3, scores.count(score => score < low or score > high) <= 1
+  claim low <= mean_of_middle(scores) <= high
+
+  spec sorted = scores.sorted()
+  prove sorted.count(score => score < low or score > high) <= 1
+  prove sorted[1] >= low and sorted[sorted.size - 2] <= high
+  spec middle = sorted[1..scores.size - 1]
+  prove every score in middle { low.units <= score.units <= high.units }
+  prove low.units * middle.size <= middle.sum(score => score.units) <= high.units * middle.size
+}
+
 spec fn earned(heat: Heat, surfer: Str, wave: Wave, score: Score) -> Bool {
   wave.surfer == surfer and average(heat, wave) == score
 }

@@ -118,6 +118,8 @@ pub fn Heat.begin_wave(edit self, wave: Wave, now: Moment) -> Answer {
   :recorded
 }
 
+// `is_due` says whether the results are due already. The collector may have read this line together
+// with the one that made them so, and has a quicker way to tell than `are_results_due`.
 pub fn Heat.change_wave(
   edit self,
   wave: Wave,
@@ -126,15 +128,13 @@ pub fn Heat.change_wave(
   now: Moment,
   is_due: Bool,
 ) -> Answer {
-  proved require is_due == @are_results_due(now)
-
   spec earlier = (old self).changes_to(wave)
 
   // With the next number, a wave that counts can be withdrawn until the results are due, and one
   // that's withdrawn can be restored until the horn.
   claim (result is :recorded)
     == (number == earlier.size + 1 and match change {
-      :withdraw => (old @waves).has(wave) and not (old self).are_results_due(now)
+      :withdraw => (old @waves).has(wave) and not is_due
       :restore => (old self).is_withdrawn(wave) and @horn is none
     })
 
@@ -222,6 +222,7 @@ pub fn Heat.add_score(edit self, card: Card, score: Score, now: Moment) -> Answe
   if @waves.has(card.wave) { :recorded } else { :held }
 }
 
+// `is_due` is as for `change_wave`.
 pub fn Heat.correct_score(
   edit self,
   card: Card,
@@ -230,8 +231,6 @@ pub fn Heat.correct_score(
   now: Moment,
   is_due: Bool,
 ) -> Answer {
-  proved require is_due == @are_results_due(now)
-
   spec earlier = (old self).corrections_of(card)
 
   // It's taken exactly when it has the next number, the judge's score is in, a first score for the
@@ -240,7 +239,8 @@ pub fn Heat.correct_score(
     == (number == earlier.size + 1
       and @scores.has(card)
       and (@waves.has(card.wave) or (@horn is none and @lineup.surfers.has(card.wave.surfer)))
-      and not (old self).are_results_due(now))
+      and not (@horn is some(horn) and now >= horn.deadline)
+      and not is_due)
   claim (result is :repeated) == (earlier.get(number - 1) == score)
 
   // It then stands in place of that one score, and nothing else changes.
@@ -258,8 +258,6 @@ pub fn Heat.correct_score(
   if answer_unless_next(@corrections_of(card), score, number) is some(answer) { return answer }
   if @refusal_to_score(card.wave, now) is some(refusal) { return :refused(refusal) }
   if not @scores.has(card) { return :refused(:not_scored) }
-
-  // The collector may have read this line together with the one that made the results due.
   if is_due { return :refused(:results_due) }
   @corrections.get_or_insert(card, []).push(score)
   if @waves.has(card.wave) { :recorded } else { :held }
@@ -278,6 +276,9 @@ pub fn Heat.corrections_of(self, card: Card) -> [Score] {
 
 // Returns the judge's score as last corrected, or none if they haven't given one.
 pub fn Heat.standing_score(self, card: Card) -> Score? {
+  claim (result is none) == not @scores.has(card)
+  claim if @corrections_of(card).is_empty() { result == @scores.get(card) }
+
   first = try @scores.get(card)
   @corrections_of(card).last() else first
 }

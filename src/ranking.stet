@@ -26,6 +26,11 @@ fn mean(scores: [Score]) -> Score {
 fn mean_of_middle(scores: [Score]) -> Score {
   require scores.size >= 3
 
+  spec count = scores.size - 2
+  spec extremes = (scores.min()?.units else 0) + (scores.max()?.units else 0)
+  spec excess = result.units * count - (scores.sum(score => score.units) - extremes)
+  claim -count < 2 * excess <= count
+
   mean(scores.sorted()[1..scores.size - 1])
 }
 
@@ -38,6 +43,13 @@ pub fn average(heat: Heat, wave: Wave) -> Score? {
   claim (result is not none) == (count > 0 and 2 * count >= judges.size)
   claim if result is some(score) and not (heat.lineup.drop_high_low and count >= 4) {
     -count < 2 * (score.units * count - total) <= count
+  }
+
+  // Or else all of them do but one highest and one lowest.
+  claim if result is some(score) and heat.lineup.drop_high_low and count >= 4 {
+    spec given = judges.filter_map(judge => heat.standing_score(Card { wave, judge }))
+    spec kept = total - (given.min()?.units else 0) - (given.max()?.units else 0)
+    -(count - 2) < 2 * (score.units * (count - 2) - kept) <= count - 2
   }
 
   scores = heat.lineup.judges.keys().filter_map(judge => heat.standing_score(Card { wave, judge }))

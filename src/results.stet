@@ -85,28 +85,50 @@ fn corrected_line(card: Card, from: Score, to: Score) -> Text {
   "corrected {card.wave.surfer} {card.wave.number} by {card.judge} from {from} to {to}"
 }
 
+// The score that stood when this many of a card's corrections had been made.
+spec fn replaced_score(heat: Heat, card: Card, count: Int) -> Score? {
+  if count == 0 or not heat.scores.has(card) {
+    heat.scores.get(card)
+  } else {
+    heat.corrections_of(card).get(count - 1)
+  }
+}
+
 // Returns a line for each correction of this card, in order.
 fn corrected_lines(heat: Heat, card: Card) -> List<Text> {
+  claim every at in 0..heat.corrections_of(card).size {
+    if replaced_score(heat, card, at) is some(from) {
+      result.get(at) == corrected_line(card, from, heat.corrections_of(card)[at])
+    }
+  }
+
   first = heat.scores.get(card) else return []
   scores = [first] + heat.corrections_of(card)
   List.filled_by(scores.size - 1, at => corrected_line(card, scores[at], scores[at + 1]))
 }
 
-// Returns the cards that have been corrected, by wave and then by judge.
-fn corrected_cards(heat: Heat) -> List<Card> {
+// Returns a line for every correction, by wave and then by judge.
+fn all_corrected_lines(heat: Heat) -> List<Text> {
+  claim every card, _ in heat.corrections {
+    every line in corrected_lines(heat, card) { result.has(line) }
+  }
+
   heat.corrections.keys()
     .sorted_by(card => (wave_order(heat, card.wave), name_order(heat.lineup.judges, card.judge)))
+    .flat_map(card => corrected_lines(heat, card))
 }
 
 // Returns the lines after the first. The last lets a reader of a feed tell that it has them all.
 fn later_lines(heat: Heat) -> List<Text> {
   claim every wave in uncounted_waves(heat) { result.has(uncounted_line(heat, wave)) }
+  claim every wave in withdrawn_waves(heat) { result.has(withdrawn_line(wave)) }
+  claim every line in all_corrected_lines(heat) { result.has(line) }
 
   ranking.rank(heat).map(standing_line)
     + heat.waves.map((wave, _) => wave_line(heat, wave))
     + uncounted_waves(heat).map(wave => uncounted_line(heat, wave))
     + withdrawn_waves(heat).map(withdrawn_line)
-    + corrected_cards(heat).flat_map(card => corrected_lines(heat, card))
+    + all_corrected_lines(heat)
     + ["end\n"]
 }
 
@@ -129,6 +151,19 @@ pub fn text(heat: Heat) -> Text {
   // No score vanishes without a word.
   claim every card, _ in heat.scores {
     heat.waves.has(card.wave) or result.contains(uncounted_line(heat, card.wave))
+  }
+
+  // Nor does a withdrawn wave, or a score that was replaced.
+  claim every wave: Wave {
+    not heat.is_withdrawn(wave) or result.contains(withdrawn_line(wave))
+  }
+
+  claim every card, scores in heat.corrections {
+    every at in 0..scores.size {
+      if replaced_score(heat, card, at) is some(from) {
+        result.contains(corrected_line(card, from, scores[at]))
+      }
+    }
   }
 
   first = first_line(heat)

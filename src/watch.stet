@@ -18,10 +18,7 @@ pub spec fn Watch.covers(self, heat: Heat) -> Bool {
 }
 
 pub fn Watch.are_results_due(edit self, heat: Heat, now: Moment) -> Bool {
-  proved require @covers(heat)
-
-  claim result == heat.are_results_due(now)
-  claim @covers(heat)
+  claim if (old self).covers(heat) { result == heat.are_results_due(now) and @covers(heat) }
 
   horn = heat.horn else return false
   var waves = @unfinished.take() else heat.waves.keys()
