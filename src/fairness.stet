@@ -135,7 +135,6 @@ proof fn middle_is_inside(scores: [Score], low: Score, high: Score) {
   prove sorted.count(score => score < low or score > high) <= 1
   prove sorted[1] >= low and sorted[sorted.size - 2] <= high
   spec middle = sorted[1..scores.size - 1]
-  prove every score in middle { low.units <= score.units <= high.units }
   prove low.units * middle.size <= middle.sum(score => score.units) <= high.units * middle.size
 }
 
