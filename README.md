@@ -32,10 +32,16 @@ deadline a wave needs scores from at least half of the judges, or it's listed as
 earns nothing. The results go to `results.txt` in the folder, and then to standard output and every
 connected feed.
 
-A wave that was scored, but that the timekeeper didn't report before the horn, doesn't count. It
-gets a line before `end`, so that someone can look into it:
+With `--drop-high-low`, which needs at least four judges, a wave that has four or more scores leaves
+one highest and one lowest out of its average.
+
+A wave that was scored doesn't count if the timekeeper didn't report it before the horn, or withdrew
+it. It gets a line before `end`, so that someone can look into it. So does each wave that's still
+withdrawn, and each correction:
 
     uncounted kai 2 scored by ann bo
+    withdrawn kai 2
+    corrected kai 1 by cy from 0.75 to 7.50
 
 ## Feeds
 A feed is a TCP connection that sends lines. The first says who it is, and which heat it's for.
@@ -44,15 +50,22 @@ A feed is a TCP connection that sends lines. The first says who it is, and which
 | First line | Then | Meaning |
 |-|-|-|
 | `timekeeper HEAT` | `wave SURFER N` | This surfer has begun their Nth wave (1 to 999) |
+| | `withdraw SURFER N K` | Treat that wave as never reported |
+| | `restore SURFER N K` | Count it again, as if reported now (before the horn only) |
 | | `horn` | The heat is over |
 | `judge NAME HEAT` | `score SURFER N POINTS` | 0 to 10, with up to two decimal places |
+| | `correct SURFER N POINTS K` | Replace this judge's own score for that wave |
+
+K numbers one feed's changes to one wave, from 1 to 10, so that they're safe to resend. Each judge
+has their own count, and the timekeeper's covers withdrawing and restoring together. The results go
+out the moment they're due, so after the horn, the last score can't be corrected.
 
 HEAT is the name given by `--heat`, and is left out if there's none. A first line that gets it wrong
 is refused, with a reason that gives the heat's name if it has one. That connection ends, and
 nothing that it sent counts.
 
-Each line is answered in order, with `ok`, `ok repeated`, `ok held` (a score that came before its
-wave, and counts if the wave does) or `refused: REASON`. Between replies, a judge may get
+Each line is answered in order, with `ok`, `ok repeated`, `ok held` (a score or a correction for a
+wave that doesn't count just now) or `refused: REASON`. Between replies, a judge may get
 `remind SURFER N`. After a lost connection, connect again and resend what wasn't answered, in its
 first order. **Give each heat a name of its own,** and resending is safe. Otherwise a `horn` that's
 resent to the next heat on the same port ends that heat.
@@ -78,19 +91,26 @@ The proofs begin with a line that has been read, and take Stet's own library on 
 line is passed to these rules, with the right time, and gets their answer back is only tested.
 
 **Waves and scores**
-- A wave of a surfer in the heat counts if, and only if, it's reported before the horn. The order in
-  which lines from several connections are taken is only tested.
-- A judge's first score for such a wave is taken until the deadline. No later line changes or
-  removes a wave, a score or the deadline.
-- A judge's line can only score, and only in that judge's name. Keeping track of whose connection it
-  came from is only tested.
+- A wave of a surfer in the heat counts if, and only if, it's reported before the horn and isn't
+  withdrawn. The order in which lines from several connections are taken is only tested.
+- A judge's first score for such a wave is taken until the deadline. Only a correction changes a
+  score, only a withdrawal takes a wave out, and no line moves the deadline.
+- With the next K, a wave that counts can be withdrawn, or a score for it corrected, until the
+  results are due. From then on no line changes anything. A withdrawn wave can only be restored
+  before the horn, and counts from that moment. Its place among the `wave` lines is only tested.
+- Once a wave, a horn, a score or a change has been accepted, resending it is a repeat and changes
+  nothing, whatever has come since.
+- A judge's line can only score or correct, and only in that judge's name. The timekeeper's can do
+  neither. Keeping track of whose connection it came from is only tested.
 - A first line is only accepted if it gives this heat's name, or none for a heat that has none. No
-  line is read as a wave, a horn or a score until then. Keeping track of that for each connection,
-  accepting a right first line, and ending the connection after a wrong one are only tested.
+  line is read as anything else until then. Keeping track of that for each connection, accepting a
+  right first line, and ending the connection after a wrong one are only tested.
 
 **The ranking,** as it's worked out. That the `place` and `wave` lines show it is only tested.
 - A wave has an average if, and only if, at least half of the judges have scored it. That takes each
-  judge's score once, and is rounded to the nearest hundredth.
+  judge's score once, as last corrected, and is rounded to the nearest hundredth.
+- With `--drop-high-low` and four or more scores, it leaves out one highest and one lowest. No one
+  judge can then pull it outside the range of the others' scores.
 - Every surfer is ranked. Their total is the sum of the best two averages among all of their own
   waves that count, and no other wave goes into it.
 - A higher total gets a better place. Equal totals are split by the best wave, then the next best,
@@ -116,13 +136,17 @@ line is passed to these rules, with the right time, and gets their answer back i
 - Every score that was taken is for a wave that counts, or else that wave has an `uncounted` line.
   The judges who scored it are found exactly. That the line names that wave and those judges, and
   the order of the lines, are only tested.
+- Every wave that's still withdrawn has a line, and so does every correction, made from the score
+  that it replaced and the new one. Those lines' wording and order, and that there are no others,
+  are only tested.
 
 **Saving**
-- A wave, a horn or a score is only accepted if the heat then holds it, and no reply leaves until a
-  synced save of that heat has succeeded.
+- A wave, a horn, a score or a change is only accepted if the heat then holds it, and no reply
+  leaves until a synced save of that heat has succeeded.
 - A saved heat reads back as it was. A run only starts a new heat if there's no saved file, and ends
-  with every wave and score that it loaded. It never takes up a heat with another name. What a crash
-  or a power cut leaves on the disk is only tested.
+  with every wave, score and change that it loaded. It never takes up a heat with another name, or
+  another choice of `--drop-high-low`. What a crash or a power cut leaves on the disk is only
+  tested.
 - A heat that this build saved is never taken up if any one byte is altered, or if it's cut short.
   That the run then says so and leaves the folder alone is only tested.
 
@@ -135,8 +159,8 @@ The tests play the feeds against the whole program on a simulated clock, with re
 crashes and disk faults. They compare the replies and results of generated heats, of up to four
 surfers and five judges, with a plain model. test/run.py uses real sockets and signals, a feed that
 never stops talking, a judge on 250 connections, a blocked standard output, and 999 waves for each
-of six surfers, whether reported or not.
+of six surfers, whether unreported, reported, or changed as often as each feed may.
 
-The ranges of scores, wave numbers and options are checked as they're read, and so is a saved heat's
-lineup. A heat that an earlier build saved without a checksum still opens, so an altered byte in
-one of those may go unnoticed.
+The ranges of scores, wave numbers, K and options are checked as they're read, and so is a saved
+heat's lineup. A heat that an earlier build saved without a checksum still opens, so an altered byte
+in one of those may go unnoticed.
