@@ -1,7 +1,11 @@
 # Notes
 
 ## Open questions
-None.
+- **Should `next` carry something that tells a resend from a new score?** A resent
+  `score kai next 7` looks just like a 7 for kai's following wave. Taking it would count one score
+  twice, against SPEC.md and rules 2 and 11, which the ticket for `next` doesn't lift. So a judge
+  can give each surfer the same points by `next` only once, and needs the wave's number after that.
+  A count on the line, like a correction's K, would let both through.
 
 ## Rules that must always hold
 1. A wave begun before the horn counts, even if its scores come after the horn. One begun later
@@ -23,6 +27,8 @@ None.
 12. Only a judge can change their own score, and the results show every accepted correction.
 13. With `--drop-high-low` and four or more scores, no one judge can pull a wave's average outside
     the range of the others' scores.
+14. A `next` score only goes to a wave of that surfer that counts, and never replaces a score.
+15. `ok wave N` names the wave that took the score.
 
 ## Other rules
 - Equal totals are split by the best wave, then the next best, and so on, and any scored wave beats
@@ -34,8 +40,15 @@ None.
   up, and totals add the rounded averages.
 - A correction needs the judge's score to be in, and is refused whenever a first score for that wave
   would be. One that gives the score already standing is taken, and listed, like any other.
-- A `score` line is compared with the judge's first, whatever has happened since. If it's the same,
-  it gets `ok repeated`. Otherwise it's refused, with the score now standing.
+- A `score` line with a number is compared with the judge's first score for that wave, in either
+  form, whatever has happened since. If it's the same, it gets `ok repeated`. Otherwise it's
+  refused, with the score now standing.
+- A `next` score goes to the surfer's lowest-numbered wave that counts just then and that the judge
+  hasn't scored. A held score counts as scored. If there's no such wave it's refused, and never held.
+- A `next` line is refused if one with the same judge, surfer and points (7 and 7.0 are the same) was
+  ever accepted, on any connection and in any run, even if that score has since been corrected or
+  its wave withdrawn. The reason names that wave. It gets no `ok`, since it may be a new score that
+  wasn't taken. Scores that were given by number, corrections and refused lines don't cause this.
 - A withdrawn wave is treated as never reported, but reporting it again gets `ok repeated`. Once
   restored, it counts as if first reported then, both for its reminders and among the `wave` lines.
 - A change's K is looked at before anything else about it. So a repeat always gets `ok repeated`,
