@@ -29,6 +29,7 @@ spec fn holds(heat: Heat, request: Request) -> Bool {
     :change_wave(wave, change, number) => heat.changes_to(wave).get(number - 1) == change
     :horn => heat.horn is not none
     :score(card, score) => heat.scores.get(card) == score and heat.lineup.judges.has(card.judge)
+    :score_next(_) => false
     :correct(card, score, number) => heat.corrections_of(card).get(number - 1) == score
   }
 }
@@ -51,7 +52,7 @@ fn apply(
   claim if is_sound { watch.covers(heat) }
 
   // Only what the heat now holds gets an ok, and what it held already changes nothing.
-  claim result is :refused(_) or holds(heat, request)
+  claim result is :refused(_) | :recorded_for(_) or holds(heat, request)
   claim if holds(old heat, request) { result is :repeated and identical(heat, old heat) }
   claim heat.keeps_all_of(old heat)
 
@@ -59,6 +60,7 @@ fn apply(
   claim every card: Card {
     heat.standing_score(card) == (old heat).standing_score(card)
       or (request is :score(own, _) | :correct(own, _, _) and own == card)
+      or (request is :score_next(next) and result is :recorded_for(n) and next.card(n) == card)
   }
 
   // A wave only stops counting when it's withdrawn.
@@ -94,6 +96,7 @@ fn apply(
       heat.scores.get(card)
         == if heat.horn is some(horn) and now >= horn.deadline { none } else { score }
     }
+    :score_next(_) => true
   }
 
   // The first horn sets the deadline, one grace period away.
@@ -106,6 +109,7 @@ fn apply(
       heat.change_wave(wave, change, number, now, watch.are_results_due(heat, now))
     :horn => heat.sound_horn(now, grace)
     :score(card, score) => heat.add_score(card, score, now)
+    :score_next(next) => heat.add_next_score(next, now)
     :correct(card, score, number) =>
       heat.correct_score(card, score, number, now, watch.are_results_due(heat, now))
   }
@@ -209,7 +213,7 @@ pub fn collect(take heat: Heat, edit feeds: Feeds, folder: Folder, timing: Timin
       invariant loaded.horn is not none or heat.allows_grace(timing.grace)
 
       answer = apply(edit heat, edit watch, request, now, timing.grace)
-      if answer is :recorded | :held { has_changed = true }
+      if answer is :recorded | :recorded_for(_) | :held { has_changed = true }
       answer
     })
 

@@ -18,6 +18,13 @@ pub data Wave { surfer: Text, number: WaveNumber }
 // One judge's scorecard for one wave. It holds at most one score.
 pub data Card { wave: Wave, judge: Text }
 
+// A score that leaves it to the collector to say which of the surfer's waves it's for.
+pub data NextScore { surfer: Text, judge: Text, score: Score }
+
+pub fn NextScore.card(self, number: WaveNumber) -> Card {
+  Card { wave: Wave { surfer: @surfer, number }, judge: @judge }
+}
+
 // What the timekeeper may do to a wave after reporting it.
 pub type WaveChange = withdraw | restore
 
@@ -78,8 +85,9 @@ pub Heat is Bytes { is_saved = true }
 
 pub type Answer =
   | recorded
-  | held      // a score or a correction for a wave that doesn't count just now
-  | repeated  // known already, so nothing changed
+  | recorded_for(WaveNumber)  // a `next` score, and the wave that took it
+  | held                      // a score or a correction for a wave that doesn't count just now
+  | repeated                  // known already, so nothing changed
   | refused(Refusal)
 
 pub type Refusal =
@@ -94,6 +102,7 @@ pub type Refusal =
   | after_horn
   | already_scored(standing: Score)
   | not_scored
+  | no_next_wave
   | wrong_number(next: ChangeNumber?)
 
 pub fn Heat.new(lineup: Lineup) -> Heat { Heat { lineup } }
@@ -220,6 +229,23 @@ pub fn Heat.add_score(edit self, card: Card, score: Score, now: Moment) -> Answe
   if @refusal_to_score(card.wave, now) is some(refusal) { return :refused(refusal) }
   @scores[card] = score
   if @waves.has(card.wave) { :recorded } else { :held }
+}
+
+pub fn Heat.add_next_score(edit self, next: NextScore, now: Moment) -> Answer {
+  if not @lineup.surfers.has(next.surfer) { return :refused(:unknown_surfer) }
+  number = @next_wave(next) else return :refused(:no_next_wave)
+  if @add_score(next.card(number), next.score, now) is :refused(why) { return :refused(why) }
+  :recorded_for(number)
+}
+
+// Returns the surfer's lowest-numbered wave that counts and that the judge hasn't scored.
+fn Heat.next_wave(self, next: NextScore) -> WaveNumber? {
+  for number in 1..=999 {
+    card = next.card(number)
+    if @waves.has(card.wave) and not @scores.has(card) { return number }
+  }
+
+  none
 }
 
 // `is_due` is as for `change_wave`.

@@ -172,3 +172,27 @@ test "a wave can be withdrawn until the deadline" {
   expect heat.change(wave("kai", 1), :withdraw, 1, at(1m)) == :refused(:results_due)
   expect heat.change(wave("kai", 1), :withdraw, 1, at(1m - 1us)) == :recorded
 }
+
+fn next(judge: Str, surfer: Str, score: Score) -> NextScore { NextScore { surfer, judge, score } }
+
+test "a next score passes over waves that are scored, withdrawn, unreported or another's" {
+  var heat = scored_by_ann()
+  for number in [999, 2] { _ = heat.begin_wave(wave("kai", number), at(0s)) }
+  _ = heat.begin_wave(wave("lea", 3), at(0s))
+  _ = heat.change(wave("kai", 2), :withdraw, 1, at(0s))
+  expect heat.add_next_score(next("ann", "kai", 5), at(0s)) == :recorded_for(999)
+  expect heat.add_next_score(next("bo", "kai", 5), at(0s)) == :recorded_for(1)
+
+  before = copy heat
+  expect heat.add_next_score(next("ann", "kai", 6), at(0s)) == :refused(:no_next_wave)
+  expect heat.add_next_score(next("ann", "zed", 6), at(0s)) == :refused(:unknown_surfer)
+  expect heat.add_next_score(next("zed", "kai", 6), at(0s)) == :refused(:unknown_judge)
+  expect heat == before
+}
+
+test "a next score is taken until the deadline" {
+  var heat = scored_by_ann()
+  _ = heat.sound_horn(at(0s), 1m)
+  expect heat.add_next_score(next("bo", "kai", 5), at(1m)) == :refused(:past_deadline)
+  expect heat.add_next_score(next("bo", "kai", 5), at(1m - 1us)) == :recorded_for(1)
+}

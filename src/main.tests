@@ -357,6 +357,140 @@ test "--drop-high-low needs four judges, whatever the folder holds" {
   })
 }
 
+test "each judge has their own next wave, and a next score can send the results out" {
+  with_two_judges("--surfer kai --surfer lea", process => {
+    expect say("timekeeper", "wave kai 1\nwave lea 1\nwave kai 2") == "ok\nok\nok\n"
+    expect say("ann", "score kai next 7") == "ok wave 1\n"
+    expect say("ann", "score lea next 6") == "ok wave 1\n"
+    expect say("ann", "score kai next 8.5") == "ok wave 2\n"
+    expect say("bo", "score kai 1 8") == "ok\n"
+    expect say("bo", "score kai next 7.5") == "ok wave 2\n"
+    expect say("timekeeper", "horn") == "ok\n"
+    expect say("bo", "score lea next 6.5") == "ok wave 1\n" + process.stdout()
+    expect process.stdout() == """
+      results complete
+      place 1 kai 15.50 from 8.00 7.50
+      place 2 lea 6.25 from 6.25
+      wave kai 1 7.50
+      wave lea 1 6.25
+      wave kai 2 8.00
+      end
+
+      """
+  })
+}
+
+// Starts a run with ann as the only judge, and connects her and the timekeeper.
+fn start_with_ann(options: Str = "") -> HostProcess {
+  process = start_command("{place} --surfer kai --judge ann {options}")
+  wait(100ms)
+  expect say("timekeeper", "timekeeper") == "ok\n" and say("ann", "judge ann") == "ok\n"
+  process
+}
+
+const no_next_wave =
+  "refused: no wave of that surfer is waiting for your score, so give the wave's number\n"
+
+test "a next score with no wave to take it is refused, and never held" {
+  scenarios.run(main, autostart: false, () => {
+    process = start_with_ann("--surfer next")
+    expect say("ann", "score kai next 5") == no_next_wave
+    expect say("timekeeper", "wave kai 1\nwave next 1") == "ok\nok\n"
+    expect say("timekeeper", "wave kai next").starts_with("refused: ")
+    expect say("ann", "score zed next 5") == "refused: that surfer isn't in this heat\n"
+    for line in ["score kai next 10.5", "score kai next", "score kai Next 5"] {
+      expect say("ann", line).starts_with("refused: ")
+    }
+
+    expect say("ann", "score kai next 6\nscore next next 4") == "ok wave 1\nok wave 1\n"
+    expect say("ann", "correct kai next 7 1").starts_with("refused: ")
+    expect say("ann", "score kai next 7") == no_next_wave
+    expect say("timekeeper", "horn") == "ok\n" + process.stdout()
+    expect process.stdout() == """
+      results complete
+      place 1 kai 6.00 from 6.00
+      place 2 next 4.00 from 4.00
+      wave kai 1 6.00
+      wave next 1 4.00
+      end
+
+      """
+  })
+}
+
+test "a next score goes to the lowest wave that counts just now, and is saved like any other" {
+  scenarios.run(main, autostart: false, () => {
+    first = start_with_ann()
+    expect say("timekeeper", "wave kai 10\nwave kai 1\nwave kai 3\nwithdraw kai 1 1")
+      == "ok\n".repeat(4)
+    expect say("ann", "score kai next 6") == "ok wave 3\n"
+    expect say("timekeeper", "restore kai 1 2") == "ok\n"
+    expect say("ann", "score kai next 0.4") == "ok wave 1\n"
+
+    first.signal(:kill)
+    for who in ["timekeeper", "ann"] { close(who) }
+    process = start_with_ann()
+    expect say("ann", "correct kai 1 4 1") == "ok\n"
+    expect say("ann", "score kai next 9") == "ok wave 10\n"
+    expect say("timekeeper", "horn") == "ok\n" + process.stdout()
+    expect process.stdout() == """
+      results complete
+      place 1 kai 15.00 from 9.00 6.00
+      wave kai 10 9.00
+      wave kai 3 6.00
+      wave kai 1 4.00
+      corrected kai 1 by ann from 0.40 to 4.00
+      end
+
+      """
+  })
+}
+
+test "a next score passes over one that was held, and ends that judge's reminders for its wave" {
+  with_two_judges("--surfer kai --remind-every 10s --grace 15s", process => {
+    expect say("ann", "score kai 1 5") == "ok held\n"
+    expect say("timekeeper", "wave kai 1\nwave kai 2") == "ok\nok\n"
+    wait(4.9s)
+    expect say("ann", "score kai next 8") == "ok wave 2\n"
+    expect say("bo", "score kai next 6") == "ok wave 1\n"
+    wait(4.5s)
+    expect hear("bo") == ""
+    wait(400ms)
+    expect hear("bo") == "remind kai 2\n"
+    wait(1.7s)
+    expect say("timekeeper", "horn") == "ok\n"
+    wait(7.6s)
+    expect hear("bo") == ""
+    wait(400ms)
+    expect hear("bo") == "remind kai 2\n"
+
+    expect_results_in(process, 6.7s)
+    for judge in ["ann", "bo"] { expect hear(judge) == process.stdout() }
+    expect process.stdout() == """
+      results missing bo
+      place 1 kai 13.50 from 8.00 5.50
+      wave kai 1 5.50
+      wave kai 2 8.00 missing bo
+      end
+
+      """
+  })
+}
+
+test "next is a name like any other on the command line, and not an option" {
+  scenarios.run(main, autostart: false, () => {
+    twice = run_command("{place} --surfer next --surfer next --judge ann")
+    expect twice.exit_code == 2 and twice.stdout == "" and twice.stderr.contains("twice")
+    option = run_command("{place} --surfer kai --judge ann --next")
+    expect option.exit_code == 2 and option.stdout == "" and option.stderr.contains("--next")
+
+    write_file("heat/heat.saved", "score kai next 7.5\n")
+    expect_failure("{place} --surfer kai --surfer next --judge ann", "damaged")
+    write_file("heat/results.txt", "results complete\nplace 1 next 0.00\nend\n")
+    expect_failure("{place} --surfer next --judge next --heat next", "already")
+  })
+}
+
 test "only a slow judge is reminded, again and again, until the score comes" {
   with_heat("--remind-every 10s", _ => {
     _ = say("timekeeper", "wave kai 1")

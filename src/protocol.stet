@@ -1,6 +1,7 @@
 // The lines that a feed sends, and those that it gets back.
 import ./heat {
-  Answer, Card, ChangeNumber, Lineup, Points, Refusal, Score, Wave, WaveChange, WaveNumber,
+  Answer, Card, ChangeNumber, Lineup, NextScore, Points, Refusal, Score, Wave, WaveChange,
+  WaveNumber,
 }
 
 // Who is at the other end of a connection, as its first line says.
@@ -11,6 +12,7 @@ pub type Request =
   | change_wave(Wave, WaveChange, ChangeNumber)
   | horn
   | score(Card, Score)
+  | score_next(NextScore)
   | correct(Card, Score, ChangeNumber)
 
 // Why a line couldn't be read.
@@ -49,7 +51,8 @@ pub fn read_request(role: Role, line: [u8]) -> Request {
   claim if succeeds {
     match role {
       :timekeeper => result is :wave(_) | :change_wave(_, _, _) | :horn
-      :judge(judge) => result is :score(card, _) | :correct(card, _, _) and card.judge == judge
+      :judge(judge) => (result is :score(card, _) | :correct(card, _, _) and card.judge == judge)
+        or (result is :score_next(next) and next.judge == judge)
     }
   }
 
@@ -73,6 +76,8 @@ fn read_timekeeper(line: [u8]) -> Request {
 fn read_judge(judge: Str, line: [u8]) -> Request {
   text = line.utf8() else fail Mistake.judge
   match text.words().list() {
+    ["score", surfer, "next", points] =>
+      :score_next(NextScore { surfer, judge, score: read_score(points) })
     ["score", surfer, number, points] =>
       :score(Card { wave: read_wave(surfer, number), judge }, read_score(points))
     ["correct", surfer, number, points, change] => {
@@ -101,6 +106,7 @@ fn read_change_number(digits: Str) -> ChangeNumber {
 pub fn answer_line(answer: Answer) -> Text {
   match answer {
     :recorded => "ok\n"
+    :recorded_for(number) => "ok wave {number}\n"
     :held => "ok held\n"
     :repeated => "ok repeated\n"
     :refused(refusal) => refusal_line(explain(refusal))
@@ -134,6 +140,7 @@ fn explain(refusal: Refusal) -> Text {
     :after_horn => "a wave can't be restored after the horn"
     :already_scored(score) => "you already gave that wave {score}, which only `correct` can change"
     :not_scored => "you haven't scored that wave"
+    :no_next_wave => "no wave of that surfer is waiting for your score, so give the wave's number"
     :wrong_number(some(next)) => "your next change to that wave is number {next}"
     :wrong_number(none) => "you have no changes left for that wave"
   }

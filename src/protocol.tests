@@ -63,6 +63,22 @@ test "any score is read as it was written" (number: WaveNumber, score: Score) {
     == :score(card("ann", "kai", number), score)
 }
 
+test "only a judge's score takes next, in lower case, and it's still a good name" {
+  expect read_request(:judge("next"), "score next next 7.5")
+    == :score_next(NextScore { surfer: "next", judge: "next", score: 7.5 })
+  expect read_request(:judge("ann"), "score next 1 7") == :score(card("ann", "next", 1), 7)
+  expect read_request(:judge("ann"), "score kai next 10.5") fails Mistake.points
+  expect read_request(:judge("ann"), "score kai next") fails Mistake.judge
+  expect read_request(:timekeeper, "score kai next 7") fails Mistake.timekeeper
+  for line in ["score kai Next 5", "correct kai next 7 1"] {
+    expect read_request(:judge("ann"), line) fails Mistake.number
+  }
+
+  for line in ["wave kai next", "withdraw kai next 1", "restore kai next 2"] {
+    expect read_request(:timekeeper, line) fails Mistake.number
+  }
+}
+
 test "a number that's out of range is refused, and never rounded" {
   points = each("10.01", "-0.1", "7.555", "7,5", "nan", "99999999999999999999")
   expect read_request(:judge("ann"), "score kai 1 {points}") fails Mistake.points
@@ -76,6 +92,7 @@ test "a line that isn't UTF-8 is refused" {
 
 test answer_line {
   :recorded                      => "ok\n"
+  :recorded_for(12)              => "ok wave 12\n"
   :held                          => "ok held\n"
   :repeated                      => "ok repeated\n"
   :refused(:already_scored(7.5)) => "refused: you already gave that wave 7.50, which only `correct` can change\n"
