@@ -50,6 +50,8 @@ pub type Heat {
   // Each card's first score. The feeds race each other, so it may be here before its wave is, or
   // without it. `standing_score` gives the one that goes into the average.
   pub readonly scores: Map<Card, Score> = Map(),
+  // The wave that each accepted `next` line went to, so that a resent one can't go to another.
+  pub readonly next_scores: Map<NextScore, WaveNumber> = Map(),
   // The scores that have replaced a card's first, in order.
   pub readonly corrections: Map<Card, List<Score>> = Map(),
   pub readonly horn: Horn? = none,
@@ -103,6 +105,7 @@ pub type Refusal =
   | already_scored(standing: Score)
   | not_scored
   | no_next_wave
+  | maybe_resent(taken_by: WaveNumber)
   | wrong_number(next: ChangeNumber?)
 
 pub fn Heat.new(lineup: Lineup) -> Heat { Heat { lineup } }
@@ -233,8 +236,14 @@ pub fn Heat.add_score(edit self, card: Card, score: Score, now: Moment) -> Answe
 
 pub fn Heat.add_next_score(edit self, next: NextScore, now: Moment) -> Answer {
   if not @lineup.surfers.has(next.surfer) { return :refused(:unknown_surfer) }
+
+  // This may be a resend, or the same points for another wave. Taking it could count one score
+  // twice, and calling it a repeat could lose one.
+  if @next_scores.get(next) is some(earlier) { return :refused(:maybe_resent(earlier)) }
+
   number = @next_wave(next) else return :refused(:no_next_wave)
   if @add_score(next.card(number), next.score, now) is :refused(why) { return :refused(why) }
+  @next_scores[next] = number
   :recorded_for(number)
 }
 

@@ -196,3 +196,38 @@ test "a next score is taken until the deadline" {
   expect heat.add_next_score(next("bo", "kai", 5), at(1m)) == :refused(:past_deadline)
   expect heat.add_next_score(next("bo", "kai", 5), at(1m - 1us)) == :recorded_for(1)
 }
+
+test "a resent next score goes to no other wave, whatever has happened to the first" {
+  var heat = new_heat()
+  for number in 1..=2 { _ = heat.begin_wave(wave("kai", number), at(0s)) }
+  expect heat.add_next_score(next("ann", "kai", 7), at(0s)) == :recorded_for(1)
+  if each(false, true) {
+    expect heat.correct(card("ann", "kai", 1), 8, 1, at(0s)) == :recorded
+  }
+
+  if each(false, true) {
+    expect heat.change(wave("kai", 1), :withdraw, 1, at(0s)) == :recorded
+  }
+
+  if each(false, true) { _ = heat.sound_horn(at(0s), 1m) }
+
+  before = copy heat
+  expect heat.add_next_score(next("ann", "kai", 7), at(each(0s, 1h))) == :refused(:maybe_resent(1))
+  expect heat == before
+}
+
+test "points are only taken for a resend if that judge gave them to that surfer by next" {
+  var heat = scored_by_ann()
+  expect heat.add_next_score(next("ann", "kai", 4), at(0s)) == :refused(:no_next_wave)
+  for number in 2..=5 { _ = heat.begin_wave(wave("kai", number), at(0s)) }
+  _ = heat.begin_wave(wave("lea", 1), at(0s))
+  _ = heat.correct(card("ann", "kai", 1), 2, 1, at(0s))
+  expect heat.add_next_score(next("bo", "kai", 3), at(0s)) == :recorded_for(1)
+  expect heat.add_next_score(next("ann", "lea", 3), at(0s)) == :recorded_for(1)
+
+  // These were given by number, as a correction, by or to someone else, and in a refused line.
+  for points in 1..=4 {
+    expect heat.add_next_score(next("ann", "kai", Points.units(points * 100)), at(0s))
+      == :recorded_for(points + 1)
+  }
+}

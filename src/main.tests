@@ -477,6 +477,30 @@ test "a next score passes over one that was held, and ends that judge's reminder
   })
 }
 
+fn went_to(number: Int) -> Text {
+  "refused: that score already went to wave {number}. If this one is for another wave, give its number\n"
+}
+
+test "a resent next score never counts twice, and the same points can still be given by number" {
+  scenarios.run(main, autostart: false, () => {
+    var process = start_with_ann()
+    _ = say("timekeeper", "wave kai 1\nwave kai 2\nwave kai 3")
+    expect say("ann", "score kai next 9\nscore kai next 2") == "ok wave 1\nok wave 2\n"
+    if each(false, true) {
+      power_loss()
+      for who in ["timekeeper", "ann"] { close(who) }
+      process = start_with_ann()
+    }
+
+    expect say("ann", "score kai next 9\nscore kai next 2.00") == went_to(1) + went_to(2)
+    expect say("ann 2", "judge ann\nscore kai next 9") == "ok\n" + went_to(1)
+    expect say("ann", "score kai 1 9\nscore kai 1 8") == "ok repeated\n" + already_gave("9.00")
+    expect say("timekeeper", "horn") == "ok\n"
+    expect say("ann", "score kai 3 2") == "ok\n" + process.stdout()
+    expect process.stdout().ends_with("\nwave kai 1 9.00\nwave kai 2 2.00\nwave kai 3 2.00\nend\n")
+  })
+}
+
 test "next is a name like any other on the command line, and not an option" {
   scenarios.run(main, autostart: false, () => {
     twice = run_command("{place} --surfer next --surfer next --judge ann")
@@ -1211,6 +1235,25 @@ test "a heat from before corrections carries on without --drop-high-low, and can
     _ = say("timekeeper", "timekeeper\nwithdraw kai 1 1\nhorn")
     expect process.stdout()
       .ends_with("\nwithdrawn kai 1\ncorrected kai 1 by ann from 7.00 to 8.00\nend\n")
+  })
+}
+
+test "a heat from before next carries on, and takes next scores" {
+  scenarios.run(main, autostart: false, () => {
+    write_file("heat/heat.saved", samples.heat_before_next())
+    process = start_with_ann()
+    expect say("ann", "score kai next 7") == "ok wave 3\n"
+    expect say("timekeeper", "horn") == "ok\n" + process.stdout()
+    expect process.stdout() == """
+      results complete
+      place 1 kai 15.00 from 8.00 7.00
+      wave kai 1 8.00
+      wave kai 3 7.00
+      withdrawn kai 2
+      corrected kai 1 by ann from 7.00 to 8.00
+      end
+
+      """
   })
 }
 

@@ -141,6 +141,8 @@ fn explain(refusal: Refusal) -> Text {
     :already_scored(score) => "you already gave that wave {score}, which only `correct` can change"
     :not_scored => "you haven't scored that wave"
     :no_next_wave => "no wave of that surfer is waiting for your score, so give the wave's number"
+    :maybe_resent(number) =>
+      "that score already went to wave {number}. If this one is for another wave, give its number"
     :wrong_number(some(next)) => "your next change to that wave is number {next}"
     :wrong_number(none) => "you have no changes left for that wave"
   }

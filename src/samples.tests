@@ -32,3 +32,13 @@ pub fn heat_before_corrections() -> List<u8> {
     + "6ba6c001436b616919bc02e0"
   codec.from_hex(hex) else panic("it's hex")
 }
+
+// As the last build without `next` saved it: kai has three waves, of which the second is withdrawn,
+// and ann has given the first 7 and corrected that to 8.
+pub fn heat_before_next() -> List<u8> {
+  hex = "686561740000000000000089b9a9853b8710108b43b1633fa6f3dc2addbcfd6482766ba6c001436b61691e"
+    + "7634e83264640682766ba6c003436b61691e7634e8326464066282766ba6c002436b616961c0399c845a005a"
+    + "0b7e328ed6006143616e6e61436b6169e0006282464f24be43616e6e82766ba6c001436b616919bc02628246"
+    + "4f24be43616e6e82766ba6c001436b6169e9012003e0"
+  codec.from_hex(hex) else panic("it's hex")
+}
