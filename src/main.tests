@@ -1395,6 +1395,48 @@ test "whatever fails while feeds race to make changes, resending makes each chan
   })
 }
 
+// ann sends the same lines on two connections. A resend that was taken as new would score wave 3.
+const next_scripts: [(Str, Str)] = [
+  ("ann", "judge ann\nscore kai next 9\nscore kai next 3\n"),
+  ("ann 2", "judge ann\nscore kai next 9\nscore kai next 3\n"),
+  ("bo", "judge bo\nscore kai next 8\nscore kai next 2\n"),
+  ("cy", "judge cy\nscore kai 1 7\nscore kai next 1\n"),
+]
+
+test "whatever fails while judges race to score by next, resending counts each score once" {
+  scenarios.run(main, autostart: false, () => {
+    options = "--remind-every 24h --grace 0s"
+    _ = start_collector(options)
+    expect say("timekeeper", "timekeeper\nwave kai 3\nwave kai 2\nwave kai 1") == "ok\n".repeat(4)
+    close("timekeeper")
+    heard = simulate(() => play_scripts(next_scripts))
+    power_loss()
+
+    // Each feed resends all of its lines. Those that were answered have been saved.
+    process = start_collector(options)
+    for index, (who, script) in next_scripts {
+      for number, line in script.lines() {
+        reply = say(who, line)
+        if not line.contains("next") { continue }
+        is_answered = number < heard[index].count("\n")
+        expect reply == went_to(number) or (not is_answered and reply == "ok wave {number}\n")
+      }
+    }
+
+    expect say("timekeeper", "timekeeper\nhorn") == "ok\nok\n" + process.stdout()
+    expect process.stdout() == """
+      results missing ann bo cy
+      place 1 kai 10.00 from 8.00 2.00
+      place 2 lea 0.00
+      wave kai 3 unscored missing ann bo cy
+      wave kai 2 2.00
+      wave kai 1 8.00
+      end
+
+      """
+  })
+}
+
 test "a heat's name has the same limits as other names" {
   scenarios.run(main, autostart: false, () => {
     name = each("'round 2'", "''", "{longest_name}n")

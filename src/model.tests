@@ -34,6 +34,9 @@ type Step =
   | rule_on_one(choice: u8, Verb, k: Number?)
   | withdraw_and_restore(choice: u8)
   | resend(choices: [u8; 4])
+  | score_next(Surfer, Judge, Tenths)
+  // Every judge sends these for a surfer who has had a wave. They're often the same points twice.
+  | all_score_next(choice: u8, tenths: [Number; 2])
 
 type StrayLine = wave(Ride) | score(Mark) | horn
 type Steps = List<Step> where it.size <= 16
@@ -46,9 +49,11 @@ data Model {
   rides: List<Ride> = [],
   withdrawn: List<Ride> = [],
   marks: List<Mark> = [],
+  next_marks: List<Mark> = [],  // those of the marks that were given by `next`
   corrections: List<Correction> = [],
   rulings: List<Ruling> = [],
-  accepted: List<(Text, Text)> = [],  // each line that got an ok, and who sent it
+  // Each line that got an ok, with who sent it and how the reply to a resend has to begin.
+  accepted: List<(Text, Text, Text)> = [],
   pauses_since_horn: Int? = none,
 }
 
@@ -180,6 +185,23 @@ fn Model.score(edit self, mark: Mark) -> Str {
   if @rides.has(mark.ride) { "ok\n" } else { "ok held\n" }
 }
 
+fn Model.score_next(edit self, surfer: Surfer, judge: Judge, tenths: Tenths) -> Text {
+  for mark in @next_marks {
+    if mark.ride.surfer == surfer and mark.judge == judge and mark.tenths == tenths {
+      return went_to("{mark.ride.number}")
+    }
+  }
+
+  if not @surfers.has(surfer) { return "refused: that surfer isn't" }
+  owed = @rides.filter(ride => ride.surfer == surfer and @missing(ride).has(judge))
+  ride = owed.min_by(each => each.number) else return "refused: no wave "
+  @marks.push(Mark { ride, judge, tenths })
+  @next_marks.push(Mark { ride, judge, tenths })
+  "ok wave {ride.number}\n"
+}
+
+fn went_to(number: Str) -> Text { "refused: that score already went to wave {number}. " }
+
 fn wrong_k(next: Int) -> Text {
   if next > 10 { "refused: " } else { "refused: your next change to that wave is number {next}\n" }
 }
@@ -245,7 +267,10 @@ fn Model.say(edit self, who: Str, line: Str, reply: Str) {
   heard = write_bytes("feed", "{greeting(who, @name)}\n{line}\n", 1s).body
   expect heard.starts_with("ok\n{reply}")
   close("feed")
-  if reply.starts_with("ok") { @accepted.push_unique((who, line)) }
+  if reply.starts_with("ok") {
+    again = reply.trim().strip_prefix("ok wave ").map(went_to) else "ok repeated\n"
+    @accepted.push_unique((who, line, again))
+  }
 }
 
 fn Model.send_correction(edit self, mark: Mark, k: Int) {
@@ -328,8 +353,20 @@ fn play(step: Step, edit model: Model, edit process: HostProcess) {
     }
     // The model isn't told, since a resent line mustn't change anything.
     :resend(choices) => for choice in choices {
-      (who, line) = choose(model.accepted, choice) else break
-      model.say(who, line, "ok repeated\n")
+      (who, line, reply) = choose(model.accepted, choice) else break
+      model.say(who, line, reply)
+    }
+    :score_next(surfer, judge, tenths) => if model.judges.has(judge) {
+      line = "score {surfer.name} next {points(tenths * 10)}"
+      model.say("judge {judge.name}", line, model.score_next(surfer, judge, tenths))
+    }
+    :all_score_next(choice, marks) => if choose(model.rides + model.withdrawn, choice)
+        is some(ride) {
+      for tenths in marks {
+        for judge in Judge.all {
+          play(:score_next(ride.surfer, judge, tenths), edit model, edit process)
+        }
+      }
     }
   }
 
