@@ -103,13 +103,14 @@ fn apply(
   claim if request is :horn and (old heat).horn is none { heat.horn?.deadline == now + grace }
   claim if (old heat).allows_grace(grace) { heat.allows_grace(grace) }
 
+  if request is :wave(_) | :change_wave(_, :restore, _) { watch.forget_searches() }
   match request {
     :wave(wave) => heat.begin_wave(wave, now)
     :change_wave(wave, change, number) =>
       heat.change_wave(wave, change, number, now, watch.are_results_due(heat, now))
     :horn => heat.sound_horn(now, grace)
     :score(card, score) => heat.add_score(card, score, now)
-    :score_next(next) => heat.add_next_score(next, now)
+    :score_next(next) => heat.add_next_score(next, watch.next_wave(heat, next), now)
     :correct(card, score, number) =>
       heat.correct_score(card, score, number, now, watch.are_results_due(heat, now))
   }

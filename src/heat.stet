@@ -234,27 +234,20 @@ pub fn Heat.add_score(edit self, card: Card, score: Score, now: Moment) -> Answe
   if @waves.has(card.wave) { :recorded } else { :held }
 }
 
-pub fn Heat.add_next_score(edit self, next: NextScore, now: Moment) -> Answer {
+// `owed` is the surfer's lowest-numbered wave that awaits this judge's score, if there is one. The
+// collector's watch finds that.
+pub fn Heat.add_next_score(edit self, next: NextScore, owed: WaveNumber?, now: Moment) -> Answer {
+  if not @lineup.judges.has(next.judge) { return :refused(:unknown_judge) }
   if not @lineup.surfers.has(next.surfer) { return :refused(:unknown_surfer) }
 
   // This may be a resend, or the same points for another wave. Taking it could count one score
   // twice, and calling it a repeat could lose one.
   if @next_scores.get(next) is some(earlier) { return :refused(:maybe_resent(earlier)) }
 
-  number = @next_wave(next) else return :refused(:no_next_wave)
+  number = owed else return :refused(:no_next_wave)
   if @add_score(next.card(number), next.score, now) is :refused(why) { return :refused(why) }
   @next_scores[next] = number
   :recorded_for(number)
-}
-
-// Returns the surfer's lowest-numbered wave that counts and that the judge hasn't scored.
-fn Heat.next_wave(self, next: NextScore) -> WaveNumber? {
-  for number in 1..=999 {
-    card = next.card(number)
-    if @waves.has(card.wave) and not @scores.has(card) { return number }
-  }
-
-  none
 }
 
 // `is_due` is as for `change_wave`.
@@ -376,7 +369,7 @@ pub spec fn Heat.is_fully_scored(self) -> Bool {
   }
 }
 
-pub spec fn Heat.awaits(self, card: Card) -> Bool {
+pub fn Heat.awaits(self, card: Card) -> Bool {
   @waves.has(card.wave) and @lineup.judges.has(card.judge) and not @scores.has(card)
 }
 

@@ -1,4 +1,5 @@
 import ./samples { at, card, new_heat, wave }
+import ./watch { Watch }
 
 test "a wave begun before the horn is scored after it, and one begun later isn't" {
   var heat = new_heat()
@@ -175,32 +176,37 @@ test "a wave can be withdrawn until the deadline" {
 
 fn next(judge: Str, surfer: Str, score: Score) -> NextScore { NextScore { surfer, judge, score } }
 
+fn Heat.score_next(edit self, line: NextScore, now: Moment) -> Answer {
+  var watch = Watch.new()
+  @add_next_score(line, watch.next_wave(self, line), now)
+}
+
 test "a next score passes over waves that are scored, withdrawn, unreported or another's" {
   var heat = scored_by_ann()
   for number in [999, 2] { _ = heat.begin_wave(wave("kai", number), at(0s)) }
   _ = heat.begin_wave(wave("lea", 3), at(0s))
   _ = heat.change(wave("kai", 2), :withdraw, 1, at(0s))
-  expect heat.add_next_score(next("ann", "kai", 5), at(0s)) == :recorded_for(999)
-  expect heat.add_next_score(next("bo", "kai", 5), at(0s)) == :recorded_for(1)
+  expect heat.score_next(next("ann", "kai", 5), at(0s)) == :recorded_for(999)
+  expect heat.score_next(next("bo", "kai", 5), at(0s)) == :recorded_for(1)
 
   before = copy heat
-  expect heat.add_next_score(next("ann", "kai", 6), at(0s)) == :refused(:no_next_wave)
-  expect heat.add_next_score(next("ann", "zed", 6), at(0s)) == :refused(:unknown_surfer)
-  expect heat.add_next_score(next("zed", "kai", 6), at(0s)) == :refused(:unknown_judge)
+  expect heat.score_next(next("ann", "kai", 6), at(0s)) == :refused(:no_next_wave)
+  expect heat.score_next(next("ann", "zed", 6), at(0s)) == :refused(:unknown_surfer)
+  expect heat.score_next(next("zed", "kai", 6), at(0s)) == :refused(:unknown_judge)
   expect heat == before
 }
 
 test "a next score is taken until the deadline" {
   var heat = scored_by_ann()
   _ = heat.sound_horn(at(0s), 1m)
-  expect heat.add_next_score(next("bo", "kai", 5), at(1m)) == :refused(:past_deadline)
-  expect heat.add_next_score(next("bo", "kai", 5), at(1m - 1us)) == :recorded_for(1)
+  expect heat.score_next(next("bo", "kai", 5), at(1m)) == :refused(:past_deadline)
+  expect heat.score_next(next("bo", "kai", 5), at(1m - 1us)) == :recorded_for(1)
 }
 
 test "a resent next score goes to no other wave, whatever has happened to the first" {
   var heat = new_heat()
   for number in 1..=2 { _ = heat.begin_wave(wave("kai", number), at(0s)) }
-  expect heat.add_next_score(next("ann", "kai", 7), at(0s)) == :recorded_for(1)
+  expect heat.score_next(next("ann", "kai", 7), at(0s)) == :recorded_for(1)
   if each(false, true) {
     expect heat.correct(card("ann", "kai", 1), 8, 1, at(0s)) == :recorded
   }
@@ -212,22 +218,22 @@ test "a resent next score goes to no other wave, whatever has happened to the fi
   if each(false, true) { _ = heat.sound_horn(at(0s), 1m) }
 
   before = copy heat
-  expect heat.add_next_score(next("ann", "kai", 7), at(each(0s, 1h))) == :refused(:maybe_resent(1))
+  expect heat.score_next(next("ann", "kai", 7), at(each(0s, 1h))) == :refused(:maybe_resent(1))
   expect heat == before
 }
 
 test "points are only taken for a resend if that judge gave them to that surfer by next" {
   var heat = scored_by_ann()
-  expect heat.add_next_score(next("ann", "kai", 4), at(0s)) == :refused(:no_next_wave)
+  expect heat.score_next(next("ann", "kai", 4), at(0s)) == :refused(:no_next_wave)
   for number in 2..=5 { _ = heat.begin_wave(wave("kai", number), at(0s)) }
   _ = heat.begin_wave(wave("lea", 1), at(0s))
   _ = heat.correct(card("ann", "kai", 1), 2, 1, at(0s))
-  expect heat.add_next_score(next("bo", "kai", 3), at(0s)) == :recorded_for(1)
-  expect heat.add_next_score(next("ann", "lea", 3), at(0s)) == :recorded_for(1)
+  expect heat.score_next(next("bo", "kai", 3), at(0s)) == :recorded_for(1)
+  expect heat.score_next(next("ann", "lea", 3), at(0s)) == :recorded_for(1)
 
   // These were given by number, as a correction, by or to someone else, and in a refused line.
   for points in 1..=4 {
-    expect heat.add_next_score(next("ann", "kai", Points.units(points * 100)), at(0s))
+    expect heat.score_next(next("ann", "kai", Points.units(points * 100)), at(0s))
       == :recorded_for(points + 1)
   }
 }

@@ -477,6 +477,24 @@ test "a next score passes over one that was held, and ends that judge's reminder
   })
 }
 
+test "a next score finds a lower wave that was read together with it" {
+  with_heat(scene: _ => {
+    expect say("timekeeper 2", "timekeeper") == "ok\n" and say("ann 2", "judge ann") == "ok\n"
+    _ = say("timekeeper", "wave kai 1\nwithdraw kai 1 1\nwave kai 5\nwave kai 6")
+    (line, number) = each(("restore kai 1 2", 1), ("wave kai 2", 2))
+
+    // These lines arrive while a score is being saved, so the collector reads them together.
+    set_disk_fault(:slow(2s))
+    expect say("bo", "score kai 5 7") == ""
+    expect say("ann", "score kai next 7") == ""
+    expect say("timekeeper 2", line) == ""
+    expect say("ann 2", "score kai next 8") == ""
+    set_disk_fault(:ok)
+    wait(5s)
+    expect hear("ann") == "ok wave 5\n" and hear("ann 2") == "ok wave {number}\n"
+  })
+}
+
 fn went_to(number: Int) -> Text {
   "refused: that score already went to wave {number}. If this one is for another wave, give its number\n"
 }

@@ -6,6 +6,7 @@ type Event = wave(Number) | withdraw(Number) | restore(Number) | score(Number, i
 test "a watch gives the heat's own answer after every line" (events: List<Event>) {
   var heat = new_heat(["ann", "bo"]), watch = Watch.new()
   for event in events {
+    if event is :wave(_) | :restore(_) { watch.forget_searches() }
     is_due = heat.are_results_due(at(0s))
     _ = match event {
       :wave(number) => heat.begin_wave(wave("kai", number), at(0s))
@@ -18,6 +19,12 @@ test "a watch gives the heat's own answer after every line" (events: List<Event>
 
     for now in [at(0s), at(1m)] {
       expect watch.are_results_due(heat, now) == heat.are_results_due(now)
+    }
+
+    for judge in ["ann", "bo"] {
+      owed = heat.waves.keys().filter(each => heat.missing_judges(each).has(judge))
+      expect watch.next_wave(heat, NextScore { surfer: "kai", judge, score: 5 })
+        == owed.map(each => each.number).min()
     }
   }
 }

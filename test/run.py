@@ -190,6 +190,43 @@ def test_the_most_changes():
         ]
 
 
+def test_the_most_next_scores():
+    """Seven judges score every wave that six surfers may have by `next`, and resend it all later."""
+    surfers = [f"surfer{index}" for index in range(6)]
+    judges = [f"judge{index}" for index in range(7)]
+    waves = [(surfer, number) for surfer in surfers for number in range(1, 1000)]
+    scores = "".join(f"score {surfer} next {number / 100}\n" for surfer, number in waves)
+    heat = ("next", surfers, judges, "--remind-every=1h")
+    with collector(*heat) as (process, port):
+        timekeeper = Feed(port, "timekeeper")
+        timekeeper.send("".join(f"wave {surfer} {number}\n" for surfer, number in reversed(waves)))
+        assert all(timekeeper.hear() == "ok" for _ in waves)
+        for judge in judges:
+            feed = Feed(port, f"judge {judge}")
+            feed.send(scores)
+            assert all(feed.hear() == f"ok wave {number}" for _, number in waves)
+
+    with collector(*heat) as (process, port):
+        for judge in judges:
+            feed = Feed(port, f"judge {judge}")
+            feed.send(scores + "score surfer0 next 10\n" * len(waves))
+            for _, number in waves:
+                assert feed.hear().startswith(f"refused: that score already went to wave {number}.")
+            assert all(feed.hear().startswith("refused: no wave ") for _ in waves)
+            feed.socket.shutdown(socket.SHUT_WR)
+
+        timekeeper = Feed(port, "timekeeper")
+        assert timekeeper.say("horn") == "ok"
+        announced = timekeeper.input.read()
+        assert results_of(process, "next") == announced
+        assert announced.splitlines() == [
+            "results complete",
+            *(f"place 1 {surfer} 19.97 from 9.99 9.98" for surfer in surfers),
+            *(f"wave {surfer} {number} {number / 100:.2f}" for surfer, number in reversed(waves)),
+            "end",
+        ]
+
+
 def test_a_judge_on_250_connections():
     with collector("crowded", ["kai"], ["ann", "bo"]) as (process, port):
         ann = Feed(port, "judge ann")
@@ -249,3 +286,4 @@ test_a_judge_on_250_connections()
 test_the_most_waves()
 test_the_most_uncounted_waves()
 test_the_most_changes()
+test_the_most_next_scores()
