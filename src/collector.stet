@@ -3,7 +3,7 @@ import conns
 import tasks
 import ./feeds { Feeds }
 import ./folder { Folder }
-import ./heat { Answer, Card, Heat }
+import ./heat { Answer, Card, Heat, WaveNumber }
 import ./protocol { Request }
 import ./reminders
 import ./watch { Watch }
@@ -29,12 +29,13 @@ spec fn holds(heat: Heat, request: Request) -> Bool {
     :change_wave(wave, change, number) => heat.changes_to(wave).get(number - 1) == change
     :horn => heat.horn is not none
     :score(card, score) => heat.scores.get(card) == score and heat.lineup.judges.has(card.judge)
-    :score_next(_) => false
+    :score_next(next) => heat.next_scores.get(next) is some(number)
+      and heat.scores.get(next.card(number)) == next.score
     :correct(card, score, number) => heat.corrections_of(card).get(number - 1) == score
   }
 }
 
-// Whatever comes after an accepted line, `apply` will take a resend of it as a repeat.
+// Whatever comes after an accepted line, `apply` will know a resend of it, and change nothing.
 pub proof fn a_line_stays_accepted(earlier: Heat, later: Heat, request: Request) {
   require holds(earlier, request), later.keeps_all_of(earlier), later.lineup == earlier.lineup
   claim holds(later, request)
@@ -52,8 +53,17 @@ fn apply(
   claim if is_sound { watch.covers(heat) }
 
   // Only what the heat now holds gets an ok, and what it held already changes nothing.
-  claim result is :refused(_) | :recorded_for(_) or holds(heat, request)
-  claim if holds(old heat, request) { result is :repeated and identical(heat, old heat) }
+  claim result is :refused(_) or holds(heat, request)
+  claim if holds(old heat, request) {
+    identical(heat, old heat)
+      and if request is :score_next(next) {
+        result is :refused(:maybe_resent(number))
+          and heat.scores.get(next.card(number)) == next.score
+      } else {
+        result is :repeated
+      }
+  }
+
   claim heat.keeps_all_of(old heat)
 
   // A score only changes by a line for that judge's own card.
@@ -61,6 +71,22 @@ fn apply(
     heat.standing_score(card) == (old heat).standing_score(card)
       or (request is :score(own, _) | :correct(own, _, _) and own == card)
       or (request is :score_next(next) and result is :recorded_for(n) and next.card(n) == card)
+  }
+
+  // A `next` score is never held. It goes to the wave that's named, which counts and which that
+  // judge hadn't scored, or else it changes nothing.
+  claim if request is :score_next(next) {
+    if result is :recorded_for(number) {
+      spec card = next.card(number)
+      card.wave.surfer == next.surfer
+        and card.wave.number == number
+        and card.judge == next.judge
+        and heat.waves.has(card.wave)
+        and not (old heat).scores.has(card)
+        and heat.scores.get(card) == next.score
+    } else {
+      result is :refused(_) and identical(heat, old heat)
+    }
   }
 
   // A wave only stops counting when it's withdrawn.
@@ -96,7 +122,21 @@ fn apply(
       heat.scores.get(card)
         == if heat.horn is some(horn) and now >= horn.deadline { none } else { score }
     }
-    :score_next(_) => true
+    // Unless it may be a resend, it's taken if any wave awaits it, and by the lowest of them.
+    :score_next(next) => every number: WaveNumber {
+      if (old heat).awaits(next.card(number))
+          and heat.lineup.surfers.has(next.surfer)
+          and not (old heat).next_scores.has(next)
+          and not (heat.horn is some(horn) and now >= horn.deadline) {
+        result is :recorded_for(taken) and taken <= number
+      }
+    }
+  }
+
+  // Nothing but its own acceptance makes a `next` line look like a resend.
+  claim every next, _ in heat.next_scores {
+    (old heat).next_scores.has(next)
+      or (request == :score_next(next) and result is :recorded_for(_))
   }
 
   // The first horn sets the deadline, one grace period away.

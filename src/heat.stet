@@ -72,6 +72,9 @@ pub type Heat {
     every card, score in old @scores { @scores.get(card) == score }
   }
   claim every method {
+    every next, number in old @next_scores { @next_scores.get(next) == number }
+  }
+  claim every method {
     every card: Card {
       @corrections_of(card).starts_with((old self).corrections_of(card))
     }
@@ -237,13 +240,27 @@ pub fn Heat.add_score(edit self, card: Card, score: Score, now: Moment) -> Answe
 // `owed` is the surfer's lowest-numbered wave that awaits this judge's score, if there is one. The
 // collector's watch finds that.
 pub fn Heat.add_next_score(edit self, next: NextScore, owed: WaveNumber?, now: Moment) -> Answer {
-  if not @lineup.judges.has(next.judge) { return :refused(:unknown_judge) }
-  if not @lineup.surfers.has(next.surfer) { return :refused(:unknown_surfer) }
+  // The wave that's named takes the score, no other does, and it's never held.
+  claim result is :recorded_for(_) or (result is :refused(_) and identical(self, old self))
+  claim if result is :recorded_for(number) {
+    owed == number
+      and @next_scores.get(next) == number
+      and @scores.get(next.card(number)) == next.score
+  }
+
+  claim every card: Card {
+    @scores.get(card) == (old @scores).get(card)
+      or (result is :recorded_for(number) and card == next.card(number))
+  }
+
+  claim identical(self, Heat { ..old self, scores: @scores, next_scores: @next_scores })
 
   // This may be a resend, or the same points for another wave. Taking it could count one score
   // twice, and calling it a repeat could lose one.
   if @next_scores.get(next) is some(earlier) { return :refused(:maybe_resent(earlier)) }
 
+  if not @lineup.judges.has(next.judge) { return :refused(:unknown_judge) }
+  if not @lineup.surfers.has(next.surfer) { return :refused(:unknown_surfer) }
   number = owed else return :refused(:no_next_wave)
   if @add_score(next.card(number), next.score, now) is :refused(why) { return :refused(why) }
   @next_scores[next] = number
@@ -369,7 +386,7 @@ pub spec fn Heat.is_fully_scored(self) -> Bool {
   }
 }
 
-pub fn Heat.awaits(self, card: Card) -> Bool {
+pub spec fn Heat.awaits(self, card: Card) -> Bool {
   @waves.has(card.wave) and @lineup.judges.has(card.judge) and not @scores.has(card)
 }
 
@@ -385,6 +402,7 @@ pub spec fn Heat.keeps_all_of(self, earlier: Heat) -> Bool {
     })
     and (every wave: Wave { @changes_to(wave).starts_with(earlier.changes_to(wave)) })
     and (every card, score in earlier.scores { @scores.get(card) == score })
+    and (every next, number in earlier.next_scores { @next_scores.get(next) == number })
     and every card: Card {
       @corrections_of(card).starts_with(earlier.corrections_of(card))
     }

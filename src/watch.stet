@@ -3,22 +3,30 @@
 // other feeds.
 import ./heat { Card, Heat, NextScore, Wave, WaveNumber }
 
+// A wave's number, or one past the last if a search found none.
+type SearchStop = Int where 1 <= it <= 1000
+
 pub type Watch {
   // The waves that may still lack a score, once they've been listed after the horn. From then on no
   // wave is added and no score is removed, so one that's crossed off never has to come back.
   unfinished: List<Wave>? = none,
   // For a surfer and a judge, the number that the last search stopped at. The judge owes no score
   // below it, until another wave begins or is restored.
-  searched: Map<(Text, Text), Int> = Map(),
+  searched: Map<(Text, Text), SearchStop> = Map(),
 }
 
 pub fn Watch.new() -> Watch { Watch {} }
 
-// Whether no wave that still needs a score has been crossed off.
+// Whether no wave that still needs a score has been crossed off, or passed by a search.
 pub spec fn Watch.covers(self, heat: Heat) -> Bool {
-  if @unfinished is some(waves) {
+  (if @unfinished is some(waves) {
     heat.horn is not none and every card: Card { not heat.awaits(card) or waves.has(card.wave) }
-  }
+  })
+    and every card: Card {
+      if heat.awaits(card) and @searched.get((card.wave.surfer, card.judge)) is some(stop) {
+        stop <= card.wave.number
+      }
+    }
 }
 
 pub fn Watch.are_results_due(edit self, heat: Heat, now: Moment) -> Bool {
@@ -34,15 +42,32 @@ pub fn Watch.are_results_due(edit self, heat: Heat, now: Moment) -> Bool {
 
 // Returns the surfer's lowest-numbered wave that counts and that the judge hasn't scored.
 pub fn Watch.next_wave(edit self, heat: Heat, next: NextScore) -> WaveNumber? {
+  claim if result is some(found) {
+    heat.waves.has(next.card(found).wave) and not heat.scores.has(next.card(found))
+  }
+
+  claim if (old self).covers(heat) { @covers(heat) }
+  claim every number: WaveNumber {
+    if (old self).covers(heat)
+        and heat.lineup.surfers.has(next.surfer)
+        and heat.awaits(next.card(number)) {
+      result is some(found) and found <= number
+    }
+  }
+
   if not heat.lineup.surfers.has(next.surfer) { return none }
   var at = @searched.get((next.surfer, next.judge)) else 1
-  while WaveNumber.of(at) is some(number) and not heat.awaits(next.card(number)) { at += 1 }
+  while WaveNumber.of(at) is some(number) and not is_unscored(heat, next.card(number)) { at += 1 }
   @searched[(next.surfer, next.judge)] = at
   WaveNumber.of(at)
 }
 
 // This has to be called whenever a wave may start to count.
 pub fn Watch.forget_searches(edit self) { @searched.clear() }
+
+fn is_unscored(heat: Heat, card: Card) -> Bool {
+  heat.waves.has(card.wave) and not heat.scores.has(card)
+}
 
 fn needs_score(heat: Heat, wave: Wave) -> Bool {
   heat.waves.has(wave) and not heat.missing_judges(wave).is_empty()
