@@ -44,11 +44,13 @@
   form, whatever has happened since. If it's the same, it gets `ok repeated`. Otherwise it's
   refused, with the score now standing.
 - A `next` score goes to the surfer's lowest-numbered wave that counts just then and that the judge
-  hasn't scored. A held score counts as scored. If there's no such wave it's refused, and never held.
-- A `next` line is refused if one with the same judge, surfer and points (7 and 7.0 are the same) was
-  ever accepted, on any connection and in any run, even if that score has since been corrected or
-  its wave withdrawn. The reason names that wave. It gets no `ok`, since it may be a new score that
-  wasn't taken. Scores that were given by number, corrections and refused lines don't cause this.
+  hasn't scored. A held score counts as scored. If there's no such wave it's refused, and never
+  held.
+- A `next` line is refused if one with the same judge, surfer and points (7 and 7.0 are the same)
+  was ever accepted, on any connection and in any run, even if that score has since been corrected
+  or its wave withdrawn. The reason names that wave. It gets no `ok`, since it may be a new score
+  that wasn't taken. Scores that were given by number, corrections and refused lines don't cause
+  this.
 - A withdrawn wave is treated as never reported, but reporting it again gets `ok repeated`. Once
   restored, it counts as if first reported then, both for its reminders and among the `wave` lines.
 - A change's K is looked at before anything else about it. So a repeat always gets `ok repeated`,

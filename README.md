@@ -54,21 +54,35 @@ A feed is a TCP connection that sends lines. The first says who it is, and which
 | | `restore SURFER N K` | Count it again, as if reported now (before the horn only) |
 | | `horn` | The heat is over |
 | `judge NAME HEAT` | `score SURFER N POINTS` | 0 to 10, with up to two decimal places |
+| | `score SURFER next POINTS` | The same, for the lowest-numbered wave that awaits this judge |
 | | `correct SURFER N POINTS K` | Replace this judge's own score for that wave |
 
 K numbers one feed's changes to one wave, from 1 to 10, so that they're safe to resend. Each judge
 has their own count, and the timekeeper's covers withdrawing and restoring together. The results go
 out the moment they're due, so after the horn, the last score can't be corrected.
 
+With `next`, the collector does the counting. It picks that surfer's lowest-numbered wave that
+counts and that this judge hasn't scored, and answers `ok wave N`. It's then as if the judge had
+typed N. If there's no such wave, the line is refused, and never held.
+
+**A judge can give a surfer the same points by `next` only once.** A second such line looks just
+like a resend, which mustn't count twice, so it's refused. After a resend, that means the score is
+in. If it was for another wave, give that wave's number before using `next` for that surfer again:
+
+    score kai next 7      ok wave 1
+    score kai next 8.5    ok wave 2
+    score kai next 7      refused: that score already went to wave 1. If this one is for ...
+    score kai 3 7         ok
+
 HEAT is the name given by `--heat`, and is left out if there's none. A first line that gets it wrong
 is refused, with a reason that gives the heat's name if it has one. That connection ends, and
 nothing that it sent counts.
 
-Each line is answered in order, with `ok`, `ok repeated`, `ok held` (a score or a correction for a
-wave that doesn't count just now) or `refused: REASON`. Between replies, a judge may get
-`remind SURFER N`. After a lost connection, connect again and resend what wasn't answered, in its
-first order. **Give each heat a name of its own,** and resending is safe. Otherwise a `horn` that's
-resent to the next heat on the same port ends that heat.
+Each line is answered in order, with `ok`, `ok wave N`, `ok repeated`, `ok held` (a score or a
+correction for a wave that doesn't count just now) or `refused: REASON`. Between them, a judge may
+get `remind SURFER N`. After a lost connection, connect again and resend what wasn't answered, in
+its first order. **Give each heat a name of its own,** and resending is safe. Otherwise a `horn`
+that's resent to the next heat on the same port ends that heat.
 
 The timekeeper and each judge may have eight connections, and a ninth costs them their oldest. Lines
 on different connections may be taken out of order. A timekeeper with two connections has to wait
@@ -98,8 +112,13 @@ line is passed to these rules, with the right time, and gets their answer back i
 - With the next K, a wave that counts can be withdrawn, or a score for it corrected, until the
   results are due. From then on no line changes anything. A withdrawn wave can only be restored
   before the horn, and counts from that moment. Its place among the `wave` lines is only tested.
-- Once a wave, a horn, a score or a change has been accepted, resending it is a repeat and changes
-  nothing, whatever has come since.
+- A `next` score only goes to a wave of that surfer that counts, never replaces a score, and is
+  never held. Its answer names the wave that took it. Until the deadline it's taken by the
+  lowest-numbered wave that awaits that judge, if any does, unless one with the same judge, surfer
+  and points was accepted before. Writing the answer as `ok wave N` is only tested.
+- Once a wave, a horn, a score or a change has been accepted, resending it changes nothing, whatever
+  has come since. A resent `next` score is refused, with the wave that took it, and any other line
+  is a repeat.
 - A judge's line can only score or correct, and only in that judge's name. The timekeeper's can do
   neither. Keeping track of whose connection it came from is only tested.
 - A first line is only accepted if it gives this heat's name, or none for a heat that has none. No
@@ -159,7 +178,8 @@ The tests play the feeds against the whole program on a simulated clock, with re
 crashes and disk faults. They compare the replies and results of generated heats, of up to four
 surfers and five judges, with a plain model. test/run.py uses real sockets and signals, a feed that
 never stops talking, a judge on 250 connections, a blocked standard output, and 999 waves for each
-of six surfers, whether unreported, reported, or changed as often as each feed may.
+of six surfers, whether unreported, reported, scored by `next`, or changed as often as each feed
+may.
 
 The ranges of scores, wave numbers, K and options are checked as they're read, and so is a saved
 heat's lineup. A heat that an earlier build saved without a checksum still opens, so an altered byte
