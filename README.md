@@ -66,8 +66,8 @@ counts and that this judge hasn't scored, and answers `ok wave N`. It's then as 
 typed N. If there's no such wave, the line is refused, and never held.
 
 **A judge can give a surfer the same points by `next` only once.** A second such line looks just
-like a resend, which mustn't count twice, so it's refused. After a resend, that means the score is
-in. If it was for another wave, give that wave's number before using `next` for that surfer again:
+like a resend, which mustn't count twice, so it's refused. If the refusal names the wave that you
+meant, the score is in. If not, give your wave's number before using `next` for that surfer again:
 
     score kai next 7      ok wave 1
     score kai next 8.5    ok wave 2
@@ -81,8 +81,9 @@ nothing that it sent counts.
 Each line is answered in order, with `ok`, `ok wave N`, `ok repeated`, `ok held` (a score or a
 correction for a wave that doesn't count just now) or `refused: REASON`. Between them, a judge may
 get `remind SURFER N`. After a lost connection, connect again and resend what wasn't answered, in
-its first order. **Give each heat a name of its own,** and resending is safe. Otherwise a `horn`
-that's resent to the next heat on the same port ends that heat.
+its first order. Resending a line that was accepted changes nothing, but one that was refused may be
+taken the second time. **Give each heat a name of its own,** or a `horn` that's resent to the next
+heat on the same port ends that heat.
 
 The timekeeper and each judge may have eight connections, and a ninth costs them their oldest. Lines
 on different connections may be taken out of order. A timekeeper with two connections has to wait
@@ -101,33 +102,34 @@ It can have over 500 files open. If `ulimit -Hn` allows fewer, a feed that leaks
 stop it.
 
 ## What's proved
-The proofs begin with a line that has been read, and take Stet's own library on trust. That every
-line is passed to these rules, with the right time, and gets their answer back is only tested.
+The proofs cover what's done with a line once it has been read, and take Stet's own library on
+trust. It's only tested that every line reaches these rules, with the right time and the right
+sender, and that their answer is sent back in the right words.
 
 **Waves and scores**
 - A wave of a surfer in the heat counts if, and only if, it's reported before the horn and isn't
   withdrawn. The order in which lines from several connections are taken is only tested.
-- A judge's first score for such a wave is taken until the deadline. Only a correction changes a
-  score, only a withdrawal takes a wave out, and no line moves the deadline.
+- A judge's first score for such a wave, given by number, is taken until the deadline. Only a
+  correction changes a score, only a withdrawal takes a wave out, and no line moves the deadline.
 - With the next K, a wave that counts can be withdrawn, or a score for it corrected, until the
   results are due. From then on no line changes anything. A withdrawn wave can only be restored
   before the horn, and counts from that moment. Its place among the `wave` lines is only tested.
-- A `next` score only goes to a wave of that surfer that counts, never replaces a score, and is
-  never held. Its answer names the wave that took it. Until the deadline it's taken by the
-  lowest-numbered wave that awaits that judge, if any does, unless one with the same judge, surfer
-  and points was accepted before. Writing the answer as `ok wave N` is only tested.
-- Once a wave, a horn, a score or a change has been accepted, resending it changes nothing, whatever
-  has come since. A resent `next` score is refused, with the wave that took it, and any other line
-  is a repeat.
+- A `next` score goes to that surfer's lowest-numbered wave that counts and that the judge hasn't
+  scored, and the answer names that wave. It never replaces a score, and is never held.
+- A `next` score is only refused if there's no such wave, the deadline has come, or the judge has
+  already given that surfer the same points by `next`.
+- Once a line has been accepted, resending it changes nothing, whatever has come since. A `next`
+  line is then refused, and any other is a repeat. **This doesn't cover a line that was refused.**
+  A `next` score that's refused, then given by number, and then resent can count for two waves.
 - A judge's line can only score or correct, and only in that judge's name. The timekeeper's can do
-  neither. Keeping track of whose connection it came from is only tested.
+  neither.
 - A first line is only accepted if it gives this heat's name, or none for a heat that has none. No
   line is read as anything else until then. Keeping track of that for each connection, accepting a
   right first line, and ending the connection after a wrong one are only tested.
 
-**The ranking,** as it's worked out. That the `place` and `wave` lines show it is only tested.
-- A wave has an average if, and only if, at least half of the judges have scored it. That takes each
-  judge's score once, as last corrected, and is rounded to the nearest hundredth.
+**The ranking.** Working it out is proved. Its `place` and `wave` lines are only tested.
+- A wave has an average if, and only if, at least half of the judges have scored it. The average
+  takes each judge's score once, as last corrected, and is rounded to the nearest hundredth.
 - With `--drop-high-low` and four or more scores, it leaves out one highest and one lowest. No one
   judge can then pull it outside the range of the others' scores.
 - Every surfer is ranked. Their total is the sum of the best two averages among all of their own
@@ -137,17 +139,18 @@ line is passed to these rules, with the right time, and gets their answer back i
   one more than the number of surfers ahead.
 
 **Reminders**
-- The reminders chosen for a span of time are exactly one for each missing score whose wave has had
-  a turn in that span. So none is for a score that's in, or for a wave that doesn't count.
-- The next alarm is never later than the next such turn. That the collector passes in the right
-  times, wakes for a reminder and delivers it is only tested.
+- Each missing score is due one reminder at each whole interval after its wave began to count.
+  Several that fall due together make one. None is for a score that's in, or for a wave that doesn't
+  count.
+- The time at which the collector plans to wake is never after the next reminder. That it keeps track
+  of the times correctly, wakes, and sends each reminder is only tested.
 
 **The results**
 - They're due exactly when the horn has sounded and either every counting wave is fully scored or
   the deadline has come.
-- The first horn puts the deadline one grace period away, and a later run keeps the deadline that it
-  loads. No wait for the feeds is allowed longer than the collector's clock has left until then.
-  That its clock tells the right time, through restarts and changes of date, is only tested.
+- The first horn puts the deadline one grace period away, and a later run keeps that deadline. By
+  its own clock, the collector never sets out to wait for the feeds beyond it. That the clock tells
+  the right time, through restarts and changes of date, is only tested.
 - A run publishes at most once, only when they're due, from the heat that it saved last, and to the
   file first. It never takes up a heat if it finds `results.txt` there.
 - The first line says `complete` exactly when no score is missing. Otherwise it names exactly the
@@ -159,7 +162,8 @@ line is passed to these rules, with the right time, and gets their answer back i
   that it replaced and the new one. Those lines' wording and order, and that there are no others,
   are only tested.
 
-**Saving**
+**Saving.** The proofs assume that the folder stays where it is. If it's moved or replaced during a
+run, that run writes to whatever folder now has the name, even over another heat's scores.
 - A wave, a horn, a score or a change is only accepted if the heat then holds it, and no reply
   leaves until a synced save of that heat has succeeded.
 - A saved heat reads back as it was. A run only starts a new heat if there's no saved file, and ends
