@@ -76,3 +76,73 @@ README.md or NOTES.md names each of these, and each could hurt a user.
   and blank lines from 200 strangers delayed replies by 0.4 s.
 
 Power cuts, a full disk and changes of date weren't tried.
+
+## 2027-01-06, a second review, of a9f7b40
+The code is the same as above, so those two bugs are still open. This review looked at changes of
+date, failing and slow disks, and the end of a run. Everything was seen in the built program, on
+real sockets. A tracer shifted that process's clocks, and strace failed or delayed its disk calls.
+
+### Bugs
+**3. A date that's wrong for a moment, and then put right, can take away the grace period.** Use
+`--surfer kai --surfer lea --judge ann`, with the default grace of two minutes.
+
+1. With the right date, send `wave kai 1`, `wave lea 1`, ann's `score lea 1 6`, and `horn`.
+2. Kill the collector. Run it again with the date an hour behind, as it may be after a power cut.
+3. Stop it with SIGTERM. It says "Run the same command again to carry on".
+4. Put the date right, and run it again. ann connects, to send `score kai 1 9`.
+
+*Right:* ann gets `ok`, and kai wins with 9.00 in `results complete`, as happens if the run with the
+wrong date is left out. Only a second has passed since the horn, both in fact and by the date, and
+nothing moves the deadline (rule 4). NOTES.md says that time between runs goes by the date, but the
+date here never reaches the deadline.
+
+*Seen:* the last run publishes at once, with no warning, and exits with 0 before ann can connect.
+The results are `results missing ann`, `place 1 lea 6.00 from 6.00` and `place 2 kai 0.00`. It's the
+same if the date goes back during the first run, after the horn, and is put right before the next.
+
+**4. At the end, a slow feed can get 2 seconds to take the results, in place of 5.** This one is
+minor, since `results.txt` is whole. Use the surfers kai, lea, mo and nia, the judges ann, bo, cy,
+di and ed, and `--grace 0s --remind-every 1h`.
+
+1. ann connects. The timekeeper reports 999 waves for each surfer, and sends `horn`.
+2. 2.5 s after the horn, ann sends `score kai 1 7`. At 3 s she starts to read.
+
+*Right:* she gets all 182,488 bytes. NOTES.md says that "feeds get 5 seconds to take the results,
+however long those are". She does get them if she sends that line at 1 s, or not at all.
+
+*Seen:* the collector exits with 0 at 2.0 s. ann gets 128,021 bytes, with no `end`, and then a
+reset. With 20 waves each, and her receive buffer set to 1,024 bytes, she got 1,170 bytes of 3,647.
+
+### For the owner to decide
+- **One judge's save can cost another a score that was sent in time.** With each sync taking 0.25 s,
+  bo scored 0.4 s before the deadline, and ann 0.3 s before it. ann got "the deadline has passed",
+  and her 9 would have changed the winner. NOTES.md says that a line's time is when it's read.
+- **On such a disk, `next` can overtake its wave.** ann had connected before the timekeeper. Her
+  `score kai next 7`, sent 0.3 s after `wave kai 1`, was told that no wave was waiting.
+- **A machine's sleep doesn't use up the grace period,** though time spent stopped does. With the
+  clocks moved as by an hour's sleep, a score an hour after the horn got `ok`, with a grace of 2m.
+  Neither README.md nor NOTES.md mentions sleep.
+- **An overdue heat can't publish while the next heat has its port.** The same command exits with 1,
+  "the address is already in use", though it needs no feed. It takes another `--listen`.
+- **The results may never be announced.** After a kill or a disk error at the last sync of
+  `results.txt`, neither the feeds nor standard output get them, and the next run says that they're
+  "already out". NOTES.md names only the crash.
+- **A judge who closes just the sending side is hung up on,** and gets no reminders or results.
+- **A heat from before the checksum can be published damaged.** One altered bit made a 7 into 9.56.
+
+### Tried, with nothing wrong
+- 347 heats with a full disk, an I/O error or a kill aimed at one open, write, sync or rename, or a
+  kill at one reply, and then a restart. `results.txt` was right each time, nothing was announced
+  twice, and no stray file was left.
+- The date set an hour forward or back during a run, with and without a restart; set between runs;
+  and starting in 1970. The deadline was as NOTES.md says.
+- SIGINT, SIGTERM or SIGHUP within 10 ms of the last score, 150 times. The results went out once.
+- Standard output closed or full, and a terminal that's paused or gone. The feeds got the results.
+- 18,000 connections that were silent, cut off mid-line, too long or HTTP. No good score waited over
+  0.15 s, and the deadline was kept.
+- Heats saved by three older builds, carried on with `next` and `correct`; a restart with the names
+  in another order; and two collectors on one port.
+- Reminders by the real clock, through a withdrawal and a restoring, and a line sent byte by byte.
+- Nineteen odd folder paths. All worked but those that end in `/.`, which exit with 1 at the start.
+
+A real power cut wasn't tried. In a trace, the file and its folder were synced before the reply.
