@@ -1,10 +1,13 @@
 // These tests run the real main on a simulated machine and clock, and play the timekeeper and the
 // judges. Each connection is named after whoever makes it.
+import file_details
+import io
+import system { FakeDisk }
 import tasks
 import unix
 import server/scenarios {
   HostProcess, power_loss, read_file, read_file_bytes, set_disk_fault, write_file, close,
-  move_clock, run_command, start_command, wait, write_bytes,
+  move_clock, run_command, start_command, wait, write_bytes, connect_to, main_host,
 }
 import ./samples
 
@@ -1187,6 +1190,88 @@ test "a folder is refused if it's in use, holds another heat or is damaged" {
     write_file("heat/heat.saved", "nonsense")
     expect_failure("{place} {lineup}", "is damaged")
     expect read_file_bytes("heat/heat.saved") == "nonsense".bytes
+  })
+}
+
+type DiskChange = rename(from: Path, to: Path) | link(at: Path, folder: Path) | delete(Path)
+
+// Does what someone might do in a shell on the collector's machine.
+fn change_disk(change: DiskChange) {
+  // File calls may wait, which `edit_disk` doesn't allow, so the disk is taken out meanwhile.
+  var disk = main_host().edit_disk(own => replace(edit own, FakeDisk.new()))
+  with Fs, Disk, FileInfo, FileControl = edit disk {
+    match change {
+      :rename(from, to) => io.rename(from, to)
+      :link(at, folder) => {
+        io.make_folders(folder)
+        io.remove(at)
+        file_details.make_symlink(folder, at)
+      }
+      :delete(path) => io.remove_tree(path)
+    }
+  }
+
+  main_host().edit_disk(own => swap(edit own, edit disk))
+}
+
+test "a heat stays in its own folder when the next heat is given that folder's name" {
+  scenarios.run(main, autostart: false, () => {
+    r1 = "--listen 127.0.0.1:8090 --heat r1 --surfer kai --judge ann --grace 3s"
+    r2 = "--folder heat --listen 127.0.0.1:7701 --heat r2 --surfer lea --judge ann"
+    is_link = each(false, true)
+    if is_link { change_disk(:link("heat", "heat1")) }
+    first = start_command("--folder heat {r1}")
+    wait(100ms)
+    expect say("timekeeper", "timekeeper r1\nwave kai 1\nhorn") == "ok\nok\nok\n"
+    change_disk(if is_link { :link("heat", "heat2") } else { :rename("heat", "heat1") })
+
+    second = start_command(r2)
+    wait(100ms)
+    for who in ["timekeeper 2", "ann 2", "timekeeper 3"] { connect_to(who, 7701) }
+    expect say("timekeeper 2", "timekeeper r2\nwave lea 1") == "ok\nok\n"
+    expect say("ann 2", "judge ann r2\nscore lea 1 8") == "ok\nok\n"
+
+    results = "results complete\nplace 1 kai 5.00 from 5.00\nwave kai 1 5.00\nend\n"
+    expect say("ann", "judge ann r1\nscore kai 1 5") == "ok\nok\n" + results
+    expect first.wait_for_exit(5s) == 0
+    expect read_file("heat/results.txt") is none and read_file("heat1/results.txt") == results
+    expect_failure("--folder heat1 {r1}", "already")
+
+    second.signal(:kill)
+    _ = start_command(r2)
+    wait(100ms)
+    expect say("timekeeper 3", "timekeeper r2\nhorn")
+      == "ok\nok\nresults complete\nplace 1 lea 8.00 from 8.00\nwave lea 1 8.00\nend\n"
+  })
+}
+
+test "once its folder is deleted, a run saves nothing, even if a new folder has the name" {
+  with_heat("--remind-every 1h", process => {
+    _ = say("timekeeper", "wave kai 1\nhorn")
+    change_disk(:delete("heat"))
+    if each(false, true) { write_file("heat/notes.txt", "round two") }
+
+    // Its next save is of a score, or else of the results.
+    if each(false, true) { expect say("ann", "score kai 1 7") == "" } else { wait(1m) }
+    expect process.wait_for_exit(1s) == 1 and process.stdout() == ""
+    expect read_file_bytes("heat/heat.saved") is none and read_file("heat/results.txt") is none
+  })
+}
+
+test "a folder is found however its path is spelled, and a file won't do" {
+  scenarios.run(main, autostart: false, () => {
+    for folder in ["day/h", "day", "day one/heat"] {
+      write_file("{folder}/results.txt", "results complete\nplace 1 kai 0.00\nend\n")
+    }
+
+    for folder in ["old", "day one/heat"] { write_file("{folder}/heat.saved", "horn\n") }
+    write_file("h", "round one\n")
+
+    rest = "--listen 127.0.0.1:0 --surfer kai --judge ann"
+    expect_failure("--folder ./day/h/ {rest}", "already")
+    expect_failure("--folder day/../old {rest}", "damaged")
+    expect_failure("--folder h {rest}", "folder")
+    expect_failure("--folder 'day one/heat' {rest}", "already")
   })
 }
 
