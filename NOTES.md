@@ -29,6 +29,7 @@
     the range of the others' scores.
 14. A `next` score only goes to a wave of that surfer that counts, and never replaces a score.
 15. `ok wave N` names the wave that took the score.
+16. A run never writes to any folder but the one that it started in.
 
 ## Other rules
 - Equal totals are split by the best wave, then the next best, and so on, and any scored wave beats
@@ -77,6 +78,8 @@
 - If any one byte of a saved heat is altered, or it's cut short, the run says that it's damaged,
   exits with 1, and leaves the folder as it is. A heat that was saved before there was a checksum
   opens unchecked, and has one from then on.
+- `heat.saved` may be a symbolic link, but only to somewhere inside the heat's folder. If its file
+  is yet to be made, the link has to hold a plain relative name, such as `kept/r1`.
 - `results.txt` is what marks a heat as published. A crash just after it's written can leave the
   feeds and standard output without the results, and a later run won't send them.
 - A name, whether a surfer's, a judge's or the heat's, is one word of at most 200 bytes, and is

@@ -93,6 +93,9 @@ for a line's reply before it sends on the other, or a wave may land on the wrong
 Everything is saved in the folder before it gets an `ok`. After Ctrl-C, a crash or a power cut, run
 the same command to carry on. Use a new folder for each heat.
 
+A run keeps to the folder that it started in, even if that's renamed, or a link to it is pointed
+elsewhere. If the folder is deleted, the next save fails, and its line gets no `ok`.
+
 The exit code is 0 once the results are out, and 2 for a bad command line. It's 1 for any other
 failure, such as a full disk, a damaged `heat.saved`, or a folder whose results are already out. A
 signal or a closed standard output can give another code even though the results are out, so go by
@@ -162,8 +165,9 @@ sender, and that their answer is sent back in the right words.
   that it replaced and the new one. Those lines' wording and order, and that there are no others,
   are only tested.
 
-**Saving.** The proofs assume that the folder stays where it is. If it's moved or replaced during a
-run, that run writes to whatever folder now has the name, even over another heat's scores.
+**Saving**
+- A run opens one folder to write in, once, and writes only through that open folder. That it's the
+  one that `--folder` named, and what happens if it's then renamed or deleted, are only tested.
 - A wave, a horn, a score or a change is only accepted if the heat then holds it, and no reply
   leaves until a synced save of that heat has succeeded.
 - A saved heat reads back as it was. A run only starts a new heat if there's no saved file, and ends

@@ -40,8 +40,13 @@ claim never uses files except [files.read, Folder.open, Folder.save, Folder.publ
 // A run opens one folder to write in, once, and writes only through that open folder. A path could
 // lead to another heat's by the time that it's used.
 claim before io.Folder.open_or_create(_) { not io.Folder.open_or_create called }
+
 claim never uses files except [
-  files.read, io.Folder.open_or_create, io.Folder.lock, io.Folder.save, io.Folder.save_new,
+  files.read,
+  io.Folder.open_or_create,
+  io.Folder.lock,
+  io.Folder.save,
+  io.Folder.save_new,
 ]
 
 // Collects the judges' scores for a surfing heat, and publishes the ranking after the horn.

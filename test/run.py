@@ -1,6 +1,7 @@
 #!/usr/bin/env python3
 # Tests the built program, $PROGRAM, with real sockets, signals and time. It runs in an empty folder.
 import os
+import shutil
 import signal
 import socket
 import subprocess
@@ -86,6 +87,45 @@ def test_stopping_and_the_deadline():
         )
         assert timekeeper.input.read() == expected
         assert results_of(process, "small") == expected
+
+
+def test_a_folder_that_is_replaced():
+    def point_elsewhere(link):
+        os.remove(link)
+        os.mkdir("elsewhere")
+        os.symlink("elsewhere", link)
+
+    os.mkdir("linked.old")
+    os.symlink("linked.old", "linked")
+    for folder, replace in [
+        ("renamed", lambda name: os.rename(name, "renamed.old")),
+        ("linked", point_elsewhere),
+        ("deleted", shutil.rmtree),
+    ]:
+        with collector(folder, ["kai"], ["ann"]) as (process, port):
+            timekeeper = Feed(port, "timekeeper")  # Its reply comes after the run's first save.
+            replace(folder)
+            os.makedirs(folder, exist_ok=True)
+            reply = timekeeper.say("horn")
+            if folder == "deleted":
+                assert reply == "" and process.wait(PATIENCE) == 1
+            else:
+                assert reply == "ok"
+                assert results_of(process, f"{folder}.old").startswith("results complete\n")
+            assert os.listdir(folder) == []
+
+
+def test_a_saved_heat_behind_a_link():
+    heat = ("tidied", ["kai"], ["ann"])
+    with collector(*heat) as (_, port):
+        assert Feed(port, "timekeeper").say("wave kai 1") == "ok"
+
+    os.renames("tidied/heat.saved", "tidied/kept/r1")
+    os.symlink("kept/r1", "tidied/heat.saved")
+    for reply in ["ok", "ok repeated"]:
+        with collector(*heat) as (_, port):
+            assert Feed(port, "judge ann").say("score kai 1 7") == reply
+    assert os.path.islink("tidied/heat.saved")
 
 
 def test_the_most_waves():
@@ -283,6 +323,8 @@ test_stopping_and_the_deadline()
 test_standard_output_that_nobody_reads()
 test_a_feed_that_never_stops_talking()
 test_a_judge_on_250_connections()
+test_a_folder_that_is_replaced()
+test_a_saved_heat_behind_a_link()
 test_the_most_waves()
 test_the_most_uncounted_waves()
 test_the_most_changes()
