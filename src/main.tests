@@ -522,6 +522,41 @@ test "a resent next score never counts twice, and the same points can still be g
   })
 }
 
+test "a score that was refused as next, and then given by number, counts once when both are resent" {
+  scenarios.run(main, autostart: false, () => {
+    options = "--surfer lea --remind-every 1h"
+    var process = start_with_ann(options)
+    expect say("timekeeper", "wave lea 1\nwave lea 2") == "ok\nok\n"
+    expect say("ann", "score lea 1 7\nscore lea 2 7") == "ok\nok\n"
+    both_forms = "score kai next 9\nscore kai 1 9"
+    expect say("ann", both_forms) == no_next_wave + "ok held\n"
+    expect say("timekeeper", "wave kai 1\nwave kai 2") == "ok\nok\n"
+    if each(false, true) {
+      process.signal(:kill)
+      for who in ["timekeeper", "ann"] { close(who) }
+      process = start_with_ann(options)
+    }
+
+    expect say("ann 2", "judge ann\n{both_forms}") == "ok\n{went_to(1)}ok repeated\n"
+    expect say("ann 2", "score lea next 7") == went_to(1)
+    expect say("ann 2", "correct lea 2 6 1\nscore lea next 6") == "ok\n" + went_to(2)
+    expect say("timekeeper", "horn") == "ok\n"
+    expect_results_in(process, 2m)
+    expect process.stdout() == """
+      results missing ann
+      place 1 lea 13.00 from 7.00 6.00
+      place 2 kai 9.00 from 9.00
+      wave lea 1 7.00
+      wave lea 2 6.00
+      wave kai 1 9.00
+      wave kai 2 unscored missing ann
+      corrected lea 2 by ann from 7.00 to 6.00
+      end
+
+      """
+  })
+}
+
 test "next is a name like any other on the command line, and not an option" {
   scenarios.run(main, autostart: false, () => {
     twice = run_command("{place} --surfer next --surfer next --judge ann")
