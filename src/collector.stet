@@ -3,7 +3,7 @@ import conns
 import tasks
 import ./feeds { Feeds }
 import ./folder { Folder }
-import ./heat { Answer, Card, Heat, WaveNumber }
+import ./heat { Answer, Card, Heat, NextScore, WaveNumber }
 import ./protocol { Request }
 import ./reminders
 import ./watch { Watch }
@@ -86,6 +86,21 @@ fn apply(
         and heat.scores.get(card) == next.score
     } else {
       result is :refused(_) and identical(heat, old heat)
+    }
+  }
+
+  // Points that a judge has given one of a surfer's waves only reach another by a line that gives
+  // its number. So no other line, whether new, resent or once refused, can make them count twice.
+  claim every points: NextScore {
+    every first: WaveNumber {
+      every second: WaveNumber {
+        spec card = points.card(second)
+        if (old heat).was_given(points.card(first), points.score)
+            and not (old heat).was_given(card, points.score)
+            and heat.was_given(card, points.score) {
+          request is :score(named, _) | :correct(named, _, _) and named == card
+        }
+      }
     }
   }
 

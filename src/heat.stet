@@ -390,6 +390,11 @@ pub spec fn Heat.awaits(self, card: Card) -> Bool {
   @waves.has(card.wave) and @lineup.judges.has(card.judge) and not @scores.has(card)
 }
 
+// Whether this card has ever had these points, as its first score or as a correction.
+pub spec fn Heat.was_given(self, card: Card, score: Score) -> Bool {
+  @scores.get(card) == score or @corrections_of(card).has(score)
+}
+
 // Whether the deadline, if there is one yet, is this long after the horn.
 pub spec fn Heat.allows_grace(self, grace: Duration) -> Bool {
   if @horn is some(horn) { horn.deadline == horn.sounded + grace }
