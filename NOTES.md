@@ -1,17 +1,18 @@
 # Notes
 
 ## Open questions
-- **Should `next` carry something that tells a resend from a new score?** A resent
-  `score kai next 7` looks just like a 7 for kai's following wave. Taking it would count one score
-  twice, against SPEC.md and rules 2 and 11, which the ticket for `next` doesn't lift. So a judge
-  can give each surfer the same points by `next` only once, and needs the wave's number after that.
-  A count on the line, like a correction's K, would let both through.
+- **Should a numbered line be refused if its points already went to another wave by `next`?** If
+  `score kai next 9` is taken for wave 1, and then `score kai 2 9` is meant as the same score, it
+  counts for both waves. That looks just like a second 9, which has to be given by number, so lines
+  with a number are taken, and rule 2 only covers a score whose numbered line got in first or names
+  the same wave.
 
 ## Rules that must always hold
 1. A wave begun before the horn counts, even if its scores come after the horn. One begun later
    never does. "Before" means earlier on the timekeeper's feed. The one exception is a wave that
    the timekeeper has withdrawn, and not restored before the horn.
 2. A judge's score for a wave counts once, however often it's sent. A resend never corrects it.
+   One score never counts for two waves, even if it's given in both forms and every line is resent.
 3. Nothing that was answered with `ok` is ever lost, even by a power cut. Only a correction changes
    a score, and only a withdrawal or a restoring changes a wave.
 4. The results go out once: as soon as the horn has sounded and every counting wave is fully
@@ -47,11 +48,11 @@
 - A `next` score goes to the surfer's lowest-numbered wave that counts just then and that the judge
   hasn't scored. A held score counts as scored. If there's no such wave it's refused, and never
   held.
-- A `next` line is refused if one with the same judge, surfer and points (7 and 7.0 are the same)
-  was ever accepted, on any connection and in any run, even if that score has since been corrected
-  or its wave withdrawn. The reason names that wave. It gets no `ok`, since it may be a new score
-  that wasn't taken. Scores that were given by number, corrections and refused lines don't cause
-  this.
+- A `next` line is refused if that judge has ever given that surfer the same points (7 and 7.0 are
+  the same) in an accepted line: by `next`, by number or by `correct`, held or not, in any run, even
+  if that score has since been corrected or its wave withdrawn. This reason comes before any other.
+  It names the wave that took those points by `next`, or else the lowest-numbered one that got them.
+  The line gets no `ok`, since it may be a new score that wasn't taken.
 - A withdrawn wave is treated as never reported, but reporting it again gets `ok repeated`. Once
   restored, it counts as if first reported then, both for its reminders and among the `wave` lines.
 - A change's K is looked at before anything else about it. So a repeat always gets `ok repeated`,

@@ -65,14 +65,18 @@ With `next`, the collector does the counting. It picks that surfer's lowest-numb
 counts and that this judge hasn't scored, and answers `ok wave N`. It's then as if the judge had
 typed N. If there's no such wave, the line is refused, and never held.
 
-**A judge can give a surfer the same points by `next` only once.** A second such line looks just
-like a resend, which mustn't count twice, so it's refused. If the refusal names the wave that you
-meant, the score is in. If not, give your wave's number before using `next` for that surfer again:
+**A judge can't use `next` for points that they've already given that surfer,** whether by `next`,
+by number or by `correct`. Such a line looks just like a resend, which mustn't count twice, so it's
+refused. If the refusal names the wave that you meant, that wave got those points. If not, give your
+wave's number before using `next` for that surfer again:
 
     score kai next 7      ok wave 1
     score kai next 8.5    ok wave 2
     score kai next 7      refused: that score already went to wave 1. If this one is for ...
     score kai 3 7         ok
+
+**Judges should check the N in `ok wave N`.** `next` passes over a withdrawn wave, and judges aren't
+told of a withdrawal. So a slower judge's `next` score for that ride goes to the following wave.
 
 HEAT is the name given by `--heat`, and is left out if there's none. A first line that gets it wrong
 is refused, with a reason that gives the heat's name if it has one. That connection ends, and
@@ -120,10 +124,12 @@ sender, and that their answer is sent back in the right words.
 - A `next` score goes to that surfer's lowest-numbered wave that counts and that the judge hasn't
   scored, and the answer names that wave. It never replaces a score, and is never held.
 - A `next` score is only refused if there's no such wave, the deadline has come, or the judge has
-  already given that surfer the same points by `next`.
+  already given that surfer the same points.
+- Points that a judge has given a surfer's wave, in any form, only reach another of that surfer's
+  waves by a line that gives its number. A `next` line with them is refused, and told the wave that
+  took them by `next`, or else the lowest that got them.
 - Once a line has been accepted, resending it changes nothing, whatever has come since. A `next`
-  line is then refused, and any other is a repeat. **This doesn't cover a line that was refused.**
-  A `next` score that's refused, then given by number, and then resent can count for two waves.
+  line is then refused, and any other is a repeat. This doesn't cover a line that was refused.
 - A judge's line can only score or correct, and only in that judge's name. The timekeeper's can do
   neither.
 - A first line is only accepted if it gives this heat's name, or none for a heat that has none. No

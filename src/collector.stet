@@ -95,12 +95,27 @@ fn apply(
     every first: WaveNumber {
       every second: WaveNumber {
         spec card = points.card(second)
-        if (old heat).was_given(points.card(first), points.score)
+        if is_sound
+            and (old heat).was_given(points.card(first), points.score)
             and not (old heat).was_given(card, points.score)
             and heat.was_given(card, points.score) {
           request is :score(named, _) | :correct(named, _, _) and named == card
         }
       }
+    }
+  }
+
+  // A `next` line with such points is told the wave that took them by `next`, or else the lowest.
+  claim every number: WaveNumber {
+    if is_sound
+        and request is :score_next(next)
+        and (old heat).was_given(next.card(number), next.score) {
+      result is :refused(:maybe_resent(named))
+        and if heat.next_scores.get(next) is some(taken_by) {
+          named == taken_by
+        } else {
+          heat.was_given(next.card(named), next.score) and named <= number
+        }
     }
   }
 
@@ -142,13 +157,14 @@ fn apply(
       if (old heat).awaits(next.card(number))
           and heat.lineup.surfers.has(next.surfer)
           and not (old heat).next_scores.has(next)
+          and not (any other: WaveNumber { (old heat).was_given(next.card(other), next.score) })
           and not (heat.horn is some(horn) and now >= horn.deadline) {
         result is :recorded_for(taken) and taken <= number
       }
     }
   }
 
-  // Nothing but its own acceptance makes a `next` line look like a resend.
+  // Nothing but its own acceptance marks a `next` line as taken.
   claim every next, _ in heat.next_scores {
     (old heat).next_scores.has(next)
       or (request == :score_next(next) and result is :recorded_for(_))
@@ -159,16 +175,25 @@ fn apply(
   claim if (old heat).allows_grace(grace) { heat.allows_grace(grace) }
 
   if request is :wave(_) | :change_wave(_, :restore, _) { watch.forget_searches() }
-  match request {
+  answer = match request {
     :wave(wave) => heat.begin_wave(wave, now)
     :change_wave(wave, change, number) =>
       heat.change_wave(wave, change, number, now, watch.are_results_due(heat, now))
     :horn => heat.sound_horn(now, grace)
     :score(card, score) => heat.add_score(card, score, now)
-    :score_next(next) => heat.add_next_score(next, watch.next_wave(heat, next), now)
+    :score_next(next) =>
+      heat.add_next_score(next, watch.next_wave(heat, next), watch.wave_given(next), now)
     :correct(card, score, number) =>
       heat.correct_score(card, score, number, now, watch.are_results_due(heat, now))
   }
+
+  if request is :score(card, score) | :correct(card, score, _) and answer is :recorded | :held {
+    watch.note_score(card, score)
+  } else if request is :score_next(next) and answer is :recorded_for(number) {
+    watch.note_score(next.card(number), next.score)
+  }
+
+  answer
 }
 
 // Returns when there's next something to do if no feed says anything.
@@ -240,10 +265,12 @@ pub fn collect(take heat: Heat, edit feeds: Feeds, folder: Folder, timing: Timin
   // The last run may have died partway through a save, and "ok repeated" promises that it's safe.
   folder.save(heat)
 
-  var now = clock.now(), reminded = now
+  var now = clock.now(), reminded = now, watch = Watch.new(heat)
   while not heat.are_results_due(now) {
     // Each round begins with the heat saved, so the wait below sends no reply that could be undone.
     invariant last Folder.save(_, saved) returned _ and identical(saved, heat)
+
+    invariant watch.covers(heat)
 
     // Stating these keeps the proof from having to search for them.
     invariant last HeatClock.now returned time and time == now
@@ -260,7 +287,7 @@ pub fn collect(take heat: Heat, edit feeds: Feeds, folder: Folder, timing: Timin
     if heat.note_date(now, Clock.now()) { folder.save(heat) }
     if tasks.is_canceled() { return none }
 
-    var has_changed = false, watch = Watch.new()
+    var has_changed = false
     spec before = heat
     feeds.answer(request => {
       invariant has_changed or identical(heat, before)

@@ -25,6 +25,10 @@ pub fn NextScore.card(self, number: WaveNumber) -> Card {
   Card { wave: Wave { surfer: @surfer, number }, judge: @judge }
 }
 
+pub fn Card.as_next(self, score: Score) -> NextScore {
+  NextScore { surfer: @wave.surfer, judge: @judge, score }
+}
+
 // What the timekeeper may do to a wave after reporting it.
 pub type WaveChange = withdraw | restore
 
@@ -50,7 +54,7 @@ pub type Heat {
   // Each card's first score. The feeds race each other, so it may be here before its wave is, or
   // without it. `standing_score` gives the one that goes into the average.
   pub readonly scores: Map<Card, Score> = Map(),
-  // The wave that each accepted `next` line went to, so that a resent one can't go to another.
+  // The wave that each accepted `next` line went to, which a resent one is told.
   pub readonly next_scores: Map<NextScore, WaveNumber> = Map(),
   // The scores that have replaced a card's first, in order.
   pub readonly corrections: Map<Card, List<Score>> = Map(),
@@ -237,9 +241,15 @@ pub fn Heat.add_score(edit self, card: Card, score: Score, now: Moment) -> Answe
   if @waves.has(card.wave) { :recorded } else { :held }
 }
 
-// `owed` is the surfer's lowest-numbered wave that awaits this judge's score, if there is one. The
-// collector's watch finds that.
-pub fn Heat.add_next_score(edit self, next: NextScore, owed: WaveNumber?, now: Moment) -> Answer {
+// `owed` is the surfer's lowest-numbered wave that awaits this judge's score, and `given` is the
+// lowest that they've ever given these points. The collector's watch finds those.
+pub fn Heat.add_next_score(
+  edit self,
+  next: NextScore,
+  owed: WaveNumber?,
+  given: WaveNumber?,
+  now: Moment,
+) -> Answer {
   // The wave that's named takes the score, no other does, and it's never held.
   claim result is :recorded_for(_) or (result is :refused(_) and identical(self, old self))
   claim if result is :recorded_for(number) {
@@ -257,7 +267,9 @@ pub fn Heat.add_next_score(edit self, next: NextScore, owed: WaveNumber?, now: M
 
   // This may be a resend, or the same points for another wave. Taking it could count one score
   // twice, and calling it a repeat could lose one.
-  if @next_scores.get(next) is some(earlier) { return :refused(:maybe_resent(earlier)) }
+  if (@next_scores.get(next) else given) is some(earlier) {
+    return :refused(:maybe_resent(earlier))
+  }
 
   if not @lineup.judges.has(next.judge) { return :refused(:unknown_judge) }
   if not @lineup.surfers.has(next.surfer) { return :refused(:unknown_surfer) }

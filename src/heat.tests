@@ -177,8 +177,8 @@ test "a wave can be withdrawn until the deadline" {
 fn next(judge: Str, surfer: Str, score: Score) -> NextScore { NextScore { surfer, judge, score } }
 
 fn Heat.score_next(edit self, line: NextScore, now: Moment) -> Answer {
-  var watch = Watch.new()
-  @add_next_score(line, watch.next_wave(self, line), now)
+  var watch = Watch.new(self)
+  @add_next_score(line, watch.next_wave(self, line), watch.wave_given(line), now)
 }
 
 test "a next score passes over waves that are scored, withdrawn, unreported or another's" {
@@ -222,7 +222,7 @@ test "a resent next score goes to no other wave, whatever has happened to the fi
   expect heat == before
 }
 
-test "points are only taken for a resend if that judge gave them to that surfer by next" {
+test "points are only taken for a resend if that judge gave them to that surfer" {
   var heat = scored_by_ann()
   expect heat.score_next(next("ann", "kai", 4), at(0s)) == :refused(:no_next_wave)
   for number in 2..=5 { _ = heat.begin_wave(wave("kai", number), at(0s)) }
@@ -231,9 +231,29 @@ test "points are only taken for a resend if that judge gave them to that surfer 
   expect heat.score_next(next("bo", "kai", 3), at(0s)) == :recorded_for(1)
   expect heat.score_next(next("ann", "lea", 3), at(0s)) == :recorded_for(1)
 
-  // These were given by number, as a correction, by or to someone else, and in a refused line.
-  for points in 1..=4 {
+  // These were given by number, and as a correction.
+  for points in [1, 2] {
     expect heat.score_next(next("ann", "kai", Points.units(points * 100)), at(0s))
-      == :recorded_for(points + 1)
+      == :refused(:maybe_resent(1))
   }
+
+  // These were given by or to someone else, and in a refused line.
+  for points in [3, 4] {
+    expect heat.score_next(next("ann", "kai", Points.units(points * 100)), at(0s))
+      == :recorded_for(points - 1)
+  }
+}
+
+test "a refusal names the wave that took the points by next, or else the lowest that got them" {
+  var heat = new_heat()
+  _ = heat.begin_wave(wave("kai", 5), at(0s))
+  expect heat.score_next(next("ann", "kai", 7), at(0s)) == :recorded_for(5)
+  expect heat.add_score(card("ann", "kai", 1), 7, at(0s)) == :held
+  expect heat.score_next(next("ann", "kai", 7), at(0s)) == :refused(:maybe_resent(5))
+
+  for number in [3, 2, 4] {
+    expect heat.add_score(card("ann", "kai", number), 8, at(0s)) == :held
+  }
+
+  expect heat.score_next(next("ann", "kai", 8), at(0s)) == :refused(:maybe_resent(2))
 }

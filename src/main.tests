@@ -1380,13 +1380,14 @@ test "a heat from before next carries on, and takes next scores" {
   scenarios.run(main, autostart: false, () => {
     write_file("heat/heat.saved", samples.heat_before_next())
     process = start_with_ann()
-    expect say("ann", "score kai next 7") == "ok wave 3\n"
+    expect say("ann", "score kai next 7\nscore kai next 8") == went_to(1).repeat(2)
+    expect say("ann", "score kai next 6") == "ok wave 3\n"
     expect say("timekeeper", "horn") == "ok\n" + process.stdout()
     expect process.stdout() == """
       results complete
-      place 1 kai 15.00 from 8.00 7.00
+      place 1 kai 14.00 from 8.00 6.00
       wave kai 1 8.00
-      wave kai 3 7.00
+      wave kai 3 6.00
       withdrawn kai 2
       corrected kai 1 by ann from 7.00 to 8.00
       end

@@ -37,6 +37,7 @@ type Step =
   | score_next(Surfer, Judge, Tenths)
   // Every judge sends these for a surfer who has had a wave. They're often the same points twice.
   | all_score_next(choice: u8, tenths: [Number; 2])
+  | repeat_as_next(choice: u8)  // the points of a score or a correction that's been accepted
 
 type StrayLine = wave(Ride) | score(Mark) | horn
 type Steps = List<Step> where it.size <= 16
@@ -186,7 +187,8 @@ fn Model.score(edit self, mark: Mark) -> Str {
 }
 
 fn Model.score_next(edit self, surfer: Surfer, judge: Judge, tenths: Tenths) -> Text {
-  for mark in @next_marks {
+  given = @marks + @corrections.map(correction => correction.mark)
+  for mark in @next_marks + given.sorted_by(each => each.ride.number) {
     if mark.ride.surfer == surfer and mark.judge == judge and mark.tenths == tenths {
       return went_to("{mark.ride.number}")
     }
@@ -359,6 +361,12 @@ fn play(step: Step, edit model: Model, edit process: HostProcess) {
     :score_next(surfer, judge, tenths) => if model.judges.has(judge) {
       line = "score {surfer.name} next {points(tenths * 10)}"
       model.say("judge {judge.name}", line, model.score_next(surfer, judge, tenths))
+    }
+    :repeat_as_next(choice) => if choose(
+      model.corrections.map(each => each.mark) + model.marks,
+      choice,
+    ) is some(mark) {
+      play(:score_next(mark.ride.surfer, mark.judge, mark.tenths), edit model, edit process)
     }
     :all_score_next(choice, marks) => if choose(model.rides + model.withdrawn, choice)
         is some(ride) {

@@ -1,7 +1,7 @@
-// Tells whether the results are due, and which wave a judge owes next, cheaply enough to be asked
-// for every line. Going through all of the waves each time would let a flood of lines hold up the
-// other feeds.
-import ./heat { Card, Heat, NextScore, Wave, WaveNumber }
+// Tells whether the results are due, which wave a judge owes next, and which they've given some
+// points already, cheaply enough to be asked for every line. Going through all of the waves each
+// time would let a flood of lines hold up the other feeds.
+import ./heat { Card, Heat, NextScore, Score, Wave, WaveNumber }
 
 // A wave's number, or one past the last if a search found none.
 type SearchStop = Int where 1 <= it <= 1000
@@ -13,11 +13,46 @@ pub type Watch {
   // For a surfer and a judge, the number that the last search stopped at. The judge owes no score
   // below it, until another wave begins or is restored.
   searched: Map<(Text, Text), SearchStop> = Map(),
+  // For all the points that a judge has ever given a surfer, the lowest wave that got them.
+  given: Map<NextScore, WaveNumber> = Map(),
 }
 
-pub fn Watch.new() -> Watch { Watch {} }
+pub fn Watch.new(heat: Heat) -> Watch {
+  claim result.covers(heat)
 
-// Whether no wave that still needs a score has been crossed off, or passed by a search.
+  var watch = Watch {}
+  for card, score in heat.scores {
+    invariant watch.has_only_scores_of(heat)
+    invariant every done, first in heat.scores { _rest.has(done) or watch.has_noted(done, first) }
+
+    watch.note_score(card, score)
+  }
+
+  for card, scores in heat.corrections {
+    invariant watch.has_only_scores_of(heat)
+    invariant every done, first in heat.scores { watch.has_noted(done, first) }
+    invariant every done, later in heat.corrections {
+      _rest.has(done) or every score in later { watch.has_noted(done, score) }
+    }
+
+    spec before = watch
+    for index, score in scores {
+      invariant watch.has_only_scores_of(heat)
+      invariant every points, number in before.given {
+        watch.given.get(points) is some(lowest) and lowest <= number
+      }
+
+      invariant every done in scores[..index] { watch.has_noted(card, done) }
+
+      watch.note_score(card, score)
+    }
+  }
+
+  watch
+}
+
+// Whether no wave that still needs a score has been crossed off, or passed by a search, and exactly
+// the heat's scores have been noted.
 pub spec fn Watch.covers(self, heat: Heat) -> Bool {
   (if @unfinished is some(waves) {
     heat.horn is not none and every card: Card { not heat.awaits(card) or waves.has(card.wave) }
@@ -27,7 +62,28 @@ pub spec fn Watch.covers(self, heat: Heat) -> Bool {
         stop <= card.wave.number
       }
     }
+    and @has_only_scores_of(heat)
+    and every card: Card {
+      every score: Score { not heat.was_given(card, score) or @has_noted(card, score) }
+    }
 }
+
+spec fn Watch.has_only_scores_of(self, heat: Heat) -> Bool {
+  every points, number in @given { heat.was_given(points.card(number), points.score) }
+}
+
+spec fn Watch.has_noted(self, card: Card, score: Score) -> Bool {
+  @given.get(card.as_next(score)) is some(lowest) and lowest <= card.wave.number
+}
+
+// This has to be called whenever a score or a correction is taken.
+pub fn Watch.note_score(edit self, card: Card, score: Score) {
+  edit lowest = @given.get_or_insert(card.as_next(score), card.wave.number)
+  lowest = min(lowest, card.wave.number)
+}
+
+// Returns the surfer's lowest-numbered wave that the judge has ever given these points.
+pub fn Watch.wave_given(self, next: NextScore) -> WaveNumber? { @given.get(next) }
 
 pub fn Watch.are_results_due(edit self, heat: Heat, now: Moment) -> Bool {
   claim if (old self).covers(heat) { result == heat.are_results_due(now) and @covers(heat) }

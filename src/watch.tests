@@ -4,7 +4,8 @@ type Number = Int where 1 <= it <= 3
 type Event = wave(Number) | withdraw(Number) | restore(Number) | score(Number, is_ann: Bool) | horn
 
 test "a watch gives the heat's own answer after every line" (events: List<Event>) {
-  var heat = new_heat(["ann", "bo"]), watch = Watch.new()
+  var heat = new_heat(["ann", "bo"])
+  var watch = Watch.new(heat)
   for event in events {
     if event is :wave(_) | :restore(_) { watch.forget_searches() }
     is_due = heat.are_results_due(at(0s))

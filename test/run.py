@@ -267,6 +267,26 @@ def test_the_most_next_scores():
         ]
 
 
+def test_the_most_points_resent_as_next():
+    """A judge scores and corrects every wave that they may, and follows each line with a `next`."""
+    surfers = [f"surfer{index}" for index in range(6)]
+    with collector("both", surfers, ["ann"]) as (process, port):
+        ann = Feed(port, "judge ann")
+        for surfer in surfers:
+            numbers = range(999, 0, -1)
+            lines = []
+            for number in numbers:
+                lines += [f"score {surfer} {number} 0", f"score {surfer} next 0"]
+                for k in range(1, 11):
+                    lines += [f"correct {surfer} {number} {k} {k}", f"score {surfer} next {k}"]
+
+            ann.send("".join(line + "\n" for line in lines))
+            for number in numbers:
+                for _ in range(11):
+                    assert ann.hear() == "ok held"
+                    assert ann.hear().startswith(f"refused: that score already went to wave {number}.")
+
+
 def test_a_judge_on_250_connections():
     with collector("crowded", ["kai"], ["ann", "bo"]) as (process, port):
         ann = Feed(port, "judge ann")
@@ -329,3 +349,4 @@ test_the_most_waves()
 test_the_most_uncounted_waves()
 test_the_most_changes()
 test_the_most_next_scores()
+test_the_most_points_resent_as_next()
