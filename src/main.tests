@@ -1041,6 +1041,52 @@ test "the judges get one whole grace period and no more, through any restarts an
   })
 }
 
+fn wait_until(since: Int, time: Duration) { wait(time - 1ms * (scenarios.now() - since)) }
+
+fn stop_with_ann(process: HostProcess, signal: unix.SignalKind) {
+  process.signal(signal)
+  expect process.wait_for_exit(1s) is not none and process.stdout() == ""
+  for who in ["timekeeper", "ann"] { close(who) }
+}
+
+test "putting right a date that was an hour behind doesn't end the grace period" {
+  scenarios.run(main, autostart: false, () => {
+    options = "--surfer lea --grace 2m --remind-every 1h"
+    var process = start_with_ann(options)
+    expect say("timekeeper", "wave kai 1\nwave lea 1") == "ok\nok\n"
+    expect say("ann", "score lea 1 6") == "ok\n"
+    sounded = scenarios.now()
+    expect say("timekeeper", "horn") == "ok\n"
+
+    is_killed = each(true, false)
+    if is_killed { stop_with_ann(process, :kill) }
+    wait_until(sounded, 10s)
+    move_clock(-1h)
+    if is_killed { process = start_with_ann(options) }
+    wait_until(sounded, 20s)
+    stop_with_ann(process, :term)
+
+    move_clock(1h)
+    wait_until(sounded, 30s)
+    process = start_with_ann(options)
+    wait_until(sounded, 115s)
+    if each(true, false) {
+      expect say("ann", "score kai 1 9") == "ok\n" + """
+        results complete
+        place 1 kai 9.00 from 9.00
+        place 2 lea 6.00 from 6.00
+        wave kai 1 9.00
+        wave lea 1 6.00
+        end
+
+        """
+    } else {
+      expect_results_in(process, 5s)
+      expect process.stdout().starts_with("results missing ann\n")
+    }
+  })
+}
+
 test "a restart keeps each wave's turns, and doesn't make up for those that it missed" {
   with_heat(scene: _ => {
     _ = say("timekeeper", "wave kai 1")
