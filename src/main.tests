@@ -1087,6 +1087,52 @@ test "putting right a date that was an hour behind doesn't end the grace period"
   })
 }
 
+// These are in seconds. A run that started on a date beyond the deadline would be the one to
+// publish, so a date that's set between runs is never far ahead.
+type Shift = Int where -7200 <= it <= 7200
+type ShiftBetweenRuns = Int where -7200 <= it <= 10
+
+type DateFault = set_in_a_run(Shift) | set_between_runs(ShiftBetweenRuns) | mended_between_runs
+type DateFaults = List<(DateFault, Downtime)> where it.size <= 5
+
+test "however the date goes wrong after the horn, once it's mended the judges get their whole time" (
+  before_horn: Shift,
+  faults: DateFaults,
+  is_killed: Bool,
+) {
+  scenarios.run(main, autostart: false, () => {
+    options = "--grace 2m --remind-every 1h"
+    var process = start_with_ann(options), wrong_by = 0s
+    move_clock(1s * before_horn)
+    sounded = scenarios.now()
+    expect say("timekeeper", "wave kai 1\nhorn") == "ok\nok\n"
+
+    for (fault, seconds) in faults + [(:mended_between_runs, 0)] {
+      shift = match fault {
+        :set_in_a_run(by) => 1s * by
+        :set_between_runs(by) => 1s * by
+        :mended_between_runs => -wrong_by
+      }
+
+      is_stopped = fault is not :set_in_a_run(_)
+      if is_stopped {
+        stop_with_ann(process, if is_killed { :kill } else { :term })
+      }
+
+      move_clock(shift)
+      wrong_by += shift
+      wait(1s * seconds)
+      if is_stopped { process = start_with_ann(options) }
+    }
+
+    started = scenarios.now()
+    wait_until(sounded, 119.9s)
+    expect process.stdout() == ""
+    wait_until(started, 2m)
+    expect process.stdout().starts_with("results missing ann\n")
+  })
+}
+
 test "a restart keeps each wave's turns, and doesn't make up for those that it missed" {
   with_heat(scene: _ => {
     _ = say("timekeeper", "wave kai 1")
