@@ -16,7 +16,7 @@
 3. Nothing that was answered with `ok` is ever lost, even by a power cut. Only a correction changes
    a score, and only a withdrawal or a restoring changes a wave.
 4. The results go out once: as soon as the horn has sounded and every counting wave is fully
-   scored, or else at the grace deadline. Nothing moves that deadline.
+   scored, or else at the grace deadline. No line or option moves that deadline.
 5. The results name every judge whose score is missing, and no other.
 6. Nobody is ranked below a surfer whose best two waves add up to less.
 7. A slow, silent or broken feed never holds up the other feeds or the results.
@@ -31,6 +31,8 @@
 14. A `next` score only goes to a wave of that surfer that counts, and never replaces a score.
 15. `ok wave N` names the wave that took the score.
 16. A run never writes to any folder but the one that it started in.
+17. A date that goes wrong after the horn, and is mended before the run that publishes, never
+    shortens the grace period. No run waits more than one grace period after the horn.
 
 ## Other rules
 - Equal totals are split by the best wave, then the next best, and so on, and any scored wave beats
@@ -71,7 +73,9 @@
 - Setting the machine's date while it runs doesn't move the deadline, even at a later restart,
   unless it crashes before it has saved the change, which takes about a second. Between runs it goes
   by the date, so time spent stopped uses up the grace period. If the date has gone back between
-  them, the wait is at most one more grace period.
+  them, the wait is at most one more grace period. README.md has the rule for a mended date.
+- A change of date of under a tenth of a second isn't noticed. For a horn that an earlier build
+  saved, the date is taken to have stood as it did in the heat's first run.
 - A restart after the deadline publishes at once, before any feed can connect.
 - A later run needs the same surfers and judges, the same `--heat`, or none if there was none, and
   the same choice of `--drop-high-low`, which heats from earlier builds lack. Otherwise it exits

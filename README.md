@@ -97,6 +97,14 @@ for a line's reply before it sends on the other, or a wave may land on the wrong
 Everything is saved in the folder before it gets an `ok`. After Ctrl-C, a crash or a power cut, run
 the same command to carry on. Use a new folder for each heat.
 
+Time spent stopped uses up the grace period, and only the date can tell how long that was. In case
+the date went wrong and was put right, the collector keeps the horn and the deadline as the date
+stood when the horn sounded. A run that starts on a date between those two waits for missing scores
+at least until that deadline. That may lengthen the wait, but a run never waits more than one grace
+period. **Check the date before you restart,** since the rule has a limit: any other jump forward
+between runs counts as time spent stopped, and can send the results out at once. That includes a
+date that's still wrong, and putting right one that was already behind at the horn.
+
 A run keeps to the folder that it started in, even if that's renamed, or a link to it is pointed
 elsewhere. If the folder is deleted, the next save fails, and its line gets no `ok`.
 
@@ -160,6 +168,8 @@ sender, and that their answer is sent back in the right words.
 - The first horn puts the deadline one grace period away, and a later run keeps that deadline. By
   its own clock, the collector never sets out to wait for the feeds beyond it. That the clock tells
   the right time, through restarts and changes of date, is only tested.
+- The time that a restart works out for its clock leaves at most one grace period. From a date
+  between the horn and the deadline, as saved with the horn, it leaves at least until that deadline.
 - A run publishes at most once, only when they're due, from the heat that it saved last, and to the
   file first. It never takes up a heat if it finds `results.txt` there.
 - The first line says `complete` exactly when no score is missing. Otherwise it names exactly the

@@ -43,7 +43,11 @@ pub data Lineup {
   drop_high_low: Bool = false,
 }
 
-pub data Horn { sounded: Moment, deadline: Moment }
+pub data Horn {
+  sounded: Moment,
+  deadline: Moment,
+  date_offset: Duration = 0s,  // the heat's, when the horn sounded
+}
 
 pub type Heat {
   pub readonly lineup: Lineup,
@@ -204,12 +208,15 @@ pub fn Heat.is_withdrawn(self, wave: Wave) -> Bool {
 pub spec fn Heat.is_reported(self, wave: Wave) -> Bool { @waves.has(wave) or @is_withdrawn(wave) }
 
 pub fn Heat.sound_horn(edit self, now: Moment, grace: Duration) -> Answer {
-  claim if old @horn is none { @horn == Horn { sounded: now, deadline: now + grace } }
+  claim if old @horn is none {
+    @horn == Horn { sounded: now, deadline: now + grace, date_offset: @date_offset }
+  }
+
   claim identical(self, Heat { ..old self, horn: @horn })
   claim result is :recorded or identical(self, old self)
 
   if @horn is not none { return :repeated }
-  @horn = Horn { sounded: now, deadline: now + grace }
+  @horn = Horn { sounded: now, deadline: now + grace, date_offset: @date_offset }
   :recorded
 }
 
@@ -367,7 +374,27 @@ pub fn Heat.note_date(edit self, now: Moment, date: Moment) -> Bool {
 // Returns the time at which a run that starts on this date carries on. Between runs only the date
 // can say how much time has passed, but it can't go back before the last wave or the horn.
 pub fn Heat.resume_time(self, date: Moment) -> Moment {
-  time = date - @date_offset
+  // No run has more than one grace period to wait.
+  claim if @horn is some(horn) { result >= horn.sounded }
+
+  // From a date between the horn and the deadline, as the date stood at the horn, it has at least
+  // until that deadline.
+  claim if @horn is some(horn) {
+    spec sounded = horn.sounded.micros() + horn.date_offset.micros()
+    spec deadline = horn.deadline.micros() + horn.date_offset.micros()
+    if sounded <= date.micros() <= deadline {
+      horn.deadline.micros() - result.micros() >= deadline - date.micros()
+    }
+  }
+
+  var time = date - @date_offset
+
+  // The date may have gone wrong since the horn and been put right, which would look like time
+  // spent stopped.
+  if @horn is some(horn) and horn.sounded <= date - horn.date_offset <= horn.deadline {
+    time = min(time, date - horn.date_offset)
+  }
+
   latest = @horn?.sounded else @waves.values().max()
   max(time, latest else time)
 }

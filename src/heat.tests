@@ -66,6 +66,18 @@ test "the results are due at the last score, or at the deadline, which is too la
   expect heat.are_results_due(at(70s - 1us))
 }
 
+test "the horn's own date only ever lengthens the wait, and only from inside its grace period" {
+  var heat = new_heat()
+  _ = heat.sound_horn(at(0s), 1m)
+  expect heat.note_date(at(10s), at(30s))
+  expect heat.resume_time(at(40s)) == at(20s)
+
+  expect heat.note_date(at(10s), at(-10s))
+  for (date, time) in [(-1h, 0s), (-1s, 19s), (0s, 0s), (59s, 59s), (61s, 81s)] {
+    expect heat.resume_time(at(date)) == at(time)
+  }
+}
+
 fn Heat.correct(
   edit self,
   corrected: Card,

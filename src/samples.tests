@@ -42,3 +42,12 @@ pub fn heat_before_next() -> List<u8> {
     + "4f24be43616e6e82766ba6c001436b6169e9012003e0"
   codec.from_hex(hex) else panic("it's hex")
 }
+
+// As the last build that didn't keep the horn's date saved it: kai has one wave, which ann hasn't
+// scored, and the horn has sounded, with a grace period of two minutes.
+pub fn heat_before_horn_dates() -> List<u8> {
+  hex = "686561740000000000000053cb6e64328810108b43b1637e873fa6f3dc2addbcfd6282766ba6c001436b61"
+    + "691eb90d1e9168640660845a005a0b7e328ed6006143616e6e61436b6169e06000606082ed1b894b1eb90d"
+    + "1e916864061eb91b4598686406"
+  codec.from_hex(hex) else panic("it's hex")
+}
