@@ -1193,6 +1193,36 @@ test "a restart after the deadline publishes at once" {
   })
 }
 
+test "an overdue heat publishes while the next heat has its port, and one that isn't due fails" {
+  scenarios.run(main, autostart: false, () => {
+    panel = "--listen 127.0.0.1:8090 --surfer kai --judge ann --judge bo"
+    grace = each(1s, 2m)
+    r1 = "--folder a --heat r1 {panel} --grace {grace}"
+    first = start_command(r1)
+    wait(100ms)
+    expect say("timekeeper", "timekeeper r1\nwave kai 1") == "ok\nok\n"
+    expect say("ann", "judge ann r1\nscore kai 1 7") == "ok\nok\n"
+    expect say("timekeeper", "horn") == "ok\n"
+    first.signal(:kill)
+
+    _ = start_command("--folder b --heat r2 {panel}")
+    wait(2s)
+    if grace == 1s {
+      results = "results missing bo\nplace 1 kai 7.00 from 7.00\nwave kai 1 7.00 missing bo\nend\n"
+      outcome = run_command(r1)
+      expect outcome.exit_code == 0 and outcome.stdout == results
+      expect read_file("a/results.txt") == results
+      expect_failure(r1, "already out")
+    } else {
+      expect_failure(r1, "in use")
+      expect read_file("a/results.txt") is none
+    }
+
+    expect say("timekeeper 2", "timekeeper r2\nhorn")
+      == "ok\nok\nresults complete\nplace 1 kai 0.00\nend\n"
+  })
+}
+
 test "a slow save of the horn doesn't delay the results" {
   with_heat("--remind-every 1h", process => {
     _ = say("timekeeper", "wave kai 1")
