@@ -1,6 +1,8 @@
 // Plays generated heats against the real main, and compares what it publishes, and when, with a
 // plain model. The model is written from the spec, and calls none of the program's code.
-import server/scenarios { HostProcess, close, power_loss, start_command, wait, write_bytes }
+import server/scenarios {
+  HostProcess, close, power_loss, read_file, remove_file, start_command, wait, write_bytes,
+}
 import ./main
 
 type Surfer = kai | lea | kaia | mo  // One name begins with another.
@@ -426,6 +428,44 @@ test "the collector agrees with a plain model" (
   // Keeping the horn out of the first steps makes for longer heats.
   steps = first.filter(each => each is not :horn) + then
   _ = play_heat(surfers, judges, steps, name, drops_extremes and judges >= 4)
+}
+
+type Pauses = Int where 0 <= it <= 2
+
+test "a run that can't listen publishes a saved heat exactly if its results are due" (
+  judges: PanelSize,
+  steps: Steps,
+  has_horn: Bool,
+  pauses_while_stopped: Pauses,
+) with scenarios {
+  var model = Model {
+    name: none,
+    surfers: Surfer.all,
+    judges: Judge.all[..judges],
+    drops_extremes: false,
+  }
+
+  scenarios.run(main.main, autostart: false, () => {
+    var process = start_collector(model)
+    for step in steps { play(step, edit model, edit process) }
+    if has_horn { play(:horn, edit model, edit process) }
+
+    // If the results went out, this is as if the power had failed just before.
+    power_loss()
+    remove_file("heat/results.txt")
+    _ = start_command("--folder next --listen 127.0.0.1:8090 --surfer kai --judge ann")
+    wait(1s + 200s * pauses_while_stopped)
+    model.pauses_since_horn = model.pauses_since_horn.map(pauses => pauses + pauses_while_stopped)
+
+    process = start_collector(model)
+    if model.is_over() {
+      expect process.exit_code() == 0 and process.stdout() == model.results()
+      expect read_file("heat/results.txt") == model.results()
+    } else {
+      expect process.exit_code() == 1 and process.stderr().contains("in use")
+      expect process.stdout() == "" and read_file("heat/results.txt") is none
+    }
+  })
 }
 
 test "half of an even panel can break a tie among three, but fewer can't" with scenarios {
