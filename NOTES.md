@@ -76,7 +76,8 @@
   them, the wait is at most one more grace period. README.md has the rule for a mended date.
 - A change of date of under a tenth of a second isn't noticed. For a horn that an earlier build
   saved, the date is taken to have stood as it did in the heat's first run.
-- A restart after the deadline publishes at once, before any feed can connect.
+- A restart whose results are due publishes at once, before any feed can connect. If it can't
+  listen, it says nothing of that.
 - A later run needs the same surfers and judges, the same `--heat`, or none if there was none, and
   the same choice of `--drop-high-low`, which heats from earlier builds lack. Otherwise it exits
   with 1 and changes nothing. Its `--grace` applies only if the horn is yet to sound.

@@ -95,7 +95,9 @@ for a line's reply before it sends on the other, or a wave may land on the wrong
 
 ## Stopping
 Everything is saved in the folder before it gets an `ok`. After Ctrl-C, a crash or a power cut, run
-the same command to carry on. Use a new folder for each heat.
+the same command to carry on. Use a new folder for each heat. If the results are due by then, they
+go to `results.txt` and standard output even if the run can't listen, as when the next heat has its
+port.
 
 Time spent stopped uses up the grace period, and only the date can tell how long that was. In case
 the date went wrong and was put right, the collector keeps the horn and the deadline as the date

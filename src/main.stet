@@ -84,13 +84,19 @@ fn is_name(text: Str) -> Bool {
   1 <= text.size <= 200 and not text.char_list().any(c => c.is_space() or c.is_unsafe_to_print())
 }
 
-fn publish(text: Str, folder: Folder, edit feeds: Feeds) {
-  // Nobody hears the results until the file is there to stop another run from announcing them.
-  folder.publish(text)
+fn publish(heat: Heat, folder: Folder, take feeds: Feeds?) {
+  text = results.text(heat)
 
-  // Neither the feeds nor standard output can hold up or cancel the other.
-  (_, problem) = tasks.all(() => feeds.finish(text), () => print(text))
-  if problem is some(e) { fail e }
+  // A signal that comes now is too late to stop the results.
+  tasks.uncanceled(forever, () => {
+    // Nobody hears the results until the file is there to stop another run from announcing them.
+    folder.publish(text)
+
+    // Neither the feeds nor standard output can hold up or cancel the other.
+    (_, problem) =
+      tasks.all(() => if edit feeds is some(open) { open.finish(text) }, () => print(text))
+    if problem is some(e) { fail e }
+  })
 }
 
 fn print(text: Str) -> io.Error? {
@@ -102,6 +108,11 @@ fn run(options: Options) {
   // It carries on with the heat that it loaded, and with the grace period that it was given.
   claim before collector.collect(resumed, _, _, used) {
     last Folder.load returned loaded and identical(resumed, loaded) and used.grace == options.grace
+  }
+
+  // With feeds or without, what it publishes has all that it loaded.
+  claim before publish(finished, _, _) {
+    last Folder.load returned loaded and finished.keeps_all_of(loaded)
   }
 
   // The saved heat and the feeds are both held to the name that it was given.
@@ -120,7 +131,14 @@ fn run(options: Options) {
 
   folder = Folder.open(options.folder.path())
   heat = folder.load(lineup)
-  listener = net.listen(options.listen.host, options.listen.port)
+  listener = net.listen(options.listen.host, options.listen.port) catch e {
+    // Results that are due need no feed.
+    if not heat.are_results_due(heat.resume_time(Clock.now())) { fail e }
+    folder.save(heat)
+    publish(heat, folder, none)
+    return
+  }
+
   port = net.LocalPort.of_conn(listener) else panic("a TCP listener has a port")
   Log.line("listening on {options.listen.line_with_port(port)}")
 
@@ -131,8 +149,7 @@ fn run(options: Options) {
     return
   }
 
-  // A signal that comes now is too late to stop the results.
-  tasks.uncanceled(forever, () => publish(results.text(finished), folder, edit feeds))
+  publish(finished, folder, feeds)
 }
 
 fn main() -> u8 {
