@@ -319,6 +319,24 @@ def test_a_feed_that_never_stops_talking():
             babbling.result()
 
 
+def test_a_slow_feed_that_sends_a_late_line():
+    lineup = (["kai", "lea", "mo", "nia"], ["ann", "bo", "cy", "di", "ed"])
+    with collector("slow", *lineup, "--grace=0s", "--remind-every=1h") as (process, port):
+        with ThreadPoolExecutor(1) as pool:
+            printed = pool.submit(results_of, process, "slow")
+            ann = Feed(port, "judge ann")
+            timekeeper = Feed(port, "timekeeper")
+            lines = [f"wave {surfer} {number}" for surfer in lineup[0] for number in range(1, 1000)] + ["horn"]
+            timekeeper.send("".join(line + "\n" for line in lines))
+            assert all(timekeeper.hear() == "ok" for _ in lines)
+
+            time.sleep(2.5)
+            ann.send("score kai 1 7\n")
+            time.sleep(0.5)
+            heard = ann.input.read()
+            assert len(heard) == 182_488 and heard == printed.result(), len(heard)
+
+
 def test_standard_output_that_nobody_reads():
     reader, writer = os.pipe()
     os.set_blocking(writer, False)
@@ -342,6 +360,7 @@ def test_standard_output_that_nobody_reads():
 test_stopping_and_the_deadline()
 test_standard_output_that_nobody_reads()
 test_a_feed_that_never_stops_talking()
+test_a_slow_feed_that_sends_a_late_line()
 test_a_judge_on_250_connections()
 test_a_folder_that_is_replaced()
 test_a_saved_heat_behind_a_link()
