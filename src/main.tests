@@ -6,8 +6,9 @@ import system { FakeDisk }
 import tasks
 import unix
 import server/scenarios {
-  HostProcess, power_loss, read_file, read_file_bytes, set_disk_fault, write_file, close,
-  move_clock, run_command, start_command, wait, write_bytes, connect_to, main_host,
+  HostProcess, power_loss, read_file, read_file_bytes, set_disk_fault, write_bytes_until,
+  write_file, close, move_clock, run_command, start_command, wait, write_bytes, connect_to,
+  main_host,
 }
 import ./samples
 
@@ -665,8 +666,11 @@ test "a judge who never reads holds up neither the others nor the results" {
 const longest_name: Text = "n".repeat(200)
 
 // Begins waves whose reminders come to some 200 KB a turn, which is more than the network holds.
-fn begin_long_waves() {
-  _ = say("timekeeper", List.filled_by(999, index => "wave {longest_name} {index + 1}").join("\n"))
+fn begin_long_waves(count: Size = 999) {
+  _ = say(
+    "timekeeper",
+    List.filled_by(count, index => "wave {longest_name} {index + 1}").join("\n"),
+  )
 }
 
 test "a connection is dropped once it leaves 4 MB unread, and can connect again" {
@@ -707,6 +711,53 @@ test "feeds get five seconds to take the results, and nobody else waits for them
     wait(4s)
     expect hear("ann") == process.stdout()
     expect process.wait_for_exit(1.5s) == 0
+  })
+}
+
+// Half seconds after the results go out.
+type Beat = Int where 1 <= it <= 9
+
+// When a feed sends lines, and when, if ever, it reads the results and hangs up.
+data Farewell { sends: List<Beat>, reads: Beat? }
+
+test "whatever feeds send, each has five seconds to take the results, and no longer than it needs" (
+  farewells: [Farewell; 3],
+  waves: heat.WaveNumber,
+  has_stranger: Bool,
+) {
+  with_two_judges("--surfer {longest_name} --grace 10s --remind-every 1h", process => {
+    begin_long_waves(waves)
+    if has_stranger { expect hear("stranger") == "" }
+    sounded = scenarios.now()
+    expect say("timekeeper", "horn") == "ok\n"
+
+    _ = tasks.map(Feeder.all, feeder => {
+      farewell = farewells[Int(feeder)]
+      var heard = ""
+      for beat in 1..=9 {
+        wait_until(sounded, 10s + 500ms * beat)
+        expect process.exit_code() is none
+        if farewell.sends.has(beat) {
+          // Sending also reads what has come, and hangs up if that's the end.
+          reply = write_bytes_until(feeder.name, "score kai 1 7\n", 0s, _ => true)
+          heard += reply.body
+          if reply.is_closed() {
+            expect heard == process.stdout()
+            return
+          }
+        }
+
+        if farewell.reads == beat {
+          expect heard + hear(feeder.name) == process.stdout()
+          close(feeder.name)
+          return
+        }
+      }
+
+      wait_until(sounded, 15s)
+    })
+
+    expect process.wait_for_exit(100ms) == 0 and process.stdout().ends_with("\nend\n")
   })
 }
 
