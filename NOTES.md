@@ -101,4 +101,6 @@
   the oldest are reset, and may miss their last replies.
 - A connection is dropped if over 4 MB of replies and reminders are waiting for it, or if it reads
   nothing for a minute while output waits. At the end, feeds get 5 seconds to take the results,
-  however long those are.
+  however long those are and whatever the feeds send, unless that minute runs out first. The
+  collector exits as soon as they've all hung up, and doesn't wait for a connection that has sent no
+  first line.

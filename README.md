@@ -30,7 +30,7 @@ Twenty seconds after the horn, it gives up on cy:
 Had every score come, the results would have gone out at once, beginning `results complete`. At the
 deadline a wave needs scores from at least half of the judges, or it's listed as `unscored` and
 earns nothing. The results go to `results.txt` in the folder, and then to standard output and every
-connected feed.
+connected feed. The collector exits when the feeds have all hung up, or after five seconds.
 
 With `--drop-high-low`, which needs at least four judges, a wave that has four or more scores leaves
 one highest and one lowest out of its average.

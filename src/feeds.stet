@@ -169,17 +169,22 @@ fn send(edit connections: Conns<Int>, id: Int, text: Str) {
   if connections.send(id, text) is :full { connections.abort(id) }
 }
 
-// Sends the last words to every feed, and closes the connections.
+// Sends the last words to every feed, and gives the feeds a while to take them and hang up.
 pub fn Feeds.finish(edit self, last_words: Str) {
   for id, peer in @peers {
-    // A peer that was cut off now couldn't connect again, and nothing more will be queued.
-    @connections.set_max_unsent(id, system.no_limit)
-    if peer.role is not none { send(edit @connections, id, last_words) }
-    @connections.close(id)
+    if peer.role is not none {
+      // A peer that was cut off now couldn't connect again, and nothing more will be queued.
+      @connections.set_max_unsent(id, system.no_limit)
+      send(edit @connections, id, last_words)
+      @closing.push(id)
+    }
+
+    // `close` lets go after 2 s, and a later line would get a reset, which loses what's unread.
+    @connections.shutdown(id)
   }
 
   tasks.limit_waits(time_to_say_goodbye, () => {
-    while not @connections.is_empty() and not tasks.is_canceled() {
+    while @closing.any(id => @connections.has(id)) and not tasks.is_canceled() {
       @connections.wait()
       while @connections.next() is not none {}
     }

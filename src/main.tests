@@ -1335,7 +1335,9 @@ test "a date that goes back between runs delays the results by one grace period 
     _ = say("timekeeper", "horn")
     power_loss()
     move_clock(-24h)
-    expect restart().wait_for_exit(63s) == 0
+    process = restart()
+    wait(1m)
+    expect process.stdout().starts_with("results ") and process.wait_for_exit(5s) == 0
   })
 }
 

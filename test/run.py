@@ -40,6 +40,16 @@ class Feed:
     def hear(self):
         return self.input.readline().rstrip("\n")
 
+    def hang_up(self):
+        self.input.close()
+        self.socket.close()
+
+    def take_results(self):
+        """Reads to the end and hangs up, so that the collector needn't wait for this feed."""
+        results = self.input.read()
+        self.hang_up()
+        return results
+
     def say(self, line):
         """Sends a line and returns its reply, passing over any reminders."""
         self.send(line + "\n")
@@ -85,7 +95,7 @@ def test_stopping_and_the_deadline():
             "wave Zoë 1 7.75 missing cy\n"
             "end\n"
         )
-        assert timekeeper.input.read() == expected
+        assert timekeeper.take_results() == expected
         assert results_of(process, "small") == expected
 
 
@@ -173,7 +183,7 @@ def test_the_most_uncounted_waves():
     with collector(*heat) as (process, port):
         timekeeper = Feed(port, f"timekeeper {name}")
         assert timekeeper.say("horn") == "ok"
-        announced = timekeeper.input.read()
+        announced = timekeeper.take_results()
         assert results_of(process, "held") == announced
         assert announced.splitlines() == [
             "results complete",
@@ -214,7 +224,7 @@ def test_the_most_changes():
 
         timekeeper.send("".join(f"withdraw {wave} 9\n" for wave in spare))
         assert all(timekeeper.hear() == "ok" for _ in spare)
-        announced = timekeeper.input.read()
+        announced = timekeeper.take_results()
         assert results_of(process, "changed") == announced
         assert announced.splitlines() == [
             "results complete",
@@ -257,7 +267,7 @@ def test_the_most_next_scores():
 
         timekeeper = Feed(port, "timekeeper")
         assert timekeeper.say("horn") == "ok"
-        announced = timekeeper.input.read()
+        announced = timekeeper.take_results()
         assert results_of(process, "next") == announced
         assert announced.splitlines() == [
             "results complete",
@@ -329,11 +339,12 @@ def test_a_slow_feed_that_sends_a_late_line():
             lines = [f"wave {surfer} {number}" for surfer in lineup[0] for number in range(1, 1000)] + ["horn"]
             timekeeper.send("".join(line + "\n" for line in lines))
             assert all(timekeeper.hear() == "ok" for _ in lines)
+            timekeeper.hang_up()
 
             time.sleep(2.5)
             ann.send("score kai 1 7\n")
             time.sleep(0.5)
-            heard = ann.input.read()
+            heard = ann.take_results()
             assert len(heard) == 182_488 and heard == printed.result(), len(heard)
 
 
@@ -350,7 +361,7 @@ def test_standard_output_that_nobody_reads():
         timekeeper = Feed(port, "timekeeper")
         assert timekeeper.say("horn") == "ok"
         expected = "results complete\nplace 1 kai 0.00\nend\n"
-        assert timekeeper.input.read() == expected
+        assert timekeeper.take_results() == expected
 
         with open(reader) as printed:
             assert printed.read().lstrip() == expected
