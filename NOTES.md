@@ -16,7 +16,8 @@
 3. Nothing that was answered with `ok` is ever lost, even by a power cut. Only a correction changes
    a score, and only a withdrawal or a restoring changes a wave.
 4. The results go out once: as soon as the horn has sounded and every counting wave is fully
-   scored, or else at the grace deadline. No line or option moves that deadline.
+   scored, or else at the grace deadline. Nothing moves that deadline, though a wrong date can
+   lengthen the wait for it.
 5. The results name every judge whose score is missing, and no other.
 6. Nobody is ranked below a surfer whose best two waves add up to less.
 7. A slow, silent or broken feed never holds up the other feeds or the results.

@@ -95,9 +95,8 @@ for a line's reply before it sends on the other, or a wave may land on the wrong
 
 ## Stopping
 Everything is saved in the folder before it gets an `ok`. After Ctrl-C, a crash or a power cut, run
-the same command to carry on. Use a new folder for each heat. If the results are due by then, they
-go to `results.txt` and standard output even if the run can't listen, as when the next heat has its
-port.
+the same command to carry on. If the results are due by then, they go to `results.txt` and standard
+output even if the run can't listen, as when the next heat has its port.
 
 Time spent stopped uses up the grace period, and only the date can tell how long that was. In case
 the date went wrong and was put right, the collector keeps the horn and the deadline as the date
@@ -107,8 +106,9 @@ period. **Check the date before you restart,** since the rule has a limit: any o
 between runs counts as time spent stopped, and can send the results out at once. That includes a
 date that's still wrong, and putting right one that was already behind at the horn.
 
-A run keeps to the folder that it started in, even if that's renamed, or a link to it is pointed
-elsewhere. If the folder is deleted, the next save fails, and its line gets no `ok`.
+Use a new folder for each heat. A run keeps to the folder that it started in, even if that's
+renamed, or a link to it is pointed elsewhere. If the folder is deleted, the next save fails, and
+its line gets no `ok`.
 
 The exit code is 0 once the results are out, and 2 for a bad command line. It's 1 for any other
 failure, such as a full disk, a damaged `heat.saved`, or a folder whose results are already out. A
@@ -191,21 +191,22 @@ sender, and that their answer is sent back in the right words.
 - A saved heat reads back as it was. A run only starts a new heat if there's no saved file, and ends
   with every wave, score and change that it loaded. It never takes up a heat with another name, or
   another choice of `--drop-high-low`. What a crash or a power cut leaves on the disk is only
-  tested.
+  tested, and so is finding the file if `heat.saved` is a link.
 - A heat that this build saved is never taken up if any one byte is altered, or if it's cut short.
   That the run then says so and leaves the folder alone is only tested.
 
 ## What's only tested
 Besides what's named above: reading lines, the wording of replies, that the results do come and on
-time, that no feed holds up another, the limits on connections, signals, and that nothing is lost or
-published twice across restarts.
+time, even when a run can't listen, that no feed holds up another, the limits on connections, the
+feeds' five seconds at the end, signals, and that nothing is lost or published twice across
+restarts.
 
 The tests play the feeds against the whole program on a simulated clock, with reconnections, races,
-crashes and disk faults. They compare the replies and results of generated heats, of up to four
-surfers and five judges, with a plain model. test/run.py uses real sockets and signals, a feed that
-never stops talking, a judge on 250 connections, a blocked standard output, and 999 waves for each
-of six surfers, whether unreported, reported, scored by `next`, or changed as often as each feed
-may.
+crashes, wrong dates and disk faults. They compare the replies and results of generated heats, of up
+to four surfers and five judges, with a plain model. test/run.py uses real sockets and signals, a
+replaced folder, a slow feed, a feed that never stops talking, a judge on 250 connections, a blocked
+standard output, and 999 waves for each of six surfers, whether unreported, reported, scored by
+`next`, or changed as often as each feed may.
 
 The ranges of scores, wave numbers, K and options are checked as they're read, and so is a saved
 heat's lineup. A heat that an earlier build saved without a checksum still opens, so an altered byte
