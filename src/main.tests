@@ -1165,6 +1165,10 @@ test "however the date goes wrong after the horn, once it's mended the judges ge
         :mended_between_runs => -wrong_by
       }
 
+      // If the next run's date is still wrong, this one needs a second to save any change. No
+      // program could tell an unsaved jump past the deadline from time spent stopped.
+      if fault is :set_between_runs(_) and is_killed { wait(1.1s) }
+
       is_stopped = fault is not :set_in_a_run(_)
       if is_stopped {
         stop_with_ann(process, if is_killed { :kill } else { :term })
