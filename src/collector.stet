@@ -65,6 +65,7 @@ fn apply(
   }
 
   claim heat.keeps_all_of(old heat)
+  claim result is :recorded | :recorded_for(_) | :held or identical(heat, old heat)
 
   // A score only changes by a line for that judge's own card.
   claim every card: Card {

@@ -34,7 +34,7 @@ pub type Feeds {
   listener: net.Conn,
   connections: Conns<Int>,
   peers: Map<Int, Peer> = Map(),  // in the order that they connected
-  closing: List<Int> = [],  // those that we've closed and that may not have gone yet, oldest first
+  closing: List<Int> = [],  // those that we've ended and that may not have gone yet, oldest first
   next_id: Int = 0,
 }
 
