@@ -558,6 +558,24 @@ test "a score that was refused as next, and then given by number, counts once wh
   })
 }
 
+test "a line with a number is taken even if the same points went to another wave by next" {
+  scenarios.run(main, autostart: false, () => {
+    _ = start_with_ann()
+    expect say("timekeeper", "wave kai 1\nwave kai 2") == "ok\nok\n"
+    both_forms = "score kai next 9\nscore kai 2 9"
+    expect say("ann", both_forms) == "ok wave 1\nok\n"
+    expect say("ann 2", "judge ann\n{both_forms}") == "ok\n{went_to(1)}ok repeated\n"
+    expect say("timekeeper", "horn") == "ok\n" + """
+      results complete
+      place 1 kai 18.00 from 9.00 9.00
+      wave kai 1 9.00
+      wave kai 2 9.00
+      end
+
+      """
+  })
+}
+
 test "next is a name like any other on the command line, and not an option" {
   scenarios.run(main, autostart: false, () => {
     twice = run_command("{place} --surfer next --surfer next --judge ann")
@@ -1779,5 +1797,35 @@ test "a bad command line is refused" {
       "{lineup} --remind-every 0s",
     )
     expect run_command("{place} {options}").exit_code == 2
+  })
+}
+
+test "an address needs a port and a duration needs a unit, and the refusal says what's wrong" {
+  scenarios.run(main, autostart: false, () => {
+    (options, message) = each(
+      ("", "--listen"),
+      ("--listen 127.0.0.1", "HOST:PORT"),
+      ("--listen 127.0.0.1:0 --grace 20", "--grace"),
+    )
+    outcome = run_command("--folder h --surfer kai --judge ann {options}")
+    expect outcome.exit_code == 2 and outcome.stdout == "" and outcome.stderr.contains(message)
+  })
+}
+
+test "a name is measured in bytes, its case matters, and a judge may share a surfer's" {
+  scenarios.run(main, autostart: false, () => {
+    command = "--folder h --listen 127.0.0.1:0 --surfer kai --judge ann"
+    outcome = run_command("{command} --judge {"ë".repeat(101)}")
+    expect outcome.exit_code == 2 and outcome.stdout == "" and outcome.stderr.contains("200")
+
+    write_file("h/results.txt", "")
+    expect_failure("{command} --judge {"ë".repeat(100)} --surfer Kai --judge kai", "already")
+  })
+}
+
+test "a heat.saved that's a folder is refused" {
+  scenarios.run(main, autostart: false, () => {
+    write_file("h/heat.saved/notes.txt", "round one\n")
+    expect_failure("--folder h --listen 127.0.0.1:0 --surfer kai --judge ann", "folder")
   })
 }

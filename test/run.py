@@ -99,6 +99,22 @@ def test_stopping_and_the_deadline():
         assert results_of(process, "small") == expected
 
 
+def test_a_feed_that_closes_only_its_sending_side():
+    with collector("half", ["kai"], ["ann", "bo"]) as (process, port):
+        timekeeper = Feed(port, "timekeeper")
+        assert timekeeper.say("wave kai 1") == "ok"
+        ann = Feed(port, "judge ann")
+        ann.send("score kai 1 7\n")
+        ann.socket.shutdown(socket.SHUT_WR)
+        assert ann.input.read() == "ok\n"
+
+        assert Feed(port, "judge bo").say("score kai 1 8") == "ok"
+        assert timekeeper.say("horn") == "ok"
+        expected = "results complete\nplace 1 kai 7.50 from 7.50\nwave kai 1 7.50\nend\n"
+        assert timekeeper.take_results() == expected
+        assert results_of(process, "half") == expected
+
+
 def test_a_folder_that_is_replaced():
     def point_elsewhere(link):
         os.remove(link)
@@ -373,6 +389,7 @@ test_standard_output_that_nobody_reads()
 test_a_feed_that_never_stops_talking()
 test_a_slow_feed_that_sends_a_late_line()
 test_a_judge_on_250_connections()
+test_a_feed_that_closes_only_its_sending_side()
 test_a_folder_that_is_replaced()
 test_a_saved_heat_behind_a_link()
 test_the_most_waves()
