@@ -18,15 +18,16 @@ pub data Wave { surfer: Text, number: WaveNumber }
 // One judge's scorecard for one wave. It holds at most one score.
 pub data Card { wave: Wave, judge: Text }
 
-// A score that leaves it to the collector to say which of the surfer's waves it's for.
-pub data NextScore { surfer: Text, judge: Text, score: Score }
+// Points that a judge gives a surfer, whichever wave they're for. That's all that a `next` line
+// says.
+pub data Award { surfer: Text, judge: Text, score: Score }
 
-pub fn NextScore.card(self, number: WaveNumber) -> Card {
+pub fn Award.card(self, number: WaveNumber) -> Card {
   Card { wave: Wave { surfer: @surfer, number }, judge: @judge }
 }
 
-pub fn Card.as_next(self, score: Score) -> NextScore {
-  NextScore { surfer: @wave.surfer, judge: @judge, score }
+pub fn Card.award(self, score: Score) -> Award {
+  Award { surfer: @wave.surfer, judge: @judge, score }
 }
 
 // What the timekeeper may do to a wave after reporting it.
@@ -59,7 +60,7 @@ pub type Heat {
   // without it. `standing_score` gives the one that goes into the average.
   pub readonly scores: Map<Card, Score> = Map(),
   // The wave that each accepted `next` line went to, which a resent one is told.
-  pub readonly next_scores: Map<NextScore, WaveNumber> = Map(),
+  pub readonly next_scores: Map<Award, WaveNumber> = Map(),
   // The scores that have replaced a card's first, in order.
   pub readonly corrections: Map<Card, List<Score>> = Map(),
   pub readonly horn: Horn? = none,
@@ -80,7 +81,7 @@ pub type Heat {
     every card, score in old @scores { @scores.get(card) == score }
   }
   claim every method {
-    every next, number in old @next_scores { @next_scores.get(next) == number }
+    every award, number in old @next_scores { @next_scores.get(award) == number }
   }
   claim every method {
     every card: Card {
@@ -252,7 +253,7 @@ pub fn Heat.add_score(edit self, card: Card, score: Score, now: Moment) -> Answe
 // lowest that they've ever given these points. The collector's watch finds those.
 pub fn Heat.add_next_score(
   edit self,
-  next: NextScore,
+  award: Award,
   owed: WaveNumber?,
   given: WaveNumber?,
   now: Moment,
@@ -261,28 +262,28 @@ pub fn Heat.add_next_score(
   claim result is :recorded_for(_) or (result is :refused(_) and identical(self, old self))
   claim if result is :recorded_for(number) {
     owed == number
-      and @next_scores.get(next) == number
-      and @scores.get(next.card(number)) == next.score
+      and @next_scores.get(award) == number
+      and @scores.get(award.card(number)) == award.score
   }
 
   claim every card: Card {
     @scores.get(card) == (old @scores).get(card)
-      or (result is :recorded_for(number) and card == next.card(number))
+      or (result is :recorded_for(number) and card == award.card(number))
   }
 
   claim identical(self, Heat { ..old self, scores: @scores, next_scores: @next_scores })
 
   // This may be a resend, or the same points for another wave. Taking it could count one score
   // twice, and calling it a repeat could lose one.
-  if (@next_scores.get(next) else given) is some(earlier) {
+  if (@next_scores.get(award) else given) is some(earlier) {
     return :refused(:maybe_resent(earlier))
   }
 
-  if not @lineup.judges.has(next.judge) { return :refused(:unknown_judge) }
-  if not @lineup.surfers.has(next.surfer) { return :refused(:unknown_surfer) }
+  if not @lineup.judges.has(award.judge) { return :refused(:unknown_judge) }
+  if not @lineup.surfers.has(award.surfer) { return :refused(:unknown_surfer) }
   number = owed else return :refused(:no_next_wave)
-  if @add_score(next.card(number), next.score, now) is :refused(why) { return :refused(why) }
-  @next_scores[next] = number
+  if @add_score(award.card(number), award.score, now) is :refused(why) { return :refused(why) }
+  @next_scores[award] = number
   :recorded_for(number)
 }
 
@@ -446,7 +447,7 @@ pub spec fn Heat.keeps_all_of(self, earlier: Heat) -> Bool {
     })
     and (every wave: Wave { @changes_to(wave).starts_with(earlier.changes_to(wave)) })
     and (every card, score in earlier.scores { @scores.get(card) == score })
-    and (every next, number in earlier.next_scores { @next_scores.get(next) == number })
+    and (every award, number in earlier.next_scores { @next_scores.get(award) == number })
     and every card: Card {
       @corrections_of(card).starts_with(earlier.corrections_of(card))
     }

@@ -186,9 +186,9 @@ test "a wave can be withdrawn until the deadline" {
   expect heat.change(wave("kai", 1), :withdraw, 1, at(1m - 1us)) == :recorded
 }
 
-fn next(judge: Str, surfer: Str, score: Score) -> NextScore { NextScore { surfer, judge, score } }
+fn award(judge: Str, surfer: Str, score: Score) -> Award { Award { surfer, judge, score } }
 
-fn Heat.score_next(edit self, line: NextScore, now: Moment) -> Answer {
+fn Heat.score_next(edit self, line: Award, now: Moment) -> Answer {
   var watch = Watch.new(self)
   @add_next_score(line, watch.next_wave(self, line), watch.wave_given(line), now)
 }
@@ -198,27 +198,27 @@ test "a next score passes over waves that are scored, withdrawn, unreported or a
   for number in [999, 2] { _ = heat.begin_wave(wave("kai", number), at(0s)) }
   _ = heat.begin_wave(wave("lea", 3), at(0s))
   _ = heat.change(wave("kai", 2), :withdraw, 1, at(0s))
-  expect heat.score_next(next("ann", "kai", 5), at(0s)) == :recorded_for(999)
-  expect heat.score_next(next("bo", "kai", 5), at(0s)) == :recorded_for(1)
+  expect heat.score_next(award("ann", "kai", 5), at(0s)) == :recorded_for(999)
+  expect heat.score_next(award("bo", "kai", 5), at(0s)) == :recorded_for(1)
 
   before = copy heat
-  expect heat.score_next(next("ann", "kai", 6), at(0s)) == :refused(:no_next_wave)
-  expect heat.score_next(next("ann", "zed", 6), at(0s)) == :refused(:unknown_surfer)
-  expect heat.score_next(next("zed", "kai", 6), at(0s)) == :refused(:unknown_judge)
+  expect heat.score_next(award("ann", "kai", 6), at(0s)) == :refused(:no_next_wave)
+  expect heat.score_next(award("ann", "zed", 6), at(0s)) == :refused(:unknown_surfer)
+  expect heat.score_next(award("zed", "kai", 6), at(0s)) == :refused(:unknown_judge)
   expect heat == before
 }
 
 test "a next score is taken until the deadline" {
   var heat = scored_by_ann()
   _ = heat.sound_horn(at(0s), 1m)
-  expect heat.score_next(next("bo", "kai", 5), at(1m)) == :refused(:past_deadline)
-  expect heat.score_next(next("bo", "kai", 5), at(1m - 1us)) == :recorded_for(1)
+  expect heat.score_next(award("bo", "kai", 5), at(1m)) == :refused(:past_deadline)
+  expect heat.score_next(award("bo", "kai", 5), at(1m - 1us)) == :recorded_for(1)
 }
 
 test "a resent next score goes to no other wave, whatever has happened to the first" {
   var heat = new_heat()
   for number in 1..=2 { _ = heat.begin_wave(wave("kai", number), at(0s)) }
-  expect heat.score_next(next("ann", "kai", 7), at(0s)) == :recorded_for(1)
+  expect heat.score_next(award("ann", "kai", 7), at(0s)) == :recorded_for(1)
   if each(false, true) {
     expect heat.correct(card("ann", "kai", 1), 8, 1, at(0s)) == :recorded
   }
@@ -230,28 +230,28 @@ test "a resent next score goes to no other wave, whatever has happened to the fi
   if each(false, true) { _ = heat.sound_horn(at(0s), 1m) }
 
   before = copy heat
-  expect heat.score_next(next("ann", "kai", 7), at(each(0s, 1h))) == :refused(:maybe_resent(1))
+  expect heat.score_next(award("ann", "kai", 7), at(each(0s, 1h))) == :refused(:maybe_resent(1))
   expect heat == before
 }
 
 test "points are only taken for a resend if that judge gave them to that surfer" {
   var heat = scored_by_ann()
-  expect heat.score_next(next("ann", "kai", 4), at(0s)) == :refused(:no_next_wave)
+  expect heat.score_next(award("ann", "kai", 4), at(0s)) == :refused(:no_next_wave)
   for number in 2..=5 { _ = heat.begin_wave(wave("kai", number), at(0s)) }
   _ = heat.begin_wave(wave("lea", 1), at(0s))
   _ = heat.correct(card("ann", "kai", 1), 2, 1, at(0s))
-  expect heat.score_next(next("bo", "kai", 3), at(0s)) == :recorded_for(1)
-  expect heat.score_next(next("ann", "lea", 3), at(0s)) == :recorded_for(1)
+  expect heat.score_next(award("bo", "kai", 3), at(0s)) == :recorded_for(1)
+  expect heat.score_next(award("ann", "lea", 3), at(0s)) == :recorded_for(1)
 
   // These were given by number, and as a correction.
   for points in [1, 2] {
-    expect heat.score_next(next("ann", "kai", Points.units(points * 100)), at(0s))
+    expect heat.score_next(award("ann", "kai", Points.units(points * 100)), at(0s))
       == :refused(:maybe_resent(1))
   }
 
   // These were given by or to someone else, and in a refused line.
   for points in [3, 4] {
-    expect heat.score_next(next("ann", "kai", Points.units(points * 100)), at(0s))
+    expect heat.score_next(award("ann", "kai", Points.units(points * 100)), at(0s))
       == :recorded_for(points - 1)
   }
 }
@@ -259,13 +259,13 @@ test "points are only taken for a resend if that judge gave them to that surfer"
 test "a refusal names the wave that took the points by next, or else the lowest that got them" {
   var heat = new_heat()
   _ = heat.begin_wave(wave("kai", 5), at(0s))
-  expect heat.score_next(next("ann", "kai", 7), at(0s)) == :recorded_for(5)
+  expect heat.score_next(award("ann", "kai", 7), at(0s)) == :recorded_for(5)
   expect heat.add_score(card("ann", "kai", 1), 7, at(0s)) == :held
-  expect heat.score_next(next("ann", "kai", 7), at(0s)) == :refused(:maybe_resent(5))
+  expect heat.score_next(award("ann", "kai", 7), at(0s)) == :refused(:maybe_resent(5))
 
   for number in [3, 2, 4] {
     expect heat.add_score(card("ann", "kai", number), 8, at(0s)) == :held
   }
 
-  expect heat.score_next(next("ann", "kai", 8), at(0s)) == :refused(:maybe_resent(2))
+  expect heat.score_next(award("ann", "kai", 8), at(0s)) == :refused(:maybe_resent(2))
 }

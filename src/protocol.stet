@@ -1,7 +1,6 @@
 // The lines that a feed sends, and those that it gets back.
 import ./heat {
-  Answer, Card, ChangeNumber, Lineup, NextScore, Points, Refusal, Score, Wave, WaveChange,
-  WaveNumber,
+  Answer, Card, ChangeNumber, Lineup, Award, Points, Refusal, Score, Wave, WaveChange, WaveNumber,
 }
 
 // Who is at the other end of a connection, as its first line says.
@@ -12,7 +11,7 @@ pub type Request =
   | change_wave(Wave, WaveChange, ChangeNumber)
   | horn
   | score(Card, Score)
-  | score_next(NextScore)
+  | score_next(Award)
   | correct(Card, Score, ChangeNumber)
 
 // Why a line couldn't be read.
@@ -52,7 +51,7 @@ pub fn read_request(role: Role, line: [u8]) -> Request {
     match role {
       :timekeeper => result is :wave(_) | :change_wave(_, _, _) | :horn
       :judge(judge) => (result is :score(card, _) | :correct(card, _, _) and card.judge == judge)
-        or (result is :score_next(next) and next.judge == judge)
+        or (result is :score_next(award) and award.judge == judge)
     }
   }
 
@@ -77,7 +76,7 @@ fn read_judge(judge: Str, line: [u8]) -> Request {
   text = line.utf8() else fail Mistake.judge
   match text.words().list() {
     ["score", surfer, "next", points] =>
-      :score_next(NextScore { surfer, judge, score: read_score(points) })
+      :score_next(Award { surfer, judge, score: read_score(points) })
     ["score", surfer, number, points] =>
       :score(Card { wave: read_wave(surfer, number), judge }, read_score(points))
     ["correct", surfer, number, points, change] => {

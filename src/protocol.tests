@@ -65,7 +65,7 @@ test "any score is read as it was written" (number: WaveNumber, score: Score) {
 
 test "only a judge's score takes next, in lower case, and it's still a good name" {
   expect read_request(:judge("next"), "score next next 7.5")
-    == :score_next(NextScore { surfer: "next", judge: "next", score: 7.5 })
+    == :score_next(Award { surfer: "next", judge: "next", score: 7.5 })
   expect read_request(:judge("ann"), "score next 1 7") == :score(card("ann", "next", 1), 7)
   expect read_request(:judge("ann"), "score kai next 10.5") fails Mistake.points
   expect read_request(:judge("ann"), "score kai next") fails Mistake.judge

@@ -1,5 +1,5 @@
 // What a line may and must do to a heat. Each rule has a function here, which `apply` claims.
-import ./heat { Answer, Card, Heat, NextScore, WaveNumber }
+import ./heat { Answer, Card, Heat, Award, WaveNumber }
 import ./protocol { Request }
 
 // A line that a feed sent, when it was read, and how it was answered.
@@ -12,8 +12,8 @@ spec fn holds(heat: Heat, request: Request) -> Bool {
     :change_wave(wave, change, number) => heat.changes_to(wave).get(number - 1) == change
     :horn => heat.horn is not none
     :score(card, score) => heat.scores.get(card) == score and heat.lineup.judges.has(card.judge)
-    :score_next(next) => heat.next_scores.get(next) is some(number)
-      and heat.scores.get(next.card(number)) == next.score
+    :score_next(award) => heat.next_scores.get(award) is some(number)
+      and heat.scores.get(award.card(number)) == award.score
     :correct(card, score, number) => heat.corrections_of(card).get(number - 1) == score
   }
 }
@@ -132,9 +132,9 @@ pub spec fn a_score_only_changes_by_a_line_for_its_card(
   every card: Card {
     after.standing_score(card) == before.standing_score(card)
       or (line.request is :score(own, _) | :correct(own, _, _) and own == card)
-      or (line.request is :score_next(next)
+      or (line.request is :score_next(award)
         and line.answer is :recorded_for(n)
-        and next.card(n) == card)
+        and award.card(n) == card)
   }
 }
 
@@ -142,15 +142,15 @@ pub spec fn a_score_only_changes_by_a_line_for_its_card(
 
 // That wave counts, and the judge hadn't scored it. So a `next` score is never held.
 pub spec fn next_is_refused_or_names_its_wave(line: Line, before: Heat, after: Heat) -> Bool {
-  if line.request is :score_next(next) {
+  if line.request is :score_next(award) {
     if line.answer is :recorded_for(number) {
-      card = next.card(number)
-      card.wave.surfer == next.surfer
+      card = award.card(number)
+      card.wave.surfer == award.surfer
         and card.wave.number == number
-        and card.judge == next.judge
+        and card.judge == award.judge
         and after.waves.has(card.wave)
         and not before.scores.has(card)
-        and after.scores.get(card) == next.score
+        and after.scores.get(card) == award.score
     } else {
       line.answer is :refused(_)
     }
@@ -160,11 +160,11 @@ pub spec fn next_is_refused_or_names_its_wave(line: Line, before: Heat, after: H
 // Unless it may be a resend, it's taken until the deadline if any wave awaits it.
 pub spec fn next_goes_to_the_lowest_wave_owed(line: Line, before: Heat, after: Heat) -> Bool {
   every number: WaveNumber {
-    if line.request is :score_next(next)
-        and before.awaits(next.card(number))
-        and after.lineup.surfers.has(next.surfer)
-        and not before.next_scores.has(next)
-        and not (any other: WaveNumber { before.was_given(next.card(other), next.score) })
+    if line.request is :score_next(award)
+        and before.awaits(award.card(number))
+        and after.lineup.surfers.has(award.surfer)
+        and not before.next_scores.has(award)
+        and not (any other: WaveNumber { before.was_given(award.card(other), award.score) })
         and not is_past_deadline(after, line.now) {
       line.answer is :recorded_for(taken) and taken <= number
     }
@@ -172,16 +172,16 @@ pub spec fn next_goes_to_the_lowest_wave_owed(line: Line, before: Heat, after: H
 }
 
 pub spec fn next_is_remembered_only_if_taken(line: Line, before: Heat, after: Heat) -> Bool {
-  every next, _ in after.next_scores {
-    before.next_scores.has(next)
-      or (line.request == :score_next(next) and line.answer is :recorded_for(_))
+  every award, _ in after.next_scores {
+    before.next_scores.has(award)
+      or (line.request == :score_next(award) and line.answer is :recorded_for(_))
   }
 }
 
 pub spec fn next_is_refused_when_resent(line: Line, before: Heat, after: Heat) -> Bool {
-  if line.request is :score_next(next) and holds(before, line.request) {
+  if line.request is :score_next(award) and holds(before, line.request) {
     line.answer is :refused(:maybe_resent(number))
-      and after.scores.get(next.card(number)) == next.score
+      and after.scores.get(award.card(number)) == award.score
   }
 }
 
@@ -192,12 +192,12 @@ pub spec fn next_is_refused_for_points_already_given(
   after: Heat,
 ) -> Bool {
   every number: WaveNumber {
-    if line.request is :score_next(next) and before.was_given(next.card(number), next.score) {
+    if line.request is :score_next(award) and before.was_given(award.card(number), award.score) {
       line.answer is :refused(:maybe_resent(named))
-        and if after.next_scores.get(next) is some(taken_by) {
+        and if after.next_scores.get(award) is some(taken_by) {
           named == taken_by
         } else {
-          after.was_given(next.card(named), next.score) and named <= number
+          after.was_given(award.card(named), award.score) and named <= number
         }
     }
   }
@@ -209,13 +209,13 @@ pub spec fn points_reach_a_second_wave_only_by_number(
   before: Heat,
   after: Heat,
 ) -> Bool {
-  every points: NextScore {
+  every award: Award {
     every first: WaveNumber {
       every second: WaveNumber {
-        card = points.card(second)
-        if before.was_given(points.card(first), points.score)
-            and not before.was_given(card, points.score)
-            and after.was_given(card, points.score) {
+        card = award.card(second)
+        if before.was_given(award.card(first), award.score)
+            and not before.was_given(card, award.score)
+            and after.was_given(card, award.score) {
           line.request is :score(named, _) | :correct(named, _, _) and named == card
         }
       }

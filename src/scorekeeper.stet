@@ -46,16 +46,16 @@ pub fn apply(
       heat.change_wave(wave, change, number, now, watch.are_results_due(heat, now))
     :horn => heat.sound_horn(now, grace)
     :score(card, score) => heat.add_score(card, score, now)
-    :score_next(next) =>
-      heat.add_next_score(next, watch.next_wave(heat, next), watch.wave_given(next), now)
+    :score_next(award) =>
+      heat.add_next_score(award, watch.next_wave(heat, award), watch.wave_given(award), now)
     :correct(card, score, number) =>
       heat.correct_score(card, score, number, now, watch.are_results_due(heat, now))
   }
 
   if request is :score(card, score) | :correct(card, score, _) and answer is :recorded | :held {
     watch.note_score(card, score)
-  } else if request is :score_next(next) and answer is :recorded_for(number) {
-    watch.note_score(next.card(number), next.score)
+  } else if request is :score_next(award) and answer is :recorded_for(number) {
+    watch.note_score(award.card(number), award.score)
   }
 
   answer

@@ -1,7 +1,7 @@
 // Tells whether the results are due, which wave a judge owes next, and which they've given some
 // points already, cheaply enough to be asked for every line. Going through all of the waves each
 // time would let a flood of lines hold up the other feeds.
-import ./heat { Card, Heat, NextScore, Score, Wave, WaveNumber }
+import ./heat { Card, Heat, Award, Score, Wave, WaveNumber }
 
 // A wave's number, or one past the last if a search found none.
 type SearchStop = Int where 1 <= it <= 1000
@@ -14,7 +14,7 @@ pub type Watch {
   // below it, until another wave begins or is restored.
   searched: Map<(Text, Text), SearchStop> = Map(),
   // For all the points that a judge has ever given a surfer, the lowest wave that got them.
-  given: Map<NextScore, WaveNumber> = Map(),
+  given: Map<Award, WaveNumber> = Map(),
 }
 
 pub fn Watch.new(heat: Heat) -> Watch {
@@ -38,8 +38,8 @@ pub fn Watch.new(heat: Heat) -> Watch {
     spec before = watch
     for index, score in scores {
       invariant watch.has_only_scores_of(heat)
-      invariant every points, number in before.given {
-        watch.given.get(points) is some(lowest) and lowest <= number
+      invariant every award, number in before.given {
+        watch.given.get(award) is some(lowest) and lowest <= number
       }
 
       invariant every done in scores[..index] { watch.has_noted(card, done) }
@@ -69,21 +69,21 @@ pub spec fn Watch.covers(self, heat: Heat) -> Bool {
 }
 
 spec fn Watch.has_only_scores_of(self, heat: Heat) -> Bool {
-  every points, number in @given { heat.was_given(points.card(number), points.score) }
+  every award, number in @given { heat.was_given(award.card(number), award.score) }
 }
 
 spec fn Watch.has_noted(self, card: Card, score: Score) -> Bool {
-  @given.get(card.as_next(score)) is some(lowest) and lowest <= card.wave.number
+  @given.get(card.award(score)) is some(lowest) and lowest <= card.wave.number
 }
 
 // This has to be called whenever a score or a correction is taken.
 pub fn Watch.note_score(edit self, card: Card, score: Score) {
-  edit lowest = @given.get_or_insert(card.as_next(score), card.wave.number)
+  edit lowest = @given.get_or_insert(card.award(score), card.wave.number)
   lowest = min(lowest, card.wave.number)
 }
 
 // Returns the surfer's lowest-numbered wave that the judge has ever given these points.
-pub fn Watch.wave_given(self, next: NextScore) -> WaveNumber? { @given.get(next) }
+pub fn Watch.wave_given(self, award: Award) -> WaveNumber? { @given.get(award) }
 
 pub fn Watch.are_results_due(edit self, heat: Heat, now: Moment) -> Bool {
   claim if (old self).covers(heat) { result == heat.are_results_due(now) and @covers(heat) }
@@ -97,24 +97,24 @@ pub fn Watch.are_results_due(edit self, heat: Heat, now: Moment) -> Bool {
 }
 
 // Returns the surfer's lowest-numbered wave that counts and that the judge hasn't scored.
-pub fn Watch.next_wave(edit self, heat: Heat, next: NextScore) -> WaveNumber? {
+pub fn Watch.next_wave(edit self, heat: Heat, award: Award) -> WaveNumber? {
   claim if result is some(found) {
-    heat.waves.has(next.card(found).wave) and not heat.scores.has(next.card(found))
+    heat.waves.has(award.card(found).wave) and not heat.scores.has(award.card(found))
   }
 
   claim if (old self).covers(heat) { @covers(heat) }
   claim every number: WaveNumber {
     if (old self).covers(heat)
-        and heat.lineup.surfers.has(next.surfer)
-        and heat.awaits(next.card(number)) {
+        and heat.lineup.surfers.has(award.surfer)
+        and heat.awaits(award.card(number)) {
       result is some(found) and found <= number
     }
   }
 
-  if not heat.lineup.surfers.has(next.surfer) { return none }
-  var at = @searched.get((next.surfer, next.judge)) else 1
-  while WaveNumber.of(at) is some(number) and not is_unscored(heat, next.card(number)) { at += 1 }
-  @searched[(next.surfer, next.judge)] = at
+  if not heat.lineup.surfers.has(award.surfer) { return none }
+  var at = @searched.get((award.surfer, award.judge)) else 1
+  while WaveNumber.of(at) is some(number) and not is_unscored(heat, award.card(number)) { at += 1 }
+  @searched[(award.surfer, award.judge)] = at
   WaveNumber.of(at)
 }
 

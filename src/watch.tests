@@ -24,7 +24,7 @@ test "a watch gives the heat's own answer after every line" (events: List<Event>
 
     for judge in ["ann", "bo"] {
       owed = heat.waves.keys().filter(each => heat.missing_judges(each).has(judge))
-      expect watch.next_wave(heat, NextScore { surfer: "kai", judge, score: 5 })
+      expect watch.next_wave(heat, Award { surfer: "kai", judge, score: 5 })
         == owed.map(each => each.number).min()
     }
   }
