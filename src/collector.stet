@@ -5,8 +5,7 @@ import ./feeds { Feeds }
 import ./folder { Folder }
 import ./heat { Heat }
 import ./reminders
-import ./scorekeeper
-import ./watch { Watch }
+import ./scorekeeper { Scorekeeper }
 
 pub data Timing { grace: Duration, remind_every: reminders.Interval }
 
@@ -91,44 +90,44 @@ pub fn collect(take heat: Heat, edit feeds: Feeds, folder: Folder, timing: Timin
   // The last run may have died partway through a save, and "ok repeated" promises that it's safe.
   folder.save(heat)
 
-  var now = clock.now(), reminded = now, watch = Watch.new(heat)
-  while not heat.are_results_due(now) {
+  var now = clock.now(), reminded = now, keeper = Scorekeeper.new(heat)
+  while not keeper.heat.are_results_due(now) {
     // Each round begins with the heat saved, so the wait below sends no reply that could be undone.
-    invariant last Folder.save(_, saved) returned _ and identical(saved, heat)
-
-    invariant watch.covers(heat)
+    invariant last Folder.save(_, saved) returned _ and identical(saved, keeper.heat)
 
     // Stating these keeps the proof from having to search for them.
     invariant last HeatClock.now returned time and time == now
-    invariant heat.keeps_all_of(loaded)
-    invariant loaded.horn is not none or heat.allows_grace(timing.grace)
+    invariant keeper.heat.keeps_all_of(loaded)
+    invariant loaded.horn is not none or keeper.heat.allows_grace(timing.grace)
 
-    for card in reminders.due(heat, timing.remind_every, reminded, now) { feeds.remind(card) }
+    for card in reminders.due(keeper.heat, timing.remind_every, reminded, now) {
+      feeds.remind(card)
+    }
+
     reminded = now
 
-    wait_for_feeds(heat, edit feeds, timing, clock, now)
+    wait_for_feeds(keeper.heat, edit feeds, timing, clock, now)
     now = clock.now()
 
     // The next run would take an unsaved change of date for time spent stopped.
-    if heat.note_date(now, Clock.now()) { folder.save(heat) }
+    if keeper.note_date(now, Clock.now()) { folder.save(keeper.heat) }
     if tasks.is_canceled() { return none }
 
     var has_changed = false
-    spec before = heat
+    spec before = keeper.heat
     feeds.answer(request => {
-      invariant has_changed or identical(heat, before)
-      invariant watch.covers(heat)         // `apply` requires this.
-      invariant heat.keeps_all_of(loaded)  // as in the loop
-      invariant loaded.horn is not none or heat.allows_grace(timing.grace)
+      invariant has_changed or identical(keeper.heat, before)
+      invariant keeper.heat.keeps_all_of(loaded)  // as in the loop
+      invariant loaded.horn is not none or keeper.heat.allows_grace(timing.grace)
 
-      answer = scorekeeper.apply(edit heat, edit watch, request, now, timing.grace)
+      answer = keeper.apply(request, now, timing.grace)
       if answer is :recorded | :recorded_for(_) | :held { has_changed = true }
       answer
     })
 
     // This has to come before the next wait, which sends the replies.
-    if has_changed { folder.save(heat) }
+    if has_changed { folder.save(keeper.heat) }
   }
 
-  heat
+  keeper.into_heat()
 }

@@ -1,5 +1,4 @@
-import ./samples { at, card, new_heat, wave }
-import ./watch { Watch }
+import ./samples { apply, at, card, new_heat, wave }
 
 test "a wave begun before the horn is scored after it, and one begun later isn't" {
   var heat = new_heat()
@@ -78,26 +77,6 @@ test "the horn's own date only ever lengthens the wait, and only from inside its
   }
 }
 
-fn Heat.correct(
-  edit self,
-  corrected: Card,
-  score: Score,
-  number: ChangeNumber,
-  now: Moment,
-) -> Answer {
-  @correct_score(corrected, score, number, now, @are_results_due(now))
-}
-
-fn Heat.change(
-  edit self,
-  changed: Wave,
-  change: WaveChange,
-  number: ChangeNumber,
-  now: Moment,
-) -> Answer {
-  @change_wave(changed, change, number, now, @are_results_due(now))
-}
-
 // Returns a heat in which ann has given kai's first wave 1, and bo has yet to score it.
 fn scored_by_ann() -> Heat {
   var heat = new_heat(["ann", "bo"])
@@ -111,18 +90,18 @@ test "a judge has ten corrections for a wave, and each can be resent for good" {
   anns = card("ann", "kai", 1)
   for number in 1..=10 {
     for early in number + 1..=10 {
-      expect heat.correct(anns, 5, early, at(1s)) == :refused(:wrong_number(number))
+      expect apply(edit heat, :correct(anns, 5, early), at(1s)) == :refused(:wrong_number(number))
     }
 
-    expect heat.correct(anns, Points.units(number), number, at(1s)) == :recorded
+    expect apply(edit heat, :correct(anns, Points.units(number), number), at(1s)) == :recorded
   }
 
   _ = heat.sound_horn(at(2s), 1m)
   before = copy heat
   now = at(each(3s, 1h))
   for number in 1..=10 {
-    expect heat.correct(anns, Points.units(number), number, now) == :repeated
-    expect heat.correct(anns, 5, number, now) == :refused(:wrong_number(none))
+    expect apply(edit heat, :correct(anns, Points.units(number), number), now) == :repeated
+    expect apply(edit heat, :correct(anns, 5, number), now) == :refused(:wrong_number(none))
   }
 
   expect heat == before and heat.standing_score(anns) == 0.1
@@ -130,22 +109,24 @@ test "a judge has ten corrections for a wave, and each can be resent for good" {
 
 test "each judge has their own score and their own count" {
   var heat = scored_by_ann()
-  expect heat.correct(card("ann", "kai", 1), 2, 1, at(1s)) == :recorded
-  expect heat.correct(card("bo", "kai", 1), 2, 1, at(1s)) == :refused(:not_scored)
+  expect apply(edit heat, :correct(card("ann", "kai", 1), 2, 1), at(1s)) == :recorded
+  expect apply(edit heat, :correct(card("bo", "kai", 1), 2, 1), at(1s)) == :refused(:not_scored)
   _ = heat.add_score(card("bo", "kai", 1), 3, at(1s))
-  expect heat.correct(card("bo", "kai", 1), 4, 1, at(1s)) == :recorded
+  expect apply(edit heat, :correct(card("bo", "kai", 1), 4, 1), at(1s)) == :recorded
   expect heat.standing_score(card("ann", "kai", 1)) == 2
 }
 
 test "a correction is held or refused just as a first score would be" {
   var heat = scored_by_ann()
   _ = heat.add_score(card("ann", "lea", 1), 1, at(0s))
-  expect heat.correct(card("ann", "lea", 1), 2, 1, at(0s)) == :held
-  expect heat.correct(card("ann", "zed", 1), 2, 1, at(0s)) == :refused(:unknown_surfer)
+  expect apply(edit heat, :correct(card("ann", "lea", 1), 2, 1), at(0s)) == :held
+  expect apply(edit heat, :correct(card("ann", "zed", 1), 2, 1), at(0s))
+    == :refused(:unknown_surfer)
   _ = heat.sound_horn(at(0s), 1m)
-  expect heat.correct(card("ann", "lea", 1), 3, 2, at(0s)) == :refused(:not_before_horn)
-  expect heat.correct(card("ann", "kai", 1), 2, 1, at(1m)) == :refused(:past_deadline)
-  expect heat.correct(card("ann", "kai", 1), 2, 1, at(1m - 1us)) == :recorded
+  expect apply(edit heat, :correct(card("ann", "lea", 1), 3, 2), at(0s))
+    == :refused(:not_before_horn)
+  expect apply(edit heat, :correct(card("ann", "kai", 1), 2, 1), at(1m)) == :refused(:past_deadline)
+  expect apply(edit heat, :correct(card("ann", "kai", 1), 2, 1), at(1m - 1us)) == :recorded
 }
 
 test "the timekeeper has ten changes for a wave, and each can be resent for good" {
@@ -153,9 +134,10 @@ test "the timekeeper has ten changes for a wave, and each can be resent for good
   kai = wave("kai", 1)
   turns: [WaveChange] = [:restore, :withdraw]
   for number in 1..=10 {
-    wrong = heat.change(kai, turns[1 - number % 2], number, at(1s))
+    wrong = apply(edit heat, :change_wave(kai, turns[1 - number % 2], number), at(1s))
     expect wrong == :refused(if number % 2 == 1 { :not_withdrawn } else { :not_counting })
-    expect heat.change(kai, turns[number % 2], number, at(1s * number)) == :recorded
+    expect apply(edit heat, :change_wave(kai, turns[number % 2], number), at(1s * number))
+      == :recorded
     expect heat.begin_wave(kai, at(1s * number)) == :repeated
     expect heat.waves.has(kai) == (number % 2 == 0)
   }
@@ -164,8 +146,9 @@ test "the timekeeper has ten changes for a wave, and each can be resent for good
   before = copy heat
   now = at(each(11s, 1h))
   for number in 1..=10 {
-    expect heat.change(kai, turns[number % 2], number, now) == :repeated
-    expect heat.change(kai, turns[1 - number % 2], number, now) == :refused(:wrong_number(none))
+    expect apply(edit heat, :change_wave(kai, turns[number % 2], number), now) == :repeated
+    expect apply(edit heat, :change_wave(kai, turns[1 - number % 2], number), now)
+      == :refused(:wrong_number(none))
   }
 
   expect heat == before and heat.waves.get(kai) == at(10s)
@@ -174,84 +157,81 @@ test "the timekeeper has ten changes for a wave, and each can be resent for good
 test "a withdrawal keeps the other waves in order, and a restored wave goes last" {
   var heat = new_heat()
   for number in 1..=4 { _ = heat.begin_wave(wave("kai", number), at(0s)) }
-  expect heat.change(wave("kai", 1), :withdraw, 1, at(0s)) == :recorded
-  expect heat.change(wave("kai", 1), :restore, 2, at(0s)) == :recorded
+  expect apply(edit heat, :change_wave(wave("kai", 1), :withdraw, 1), at(0s)) == :recorded
+  expect apply(edit heat, :change_wave(wave("kai", 1), :restore, 2), at(0s)) == :recorded
   expect heat.waves.map((each, _) => each.number) == [2, 3, 4, 1]
 }
 
 test "a wave can be withdrawn until the deadline" {
   var heat = scored_by_ann()
   _ = heat.sound_horn(at(0s), 1m)
-  expect heat.change(wave("kai", 1), :withdraw, 1, at(1m)) == :refused(:results_due)
-  expect heat.change(wave("kai", 1), :withdraw, 1, at(1m - 1us)) == :recorded
+  expect apply(edit heat, :change_wave(wave("kai", 1), :withdraw, 1), at(1m))
+    == :refused(:results_due)
+  expect apply(edit heat, :change_wave(wave("kai", 1), :withdraw, 1), at(1m - 1us)) == :recorded
 }
 
 fn award(judge: Str, surfer: Str, score: Score) -> Award { Award { surfer, judge, score } }
-
-fn Heat.score_next(edit self, line: Award, now: Moment) -> Answer {
-  var watch = Watch.new(self)
-  @add_next_score(line, watch.next_wave(self, line), watch.wave_given(line), now)
-}
 
 test "a next score passes over waves that are scored, withdrawn, unreported or another's" {
   var heat = scored_by_ann()
   for number in [999, 2] { _ = heat.begin_wave(wave("kai", number), at(0s)) }
   _ = heat.begin_wave(wave("lea", 3), at(0s))
-  _ = heat.change(wave("kai", 2), :withdraw, 1, at(0s))
-  expect heat.score_next(award("ann", "kai", 5), at(0s)) == :recorded_for(999)
-  expect heat.score_next(award("bo", "kai", 5), at(0s)) == :recorded_for(1)
+  _ = apply(edit heat, :change_wave(wave("kai", 2), :withdraw, 1), at(0s))
+  expect apply(edit heat, :score_next(award("ann", "kai", 5)), at(0s)) == :recorded_for(999)
+  expect apply(edit heat, :score_next(award("bo", "kai", 5)), at(0s)) == :recorded_for(1)
 
   before = copy heat
-  expect heat.score_next(award("ann", "kai", 6), at(0s)) == :refused(:no_next_wave)
-  expect heat.score_next(award("ann", "zed", 6), at(0s)) == :refused(:unknown_surfer)
-  expect heat.score_next(award("zed", "kai", 6), at(0s)) == :refused(:unknown_judge)
+  expect apply(edit heat, :score_next(award("ann", "kai", 6)), at(0s)) == :refused(:no_next_wave)
+  expect apply(edit heat, :score_next(award("ann", "zed", 6)), at(0s)) == :refused(:unknown_surfer)
+  expect apply(edit heat, :score_next(award("zed", "kai", 6)), at(0s)) == :refused(:unknown_judge)
   expect heat == before
 }
 
 test "a next score is taken until the deadline" {
   var heat = scored_by_ann()
   _ = heat.sound_horn(at(0s), 1m)
-  expect heat.score_next(award("bo", "kai", 5), at(1m)) == :refused(:past_deadline)
-  expect heat.score_next(award("bo", "kai", 5), at(1m - 1us)) == :recorded_for(1)
+  expect apply(edit heat, :score_next(award("bo", "kai", 5)), at(1m)) == :refused(:past_deadline)
+  expect apply(edit heat, :score_next(award("bo", "kai", 5)), at(1m - 1us)) == :recorded_for(1)
 }
 
 test "a resent next score goes to no other wave, whatever has happened to the first" {
   var heat = new_heat()
   for number in 1..=2 { _ = heat.begin_wave(wave("kai", number), at(0s)) }
-  expect heat.score_next(award("ann", "kai", 7), at(0s)) == :recorded_for(1)
+  expect apply(edit heat, :score_next(award("ann", "kai", 7)), at(0s)) == :recorded_for(1)
   if each(false, true) {
-    expect heat.correct(card("ann", "kai", 1), 8, 1, at(0s)) == :recorded
+    expect apply(edit heat, :correct(card("ann", "kai", 1), 8, 1), at(0s)) == :recorded
   }
 
   if each(false, true) {
-    expect heat.change(wave("kai", 1), :withdraw, 1, at(0s)) == :recorded
+    expect apply(edit heat, :change_wave(wave("kai", 1), :withdraw, 1), at(0s)) == :recorded
   }
 
   if each(false, true) { _ = heat.sound_horn(at(0s), 1m) }
 
   before = copy heat
-  expect heat.score_next(award("ann", "kai", 7), at(each(0s, 1h))) == :refused(:maybe_resent(1))
+  expect apply(edit heat, :score_next(award("ann", "kai", 7)), at(each(0s, 1h)))
+    == :refused(:maybe_resent(1))
   expect heat == before
 }
 
 test "points are only taken for a resend if that judge gave them to that surfer" {
   var heat = scored_by_ann()
-  expect heat.score_next(award("ann", "kai", 4), at(0s)) == :refused(:no_next_wave)
+  expect apply(edit heat, :score_next(award("ann", "kai", 4)), at(0s)) == :refused(:no_next_wave)
   for number in 2..=5 { _ = heat.begin_wave(wave("kai", number), at(0s)) }
   _ = heat.begin_wave(wave("lea", 1), at(0s))
-  _ = heat.correct(card("ann", "kai", 1), 2, 1, at(0s))
-  expect heat.score_next(award("bo", "kai", 3), at(0s)) == :recorded_for(1)
-  expect heat.score_next(award("ann", "lea", 3), at(0s)) == :recorded_for(1)
+  _ = apply(edit heat, :correct(card("ann", "kai", 1), 2, 1), at(0s))
+  expect apply(edit heat, :score_next(award("bo", "kai", 3)), at(0s)) == :recorded_for(1)
+  expect apply(edit heat, :score_next(award("ann", "lea", 3)), at(0s)) == :recorded_for(1)
 
   // These were given by number, and as a correction.
   for points in [1, 2] {
-    expect heat.score_next(award("ann", "kai", Points.units(points * 100)), at(0s))
+    expect apply(edit heat, :score_next(award("ann", "kai", Points.units(points * 100))), at(0s))
       == :refused(:maybe_resent(1))
   }
 
   // These were given by or to someone else, and in a refused line.
   for points in [3, 4] {
-    expect heat.score_next(award("ann", "kai", Points.units(points * 100)), at(0s))
+    expect apply(edit heat, :score_next(award("ann", "kai", Points.units(points * 100))), at(0s))
       == :recorded_for(points - 1)
   }
 }
@@ -259,13 +239,13 @@ test "points are only taken for a resend if that judge gave them to that surfer"
 test "a refusal names the wave that took the points by next, or else the lowest that got them" {
   var heat = new_heat()
   _ = heat.begin_wave(wave("kai", 5), at(0s))
-  expect heat.score_next(award("ann", "kai", 7), at(0s)) == :recorded_for(5)
+  expect apply(edit heat, :score_next(award("ann", "kai", 7)), at(0s)) == :recorded_for(5)
   expect heat.add_score(card("ann", "kai", 1), 7, at(0s)) == :held
-  expect heat.score_next(award("ann", "kai", 7), at(0s)) == :refused(:maybe_resent(5))
+  expect apply(edit heat, :score_next(award("ann", "kai", 7)), at(0s)) == :refused(:maybe_resent(5))
 
   for number in [3, 2, 4] {
     expect heat.add_score(card("ann", "kai", number), 8, at(0s)) == :held
   }
 
-  expect heat.score_next(award("ann", "kai", 8), at(0s)) == :refused(:maybe_resent(2))
+  expect apply(edit heat, :score_next(award("ann", "kai", 8)), at(0s)) == :refused(:maybe_resent(2))
 }

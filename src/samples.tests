@@ -1,6 +1,8 @@
-// Values that several modules' tests share.
+// Values and helpers that several modules' tests share.
 import codec
-import ./heat { Card, Heat, Lineup, Wave, WaveNumber }
+import ./heat { Answer, Card, Heat, Lineup, Wave, WaveNumber }
+import ./protocol { Request }
+import ./scorekeeper { Scorekeeper }
 
 pub fn new_heat(judges: [Text] = ["ann", "bo", "cy"]) -> Heat {
   Heat.new(Lineup { surfers: Set.of<Text>(["kai", "lea", "mo"]), judges: Set.of(judges) })
@@ -13,6 +15,14 @@ pub fn wave(surfer: Str, number: WaveNumber) -> Wave { Wave { surfer, number } }
 
 pub fn card(judge: Str, surfer: Str, number: WaveNumber) -> Card {
   Card { wave: wave(surfer, number), judge }
+}
+
+// Answers one line, as a run that has just loaded this heat would.
+pub fn apply(edit heat: Heat, request: Request, now: Moment) -> Answer {
+  var keeper = Scorekeeper.new(heat)
+  answer = keeper.apply(request, now, grace: 1m)
+  heat = keeper.into_heat()
+  answer
 }
 
 // Earlier builds saved these, once ann had given kai's first wave 7. The second has a date offset.
