@@ -1,6 +1,10 @@
 // What has happened in a heat, and the rules for what may be added to it. Nothing here reads a
-// clock or a feed, so callers pass the time in.
+// clock or a feed, so callers pass the time in. A rule that would have to go through all of the
+// waves or scores asks a cache instead, which the scorekeeper keeps.
 import bytes { Bytes }
+import ./caches/given_awards { GivenAwards }
+import ./caches/owed_waves { OwedWaves }
+import ./caches/unfinished_waves { UnfinishedWaves }
 
 // Marks out of ten, to two decimal places.
 pub type Points = Decimal(2)
@@ -142,16 +146,18 @@ pub fn Heat.begin_wave(edit self, wave: Wave, now: Moment) -> Answer {
   :recorded
 }
 
-// `is_due` says whether the results are due already. The collector may have read this line together
-// with the one that made them so, and has a quicker way to tell than `are_results_due`.
 pub fn Heat.change_wave(
   edit self,
   wave: Wave,
   change: WaveChange,
   number: ChangeNumber,
   now: Moment,
-  is_due: Bool,
+  edit unfinished: UnfinishedWaves,
 ) -> Answer {
+  proved require unfinished.agrees_with(self)
+  claim unfinished.agrees_with(self)
+
+  spec is_due = (old self).are_results_due(now)
   spec earlier = (old self).changes_to(wave)
 
   // With the next number, a wave that counts can be withdrawn until the results are due, and one
@@ -184,7 +190,9 @@ pub fn Heat.change_wave(
   match change {
     :withdraw => {
       if not @waves.has(wave) { return :refused(:not_counting) }
-      if is_due { return :refused(:results_due) }
+
+      // This line may have been read together with the one that made the results due.
+      if unfinished.are_results_due(self, now) { return :refused(:results_due) }
       @waves.retain((other, _) => other != wave)
     }
     :restore => {
@@ -249,19 +257,20 @@ pub fn Heat.add_score(edit self, card: Card, score: Score, now: Moment) -> Answe
   if @waves.has(card.wave) { :recorded } else { :held }
 }
 
-// `owed` is the surfer's lowest-numbered wave that awaits this judge's score, and `given` is the
-// lowest that they've ever given these points. The collector's watch finds those.
 pub fn Heat.add_next_score(
   edit self,
   award: Award,
-  owed: WaveNumber?,
-  given: WaveNumber?,
   now: Moment,
+  edit owed: OwedWaves,
+  given: GivenAwards,
 ) -> Answer {
+  proved require owed.agrees_with(self), given.agrees_with(self)
+  claim owed.agrees_with(self)
+
   // The wave that's named takes the score, no other does, and it's never held.
   claim result is :recorded_for(_) or (result is :refused(_) and identical(self, old self))
   claim if result is :recorded_for(number) {
-    owed == number
+    (old self).awaits(award.card(number))
       and @next_scores.get(award) == number
       and @scores.get(award.card(number)) == award.score
   }
@@ -275,27 +284,30 @@ pub fn Heat.add_next_score(
 
   // This may be a resend, or the same points for another wave. Taking it could count one score
   // twice, and calling it a repeat could lose one.
-  if (@next_scores.get(award) else given) is some(earlier) {
+  if (@next_scores.get(award) else given.lowest_wave(award)) is some(earlier) {
     return :refused(:maybe_resent(earlier))
   }
 
   if not @lineup.judges.has(award.judge) { return :refused(:unknown_judge) }
   if not @lineup.surfers.has(award.surfer) { return :refused(:unknown_surfer) }
-  number = owed else return :refused(:no_next_wave)
+  number = owed.lowest(self, award) else return :refused(:no_next_wave)
   if @add_score(award.card(number), award.score, now) is :refused(why) { return :refused(why) }
   @next_scores[award] = number
   :recorded_for(number)
 }
 
-// `is_due` is as for `change_wave`.
 pub fn Heat.correct_score(
   edit self,
   card: Card,
   score: Score,
   number: ChangeNumber,
   now: Moment,
-  is_due: Bool,
+  edit unfinished: UnfinishedWaves,
 ) -> Answer {
+  proved require unfinished.agrees_with(self)
+  claim unfinished.agrees_with(self)
+
+  spec is_due = (old self).are_results_due(now)
   spec earlier = (old self).corrections_of(card)
 
   // It's taken exactly when it has the next number, the judge's score is in, a first score for the
@@ -323,7 +335,7 @@ pub fn Heat.correct_score(
   if answer_unless_next(@corrections_of(card), score, number) is some(answer) { return answer }
   if @refusal_to_score(card.wave, now) is some(refusal) { return :refused(refusal) }
   if not @scores.has(card) { return :refused(:not_scored) }
-  if is_due { return :refused(:results_due) }
+  if unfinished.are_results_due(self, now) { return :refused(:results_due) }
   @corrections.get_or_insert(card, []).push(score)
   if @waves.has(card.wave) { :recorded } else { :held }
 }

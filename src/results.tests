@@ -1,4 +1,4 @@
-import ./samples { at, card, new_heat, wave }
+import ./samples { apply, at, card, new_heat, wave }
 
 test "a heat with no waves is complete, and everyone shares first place" {
   expect text(new_heat()) == """
@@ -42,10 +42,10 @@ test "corrections are listed by surfer, wave, judge and number, whether or not t
   ]
   for each in cards {
     _ = heat.add_score(each, 1, at(0s))
-    _ = heat.correct_score(each, 9, 1, at(0s), is_due: false)
+    _ = apply(edit heat, :correct(each, 9, 1), at(0s))
   }
 
-  _ = heat.correct_score(card("cy", "kai", 10), 9, 2, at(0s), is_due: false)
+  _ = apply(edit heat, :correct(card("cy", "kai", 10), 9, 2), at(0s))
   expect text(heat).lines()[4..].join("\n") == """
     wave kai 10 9.00
     uncounted kai 2 scored by cy

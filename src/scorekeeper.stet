@@ -74,7 +74,7 @@ fn Scorekeeper.change_wave(
   now: Moment,
 ) -> Answer {
   if change is :restore { @owed.forget_searches() }
-  @heat.change_wave(wave, change, number, now, @unfinished.are_results_due(@heat, now))
+  @heat.change_wave(wave, change, number, now, edit @unfinished)
 }
 
 fn Scorekeeper.add_score(edit self, card: Card, score: Score, now: Moment) -> Answer {
@@ -84,7 +84,7 @@ fn Scorekeeper.add_score(edit self, card: Card, score: Score, now: Moment) -> An
 }
 
 fn Scorekeeper.add_next_score(edit self, award: Award, now: Moment) -> Answer {
-  answer = @heat.add_next_score(award, @owed.lowest(@heat, award), @given.lowest_wave(award), now)
+  answer = @heat.add_next_score(award, now, edit @owed, @given)
   if answer is :recorded_for(number) { @given.note(award.card(number), award.score) }
   answer
 }
@@ -96,7 +96,7 @@ fn Scorekeeper.correct_score(
   number: ChangeNumber,
   now: Moment,
 ) -> Answer {
-  answer = @heat.correct_score(card, score, number, now, @unfinished.are_results_due(@heat, now))
+  answer = @heat.correct_score(card, score, number, now, edit @unfinished)
   if answer is :recorded | :held { @given.note(card, score) }
   answer
 }
