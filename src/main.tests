@@ -11,6 +11,10 @@ import server/scenarios {
   main_host,
 }
 import ./samples
+import ./scenes/stage {
+  already_gave, expect_failure, expect_results_in, hear, is_dropped, longest_name, say, send,
+  wait_until, went_to, with_machine,
+}
 
 with scenarios
 
@@ -24,12 +28,6 @@ fn start_collector(options: Str = "") -> HostProcess {
   process
 }
 
-// Sends these bytes, and returns what has come back. That takes about 100 ms.
-fn send(who: Str, bytes: [u8]) -> Text { write_bytes(who, bytes, 100ms).body }
-fn say(who: Str, line: Str) -> Text { send(who, "{line}\n") }
-fn hear(who: Str) -> Text { send(who, "") }
-fn is_dropped(who: Str) -> Bool { write_bytes(who, "", 100ms).is_closed() }
-
 fn connect_everyone() {
   expect say("timekeeper", "timekeeper") == "ok\n"
   for judge in judges { expect say(judge, "judge {judge}") == "ok\n" }
@@ -37,7 +35,7 @@ fn connect_everyone() {
 
 // Plays a scene in which every feed is connected, and the grace period is a minute.
 fn with_heat(options: Str = "", scene: fn(HostProcess)) {
-  scenarios.run(main, autostart: false, () => {
+  with_machine(() => {
     process = start_collector("--grace 1m {options}")
     connect_everyone()
     scene(process)
@@ -107,7 +105,7 @@ test "at the deadline, scores from half of the panel are enough" {
 }
 
 test "waves that were scored but never reported are listed, and change nothing else" {
-  scenarios.run(main, autostart: false, () => {
+  with_machine(() => {
     panel = "--judge ann --judge bo --judge cy"
     process = start_command("{place} --surfer lea --surfer kai {panel} --remind-every 10s")
     wait(100ms)
@@ -138,10 +136,6 @@ test "waves that were scored but never reported are listed, and change nothing e
     expect say("ann", "score lea 1 6") == "ok\n" + results
     expect process.wait_for_exit(5s) == 0 and process.stdout() == results
   })
-}
-
-fn already_gave(score: Str) -> Text {
-  "refused: you already gave that wave {score}, which only `correct` can change\n"
 }
 
 fn next_is(number: Int) -> Text {
@@ -202,7 +196,7 @@ test "the last score can't be corrected, even by a line that arrives with it" {
 
 // Plays a scene with ann and bo as the only judges.
 fn with_two_judges(options: Str, scene: fn(HostProcess)) {
-  scenarios.run(main, autostart: false, () => {
+  with_machine(() => {
     process = start_command("{place} --judge ann --judge bo {options}")
     wait(100ms)
     expect say("timekeeper", "timekeeper") == "ok\n"
@@ -300,7 +294,7 @@ test "changes after the horn survive a power cut, and don't move the deadline" {
 }
 
 test "the highest and lowest of four or more scores are dropped, and a later run has to agree" {
-  scenarios.run(main, autostart: false, () => {
+  with_machine(() => {
     options = "--judge di --judge ed --grace 1m"
     first = start_collector("{options} --drop-high-low")
     waves: [Str] = ["kai 1", "kai 2", "lea 1", "lea 2"]
@@ -343,7 +337,7 @@ test "the highest and lowest of four or more scores are dropped, and a later run
 }
 
 test "--drop-high-low needs four judges, whatever the folder holds" {
-  scenarios.run(main, autostart: false, () => {
+  with_machine(() => {
     is_out = each(false, true)
     if is_out {
       write_file("heat/results.txt", "results complete\nplace 1 kai 0.00\nend\n")
@@ -396,7 +390,7 @@ const no_next_wave =
   "refused: no wave of that surfer is waiting for your score, so give the wave's number\n"
 
 test "a next score with no wave to take it is refused, and never held" {
-  scenarios.run(main, autostart: false, () => {
+  with_machine(() => {
     process = start_with_ann("--surfer next")
     expect say("ann", "score kai next 5") == no_next_wave
     expect say("timekeeper", "wave kai 1\nwave next 1") == "ok\nok\n"
@@ -423,7 +417,7 @@ test "a next score with no wave to take it is refused, and never held" {
 }
 
 test "a next score goes to the lowest wave that counts just now, and is saved like any other" {
-  scenarios.run(main, autostart: false, () => {
+  with_machine(() => {
     first = start_with_ann()
     expect say("timekeeper", "wave kai 10\nwave kai 1\nwave kai 3\nwithdraw kai 1 1")
       == "ok\n".repeat(4)
@@ -499,12 +493,8 @@ test "a next score finds a lower wave that was read together with it" {
   })
 }
 
-fn went_to(number: Int) -> Text {
-  "refused: that score already went to wave {number}. If this one is for another wave, give its number\n"
-}
-
 test "a resent next score never counts twice, and the same points can still be given by number" {
-  scenarios.run(main, autostart: false, () => {
+  with_machine(() => {
     var process = start_with_ann()
     _ = say("timekeeper", "wave kai 1\nwave kai 2\nwave kai 3")
     expect say("ann", "score kai next 9\nscore kai next 2") == "ok wave 1\nok wave 2\n"
@@ -524,7 +514,7 @@ test "a resent next score never counts twice, and the same points can still be g
 }
 
 test "a score that was refused as next, and then given by number, counts once when both are resent" {
-  scenarios.run(main, autostart: false, () => {
+  with_machine(() => {
     options = "--surfer lea --remind-every 1h"
     var process = start_with_ann(options)
     expect say("timekeeper", "wave lea 1\nwave lea 2") == "ok\nok\n"
@@ -559,7 +549,7 @@ test "a score that was refused as next, and then given by number, counts once wh
 }
 
 test "a line with a number is taken even if the same points went to another wave by next" {
-  scenarios.run(main, autostart: false, () => {
+  with_machine(() => {
     _ = start_with_ann()
     expect say("timekeeper", "wave kai 1\nwave kai 2") == "ok\nok\n"
     both_forms = "score kai next 9\nscore kai 2 9"
@@ -577,7 +567,7 @@ test "a line with a number is taken even if the same points went to another wave
 }
 
 test "next is a name like any other on the command line, and not an option" {
-  scenarios.run(main, autostart: false, () => {
+  with_machine(() => {
     twice = run_command("{place} --surfer next --surfer next --judge ann")
     expect twice.exit_code == 2 and twice.stdout == "" and twice.stderr.contains("twice")
     option = run_command("{place} --surfer kai --judge ann --next")
@@ -636,7 +626,7 @@ test "a judge who has reconnected is reminded, and told the results, on every co
 type Departure = stays | hangs_up | crowded_out
 
 test "the horn doesn't overtake a wave when the timekeeper reconnects between them" {
-  scenarios.run(main, autostart: false, () => {
+  with_machine(() => {
     process = start_collector("--grace 1m")
     departure = each(Departure.all)
     passers_by = if departure is :crowded_out { 256 - 5 } else { 1 }  // Five feeds follow them.
@@ -680,8 +670,6 @@ test "a judge who never reads holds up neither the others nor the results" {
     expect process.stdout().starts_with("results missing bo\nplace 1 kai 10.00")
   })
 }
-
-const longest_name: Text = "n".repeat(200)
 
 // Begins waves whose reminders come to some 200 KB a turn, which is more than the network holds.
 fn begin_long_waves(count: Size = 999) {
@@ -782,7 +770,7 @@ test "whatever feeds send, each has five seconds to take the results, and no lon
 test "results of over 4 MB reach a feed whose last reply hasn't left yet" {
   // Each wave's line names all of these judges as missing.
   panel = List.filled_by(22, index => "--judge " + "{index}".pad_end(200, 'n')).join(" ")
-  scenarios.run(main, autostart: false, () => {
+  with_machine(() => {
     process = start_collector("--grace 0s {panel}")
     waves = List.filled_by(999, index => "wave kai {index + 1}").join("\n")
     expect say("timekeeper", "timekeeper\n{waves}") == "ok\n".repeat(1000)
@@ -794,7 +782,7 @@ test "results of over 4 MB reach a feed whose last reply hasn't left yet" {
 }
 
 test "a judge's ninth connection costs that judge their oldest, and no other" {
-  scenarios.run(main, autostart: false, () => {
+  with_machine(() => {
     _ = start_command("{place} --surfer kai --judge ann --judge bo")
     wait(100ms)
     expect say("bo", "judge bo") == "ok\n"
@@ -846,7 +834,7 @@ fn Census.greet(edit self, at: Int, feeder: Feeder) {
 }
 
 test "no feed ever has over eight connections, and none loses one to another" (traffic: Traffics) {
-  scenarios.run(main, autostart: false, () => {
+  with_machine(() => {
     _ = start_collector()
     var census = Census {}
     for step in traffic {
@@ -974,7 +962,7 @@ test "a judge may carry on after a mistake, but not a stranger or an endless lin
 }
 
 test "the last heat's horn doesn't end this heat, which keeps its name through a restart" {
-  scenarios.run(main, autostart: false, () => {
+  with_machine(() => {
     command = "{place} --surfer kai --judge ann"
     first = start_command("{command} --heat r2")
     wait(100ms)
@@ -1031,14 +1019,6 @@ test "after a power cut the heat carries on, with its scores, its horn and its d
     wait(5s)
     expect process.stdout().starts_with("results missing cy\nplace 1 kai 7.50")
   })
-}
-
-// Expects the results this long from now, give or take a second.
-fn expect_results_in(process: HostProcess, time: Duration) {
-  wait(time - 1s)
-  expect process.stdout() == ""
-  wait(2s)
-  expect process.stdout().starts_with("results ")
 }
 
 test "after the horn, a restart with another grace period doesn't move the deadline" {
@@ -1110,8 +1090,6 @@ test "the judges get one whole grace period and no more, through any restarts an
   })
 }
 
-fn wait_until(since: Int, time: Duration) { wait(time - 1ms * (scenarios.now() - since)) }
-
 fn stop_with_ann(process: HostProcess, signal: unix.SignalKind) {
   process.signal(signal)
   expect process.wait_for_exit(1s) is not none and process.stdout() == ""
@@ -1119,7 +1097,7 @@ fn stop_with_ann(process: HostProcess, signal: unix.SignalKind) {
 }
 
 test "putting right a date that was an hour behind doesn't end the grace period" {
-  scenarios.run(main, autostart: false, () => {
+  with_machine(() => {
     options = "--surfer lea --grace 2m --remind-every 1h"
     var process = start_with_ann(options)
     expect say("timekeeper", "wave kai 1\nwave lea 1") == "ok\nok\n"
@@ -1169,7 +1147,7 @@ test "however the date goes wrong after the horn, once it's mended the judges ge
   faults: DateFaults,
   is_killed: Bool,
 ) {
-  scenarios.run(main, autostart: false, () => {
+  with_machine(() => {
     options = "--grace 2m --remind-every 1h"
     var process = start_with_ann(options), wrong_by = 0s
     move_clock(1s * before_horn)
@@ -1231,7 +1209,7 @@ test "a date that goes back between runs doesn't hold up the reminders" {
 }
 
 test "by default, reminders come every 15 seconds and the grace period is two minutes" {
-  scenarios.run(main, autostart: false, () => {
+  with_machine(() => {
     process = start_collector()
     connect_everyone()
     _ = say("timekeeper", "wave kai 1\nhorn")
@@ -1267,7 +1245,7 @@ test "a restart after the deadline publishes at once" {
 }
 
 test "an overdue heat publishes while the next heat has its port, and one that isn't due fails" {
-  scenarios.run(main, autostart: false, () => {
+  with_machine(() => {
     panel = "--listen 127.0.0.1:8090 --surfer kai --judge ann --judge bo"
     grace = each(1s, 2m)
     r1 = "--folder a --heat r1 {panel} --grace {grace}"
@@ -1402,11 +1380,6 @@ test "a score that can't be saved gets no ok, and stops the collector" {
   })
 }
 
-fn expect_failure(arguments: Str, message: Str) {
-  outcome = run_command(arguments)
-  expect outcome.exit_code == 1 and outcome.stdout == "" and outcome.stderr.contains(message)
-}
-
 test "a folder is refused if it's in use, holds another heat or is damaged" {
   with_heat(scene: _ => {
     expect_failure("{place} {lineup}", "another collector is using")
@@ -1447,7 +1420,7 @@ fn change_disk(change: DiskChange) {
 }
 
 test "a heat stays in its own folder when the next heat is given that folder's name" {
-  scenarios.run(main, autostart: false, () => {
+  with_machine(() => {
     r1 = "--listen 127.0.0.1:8090 --heat r1 --surfer kai --judge ann --grace 3s"
     r2 = "--folder heat --listen 127.0.0.1:7701 --heat r2 --surfer lea --judge ann"
     is_link = each(false, true)
@@ -1491,7 +1464,7 @@ test "once its folder is deleted, a run saves nothing, even if a new folder has 
 }
 
 test "a folder is found however its path is spelled, and a file won't do" {
-  scenarios.run(main, autostart: false, () => {
+  with_machine(() => {
     for folder in ["day/h", "day", "day one/heat"] {
       write_file("{folder}/results.txt", "results complete\nplace 1 kai 0.00\nend\n")
     }
@@ -1543,7 +1516,7 @@ test "a saved heat that's altered or cut short anywhere is refused, and left as 
 }
 
 test "a heat that an earlier build saved carries on, and is checked from then on" {
-  scenarios.run(main, autostart: false, () => {
+  with_machine(() => {
     command = "{place} --surfer kai --judge ann"
     write_file("heat/heat.saved", samples.unchecked_heat())
     expect_failure("{command} --heat r2", "started with no --heat")
@@ -1558,7 +1531,7 @@ test "a heat that an earlier build saved carries on, and is checked from then on
 }
 
 test "a heat from before corrections carries on without --drop-high-low, and can be changed" {
-  scenarios.run(main, autostart: false, () => {
+  with_machine(() => {
     command = "{place} --surfer kai --judge ann --judge bo --judge cy --judge di --grace 0s"
     write_file("heat/heat.saved", samples.heat_before_corrections())
     expect_failure("{command} --drop-high-low", "started without --drop-high-low")
@@ -1574,7 +1547,7 @@ test "a heat from before corrections carries on without --drop-high-low, and can
 }
 
 test "a heat from before next carries on, and takes next scores" {
-  scenarios.run(main, autostart: false, () => {
+  with_machine(() => {
     write_file("heat/heat.saved", samples.heat_before_next())
     process = start_with_ann()
     expect say("ann", "score kai next 7\nscore kai next 8") == went_to(1).repeat(2)
@@ -1594,7 +1567,7 @@ test "a heat from before next carries on, and takes next scores" {
 }
 
 test "a stranger's score in an unchecked heat is listed, and doesn't stop the results" {
-  scenarios.run(main, autostart: false, () => {
+  with_machine(() => {
     var saved = samples.unchecked_heat()
     saved[saved.find_last('k') else panic("the score names kai")] = 'j'
     write_file("heat/heat.saved", saved)
@@ -1654,7 +1627,7 @@ fn play_scripts(played: [(Str, Str)]) -> List<Text> {
 }
 
 test "feeds that race each other get the same ranking in any order" {
-  scenarios.run(main, autostart: false, () => {
+  with_machine(() => {
     process = start_collector()
     heard = simulate(only: [], () => play_scripts(scripts))
     expect process.wait_for_exit(5s) == 0
@@ -1665,7 +1638,7 @@ test "feeds that race each other get the same ranking in any order" {
 }
 
 test "whatever fails, nothing that got an ok is lost, and the results go out once" {
-  scenarios.run(main, autostart: false, () => {
+  with_machine(() => {
     // No fault lasts as long as this grace period.
     first = start_collector("--grace 24h")
     heard = simulate(() => play_scripts(scripts))
@@ -1698,7 +1671,7 @@ const changing_scripts: [(Str, Str)] = [
 ]
 
 test "whatever fails while feeds race to make changes, resending makes each change just once" {
-  scenarios.run(main, autostart: false, () => {
+  with_machine(() => {
     _ = start_collector("--remind-every 24h")
     heard = simulate(() => play_scripts(changing_scripts))
     power_loss()
@@ -1740,7 +1713,7 @@ const next_scripts: [(Str, Str)] = [
 ]
 
 test "whatever fails while judges race to score by next, resending counts each score once" {
-  scenarios.run(main, autostart: false, () => {
+  with_machine(() => {
     options = "--remind-every 24h --grace 0s"
     _ = start_collector(options)
     expect say("timekeeper", "timekeeper\nwave kai 3\nwave kai 2\nwave kai 1") == "ok\n".repeat(4)
@@ -1774,7 +1747,7 @@ test "whatever fails while judges race to score by next, resending counts each s
 }
 
 test "a heat's name has the same limits as other names" {
-  scenarios.run(main, autostart: false, () => {
+  with_machine(() => {
     name = each("'round 2'", "''", "{longest_name}n")
     outcome = run_command("{place} {lineup} --heat {name}")
     expect outcome.exit_code == 2 and outcome.stdout == ""
@@ -1786,7 +1759,7 @@ test "a heat's name has the same limits as other names" {
 }
 
 test "a bad command line is refused" {
-  scenarios.run(main, autostart: false, () => {
+  with_machine(() => {
     options = each(
       "--surfer kai",
       "--judge ann",
@@ -1801,7 +1774,7 @@ test "a bad command line is refused" {
 }
 
 test "an address needs a port and a duration needs a unit, and the refusal says what's wrong" {
-  scenarios.run(main, autostart: false, () => {
+  with_machine(() => {
     (options, message) = each(
       ("", "--listen"),
       ("--listen 127.0.0.1", "HOST:PORT"),
@@ -1813,7 +1786,7 @@ test "an address needs a port and a duration needs a unit, and the refusal says 
 }
 
 test "a name is measured in bytes, its case matters, and a judge may share a surfer's" {
-  scenarios.run(main, autostart: false, () => {
+  with_machine(() => {
     command = "--folder h --listen 127.0.0.1:0 --surfer kai --judge ann"
     outcome = run_command("{command} --judge {"ë".repeat(101)}")
     expect outcome.exit_code == 2 and outcome.stdout == "" and outcome.stderr.contains("200")
@@ -1824,7 +1797,7 @@ test "a name is measured in bytes, its case matters, and a judge may share a sur
 }
 
 test "a heat.saved that's a folder is refused" {
-  scenarios.run(main, autostart: false, () => {
+  with_machine(() => {
     write_file("h/heat.saved/notes.txt", "round one\n")
     expect_failure("--folder h --listen 127.0.0.1:0 --surfer kai --judge ann", "folder")
   })
