@@ -12,15 +12,14 @@ import server/scenarios {
 }
 import ./samples
 import ./scenes/stage {
-  already_gave, expect_failure, expect_results_in, hear, is_dropped, longest_name, say, send,
-  wait_until, went_to, with_machine,
+  Setup, judges, kai_and_ann, stop, usual, with_heat, already_gave, expect_failure,
+  expect_results_in, hear, is_dropped, longest_name, say, send, wait_until, went_to, with_machine,
 }
 
 with scenarios
 
 const place = "--folder heat --listen 127.0.0.1:8090"
 const lineup = "--surfer kai --surfer lea --judge ann --judge bo --judge cy"
-const judges: [Str] = ["ann", "bo", "cy"]
 
 fn start_collector(options: Str = "") -> HostProcess {
   process = start_command("{place} {lineup} {options}")
@@ -28,22 +27,8 @@ fn start_collector(options: Str = "") -> HostProcess {
   process
 }
 
-fn connect_everyone() {
-  expect say("timekeeper", "timekeeper") == "ok\n"
-  for judge in judges { expect say(judge, "judge {judge}") == "ok\n" }
-}
-
-// Plays a scene in which every feed is connected, and the grace period is a minute.
-fn with_heat(options: Str = "", scene: fn(HostProcess)) {
-  with_machine(() => {
-    process = start_collector("--grace 1m {options}")
-    connect_everyone()
-    scene(process)
-  })
-}
-
 test "the results go out as soon as the last wave begun before the horn is fully scored" {
-  with_heat(scene: process => {
+  with_heat(usual, process => {
     expect say("timekeeper", "wave lea 1") == "ok\n"
     for judge in judges { expect say(judge, "score lea 1 6") == "ok\n" }
     expect say("timekeeper", "wave kai 1\nhorn\nwave lea 2")
@@ -71,7 +56,7 @@ test "the results go out as soon as the last wave begun before the horn is fully
 }
 
 test "at the deadline the results name the missing judge, whatever the date or a second horn says" {
-  with_heat(scene: process => {
+  with_heat(usual, process => {
     _ = say("timekeeper", "wave kai 1")
     for judge in ["ann", "cy"] { _ = say(judge, "score kai 1 5") }
     _ = say("timekeeper", "horn")
@@ -87,7 +72,7 @@ test "at the deadline the results name the missing judge, whatever the date or a
 }
 
 test "at the deadline, scores from half of the panel are enough" {
-  with_heat("--judge di", process => {
+  with_heat(Setup { absent_judges: ["di"] }, process => {
     _ = say("timekeeper", "wave kai 1\nwave lea 1\nhorn")
     _ = say("ann", "score kai 1 7\nscore lea 1 9")
     _ = say("bo", "score kai 1 7.25")
@@ -105,11 +90,7 @@ test "at the deadline, scores from half of the panel are enough" {
 }
 
 test "waves that were scored but never reported are listed, and change nothing else" {
-  with_machine(() => {
-    panel = "--judge ann --judge bo --judge cy"
-    process = start_command("{place} --surfer lea --surfer kai {panel} --remind-every 10s")
-    wait(100ms)
-    connect_everyone()
+  with_heat(Setup { surfers: ["lea", "kai"], remind_every: 10s }, process => {
     expect say("timekeeper", "wave lea 1") == "ok\n"
     for judge in ["bo", "cy"] { expect say(judge, "score lea 1 6") == "ok\n" }
     expect say("cy", "score kai 10 9") == "ok held\n"
@@ -143,7 +124,7 @@ fn next_is(number: Int) -> Text {
 }
 
 test "a judge corrects a slip, and resending after a crash neither undoes nor repeats it" {
-  with_heat(scene: first => {
+  with_heat(usual, first => {
     expect say("timekeeper", "wave kai 1\nwave lea 1") == "ok\nok\n"
     for judge in ["ann", "bo"] { expect say(judge, "score kai 1 7.5") == "ok\n" }
     for judge in judges { expect say(judge, "score lea 1 6.5") == "ok\n" }
@@ -154,8 +135,8 @@ test "a judge corrects a slip, and resending after a crash neither undoes nor re
     expect say("cy", "correct kai 1 7 1") == "ok\n"
     expect say("cy", "correct kai 1 7.5 2") == "ok\n"
 
-    first.signal(:kill)
-    process = restart()
+    _ = stop(first, :kill)
+    process = usual.restart()
     expect say("cy", "correct kai 1 7.00 1") == "ok repeated\n"
     expect say("cy", "score kai 1 0.75") == "ok repeated\n"
     expect say("cy", "correct kai 1 8 1") == next_is(3)
@@ -178,7 +159,7 @@ test "a judge corrects a slip, and resending after a crash neither undoes nor re
 const results_due = "refused: the results are already due\n"
 
 test "the last score can't be corrected, even by a line that arrives with it" {
-  with_heat(scene: _ => {
+  with_heat(usual, _ => {
     _ = say("timekeeper", "wave kai 1\nhorn")
     expect say("ann", "score kai 1 1\ncorrect kai 1 7 1") == "ok\nok\n"
     _ = say("bo", "score kai 1 7")
@@ -194,19 +175,8 @@ test "the last score can't be corrected, even by a line that arrives with it" {
   })
 }
 
-// Plays a scene with ann and bo as the only judges.
-fn with_two_judges(options: Str, scene: fn(HostProcess)) {
-  with_machine(() => {
-    process = start_command("{place} --judge ann --judge bo {options}")
-    wait(100ms)
-    expect say("timekeeper", "timekeeper") == "ok\n"
-    for judge in ["ann", "bo"] { expect say(judge, "judge {judge}") == "ok\n" }
-    scene(process)
-  })
-}
-
 test "withdrawing the last wave that lacks a score sends the results at once" {
-  with_two_judges("--surfer lea --surfer kai", process => {
+  with_heat(Setup { surfers: ["lea", "kai"], judges: ["ann", "bo"] }, process => {
     _ = say("timekeeper", "wave kai 1\nwave kai 2\nwave lea 1\nwave lea 2")
     for judge in ["ann", "bo"] {
       expect say(judge, "score kai 1 6\nscore lea 1 5") == "ok\nok\n"
@@ -240,7 +210,7 @@ test "withdrawing the last wave that lacks a score sends the results at once" {
 }
 
 test "a restored wave counts from that moment, with the scores that were held" {
-  with_two_judges("--surfer kai --surfer lea --remind-every 10s", process => {
+  with_heat(Setup { judges: ["ann", "bo"], remind_every: 10s }, process => {
     expect say("timekeeper", "wave kai 1\nwithdraw kai 1 1\nwave lea 1") == "ok\nok\nok\n"
     for judge in ["ann", "bo"] { expect say(judge, "score lea 1 6") == "ok\n" }
     expect say("ann", "score kai 1 4\ncorrect kai 1 8 1") == "ok held\nok held\n"
@@ -268,7 +238,7 @@ test "a restored wave counts from that moment, with the scores that were held" {
 }
 
 test "no wave is withdrawn once the results are due, even by a line that arrives with the last" {
-  with_heat(scene: process => {
+  with_heat(usual, process => {
     _ = say("timekeeper", "wave kai 1")
     for judge in judges { _ = say(judge, "score kai 1 7") }
     last = each("horn", "wave lea 1\nhorn\nwithdraw lea 1 1")
@@ -279,14 +249,14 @@ test "no wave is withdrawn once the results are due, even by a line that arrives
 }
 
 test "changes after the horn survive a power cut, and don't move the deadline" {
-  with_heat("--remind-every 1h", _ => {
+  with_heat(Setup { remind_every: 1h }, _ => {
     _ = say("timekeeper", "wave kai 1\nwave lea 1\nhorn")
     wait(30s)
     expect say("ann", "score kai 1 1\ncorrect kai 1 7 1") == "ok\nok\n"
     expect say("timekeeper", "withdraw lea 1 1") == "ok\n"
     power_loss()
 
-    process = restart()
+    process = usual.restart()
     expect_results_in(process, 29.2s)
     expect process.stdout()
       .ends_with("\nwithdrawn lea 1\ncorrected kai 1 by ann from 1.00 to 7.00\nend\n")
@@ -295,8 +265,8 @@ test "changes after the horn survive a power cut, and don't move the deadline" {
 
 test "the highest and lowest of four or more scores are dropped, and a later run has to agree" {
   with_machine(() => {
-    options = "--judge di --judge ed --grace 1m"
-    first = start_collector("{options} --drop-high-low")
+    setup = Setup { absent_judges: ["di", "ed"], drop_high_low: true }
+    first = setup.start_without_feeds()
     waves: [Str] = ["kai 1", "kai 2", "lea 1", "lea 2"]
     _ = say("timekeeper", "timekeeper\nwave " + waves.join("\nwave "))
     for row in [
@@ -311,13 +281,15 @@ test "the highest and lowest of four or more scores are dropped, and a later run
       }
     }
 
-    first.signal(:int)
-    expect first.wait_for_exit(1s) == 130
+    expect stop(first, :int) == 130
     saved = read_file_bytes("heat/heat.saved")
-    expect_failure("{place} {lineup} {options}", "started with --drop-high-low")
+    expect_failure(
+      Setup { ..setup, drop_high_low: false }.command(),
+      "started with --drop-high-low",
+    )
     expect read_file_bytes("heat/heat.saved") == saved
 
-    process = restart("{options} --drop-high-low")
+    process = setup.restart()
     expect say("timekeeper", "horn") == "ok\n"
     expect say("ed 2", "judge ed\ncorrect lea 2 10 1") == "ok\nok\n"
     expect_results_in(process, 59.8s)
@@ -356,7 +328,7 @@ test "--drop-high-low needs four judges, whatever the folder holds" {
 }
 
 test "each judge has their own next wave, and a next score can send the results out" {
-  with_two_judges("--surfer kai --surfer lea", process => {
+  with_heat(Setup { judges: ["ann", "bo"] }, process => {
     expect say("timekeeper", "wave kai 1\nwave lea 1\nwave kai 2") == "ok\nok\nok\n"
     expect say("ann", "score kai next 7") == "ok wave 1\n"
     expect say("ann", "score lea next 6") == "ok wave 1\n"
@@ -378,20 +350,11 @@ test "each judge has their own next wave, and a next score can send the results 
   })
 }
 
-// Starts a run with ann as the only judge, and connects her and the timekeeper.
-fn start_with_ann(options: Str = "") -> HostProcess {
-  process = start_command("{place} --surfer kai --judge ann {options}")
-  wait(100ms)
-  expect say("timekeeper", "timekeeper") == "ok\n" and say("ann", "judge ann") == "ok\n"
-  process
-}
-
 const no_next_wave =
   "refused: no wave of that surfer is waiting for your score, so give the wave's number\n"
 
 test "a next score with no wave to take it is refused, and never held" {
-  with_machine(() => {
-    process = start_with_ann("--surfer next")
+  with_heat(Setup { surfers: ["kai", "next"], judges: ["ann"] }, process => {
     expect say("ann", "score kai next 5") == no_next_wave
     expect say("timekeeper", "wave kai 1\nwave next 1") == "ok\nok\n"
     expect say("timekeeper", "wave kai next").starts_with("refused: ")
@@ -417,17 +380,15 @@ test "a next score with no wave to take it is refused, and never held" {
 }
 
 test "a next score goes to the lowest wave that counts just now, and is saved like any other" {
-  with_machine(() => {
-    first = start_with_ann()
+  with_heat(kai_and_ann, first => {
     expect say("timekeeper", "wave kai 10\nwave kai 1\nwave kai 3\nwithdraw kai 1 1")
       == "ok\n".repeat(4)
     expect say("ann", "score kai next 6") == "ok wave 3\n"
     expect say("timekeeper", "restore kai 1 2") == "ok\n"
     expect say("ann", "score kai next 0.4") == "ok wave 1\n"
 
-    first.signal(:kill)
-    for who in ["timekeeper", "ann"] { close(who) }
-    process = start_with_ann()
+    _ = stop(first, :kill)
+    process = kai_and_ann.restart()
     expect say("ann", "correct kai 1 4 1") == "ok\n"
     expect say("ann", "score kai next 9") == "ok wave 10\n"
     expect say("timekeeper", "horn") == "ok\n" + process.stdout()
@@ -445,7 +406,8 @@ test "a next score goes to the lowest wave that counts just now, and is saved li
 }
 
 test "a next score passes over one that was held, and ends that judge's reminders for its wave" {
-  with_two_judges("--surfer kai --remind-every 10s --grace 15s", process => {
+  setup = Setup { surfers: ["kai"], judges: ["ann", "bo"], grace: 15s, remind_every: 10s }
+  with_heat(setup, process => {
     expect say("ann", "score kai 1 5") == "ok held\n"
     expect say("timekeeper", "wave kai 1\nwave kai 2") == "ok\nok\n"
     wait(4.9s)
@@ -476,7 +438,7 @@ test "a next score passes over one that was held, and ends that judge's reminder
 }
 
 test "a next score finds a lower wave that was read together with it" {
-  with_heat(scene: _ => {
+  with_heat(usual, _ => {
     expect say("timekeeper 2", "timekeeper") == "ok\n" and say("ann 2", "judge ann") == "ok\n"
     _ = say("timekeeper", "wave kai 1\nwithdraw kai 1 1\nwave kai 5\nwave kai 6")
     (line, number) = each(("restore kai 1 2", 1), ("wave kai 2", 2))
@@ -495,13 +457,12 @@ test "a next score finds a lower wave that was read together with it" {
 
 test "a resent next score never counts twice, and the same points can still be given by number" {
   with_machine(() => {
-    var process = start_with_ann()
+    var process = kai_and_ann.start()
     _ = say("timekeeper", "wave kai 1\nwave kai 2\nwave kai 3")
     expect say("ann", "score kai next 9\nscore kai next 2") == "ok wave 1\nok wave 2\n"
     if each(false, true) {
       power_loss()
-      for who in ["timekeeper", "ann"] { close(who) }
-      process = start_with_ann()
+      process = kai_and_ann.restart()
     }
 
     expect say("ann", "score kai next 9\nscore kai next 2.00") == went_to(1) + went_to(2)
@@ -515,17 +476,16 @@ test "a resent next score never counts twice, and the same points can still be g
 
 test "a score that was refused as next, and then given by number, counts once when both are resent" {
   with_machine(() => {
-    options = "--surfer lea --remind-every 1h"
-    var process = start_with_ann(options)
+    setup = Setup { judges: ["ann"], grace: 2m, remind_every: 1h }
+    var process = setup.start()
     expect say("timekeeper", "wave lea 1\nwave lea 2") == "ok\nok\n"
     expect say("ann", "score lea 1 7\nscore lea 2 7") == "ok\nok\n"
     both_forms = "score kai next 9\nscore kai 1 9"
     expect say("ann", both_forms) == no_next_wave + "ok held\n"
     expect say("timekeeper", "wave kai 1\nwave kai 2") == "ok\nok\n"
     if each(false, true) {
-      process.signal(:kill)
-      for who in ["timekeeper", "ann"] { close(who) }
-      process = start_with_ann(options)
+      _ = stop(process, :kill)
+      process = setup.restart()
     }
 
     expect say("ann 2", "judge ann\n{both_forms}") == "ok\n{went_to(1)}ok repeated\n"
@@ -549,8 +509,7 @@ test "a score that was refused as next, and then given by number, counts once wh
 }
 
 test "a line with a number is taken even if the same points went to another wave by next" {
-  with_machine(() => {
-    _ = start_with_ann()
+  with_heat(kai_and_ann, _ => {
     expect say("timekeeper", "wave kai 1\nwave kai 2") == "ok\nok\n"
     both_forms = "score kai next 9\nscore kai 2 9"
     expect say("ann", both_forms) == "ok wave 1\nok\n"
@@ -581,7 +540,7 @@ test "next is a name like any other on the command line, and not an option" {
 }
 
 test "only a slow judge is reminded, again and again, until the score comes" {
-  with_heat("--remind-every 10s", _ => {
+  with_heat(Setup { remind_every: 10s }, _ => {
     _ = say("timekeeper", "wave kai 1")
     _ = say("ann", "score kai 1 5")
     wait(9s)
@@ -603,7 +562,7 @@ test "only a slow judge is reminded, again and again, until the score comes" {
 }
 
 test "a judge who has reconnected is reminded, and told the results, on every connection" {
-  with_heat("--remind-every 10s", process => {
+  with_heat(Setup { remind_every: 10s }, process => {
     // The collector can't tell which of these are dead.
     for again in ["bo 2", "bo 3"] { expect say(again, "judge bo") == "ok\n" }
     connections: [Str] = ["bo", "bo 2", "bo 3"]
@@ -631,7 +590,7 @@ test "the horn doesn't overtake a wave when the timekeeper reconnects between th
     departure = each(Departure.all)
     passers_by = if departure is :crowded_out { 256 - 5 } else { 1 }  // Five feeds follow them.
     for index in 0..passers_by { expect hear("passer-by {index}") == "" }
-    connect_everyone()
+    usual.connect_feeds()
     expect say("timekeeper 2", "timekeeper") == "ok\n"
 
     // Losing an older connection mustn't shuffle those that are left.
@@ -657,7 +616,7 @@ test "the horn doesn't overtake a wave when the timekeeper reconnects between th
 }
 
 test "a judge who never reads holds up neither the others nor the results" {
-  with_heat("--remind-every 1s", process => {
+  with_heat(Setup { remind_every: 1s }, process => {
     // Within seconds, the reminders for these waves fill the network's buffers.
     numbers = List.filled_by(999, index => index + 1)
     _ = say("timekeeper", numbers.map(number => "wave kai {number}").join("\n"))
@@ -680,7 +639,7 @@ fn begin_long_waves(count: Size = 999) {
 }
 
 test "a connection is dropped once it leaves 4 MB unread, and can connect again" {
-  with_heat("--surfer {longest_name} --remind-every 1s", _ => {
+  with_heat(Setup { surfers: ["kai", "lea", longest_name], remind_every: 1s }, _ => {
     for judge in ["ann", "cy"] { close(judge) }
     begin_long_waves()
     (turns, is_too_many) = each((18, false), (22, true))
@@ -691,7 +650,7 @@ test "a connection is dropped once it leaves 4 MB unread, and can connect again"
 }
 
 test "a connection is dropped once it has read nothing for a minute while output waits" {
-  with_heat("--surfer {longest_name} --remind-every 2m", _ => {
+  with_heat(Setup { surfers: ["kai", "lea", longest_name], remind_every: 2m }, _ => {
     begin_long_waves()
     (delay, is_too_long) = each((55s, false), (65s, true))
     wait(2m + delay)
@@ -700,14 +659,14 @@ test "a connection is dropped once it has read nothing for a minute while output
 }
 
 test "feeds that are silent for hours keep their connections" {
-  with_heat(scene: _ => {
+  with_heat(usual, _ => {
     wait(3h)
     expect say("timekeeper", "wave kai 1") == "ok\n" and say("ann", "score kai 1 7") == "ok\n"
   })
 }
 
 test "feeds get five seconds to take the results, and nobody else waits for them" {
-  with_heat("--surfer {longest_name} --remind-every 1h", process => {
+  with_heat(Setup { surfers: ["kai", "lea", longest_name], remind_every: 1h }, process => {
     begin_long_waves()
     _ = say("timekeeper", "horn")
     wait(1m)
@@ -731,7 +690,8 @@ test "whatever feeds send, each has five seconds to take the results, and no lon
   waves: heat.WaveNumber,
   has_stranger: Bool,
 ) {
-  with_two_judges("--surfer {longest_name} --grace 10s --remind-every 1h", process => {
+  setup = Setup { surfers: [longest_name], judges: ["ann", "bo"], grace: 10s, remind_every: 1h }
+  with_heat(setup, process => {
     begin_long_waves(waves)
     if has_stranger { expect hear("stranger") == "" }
     sounded = scenarios.now()
@@ -860,7 +820,7 @@ test "no feed ever has over eight connections, and none loses one to another" (t
 }
 
 test "of many connections that come at once, each feed keeps its newest eight" {
-  with_heat(scene: _ => {
+  with_heat(usual, _ => {
     for index in 0..20 {
       for who in ["timekeeper", "bo"] { expect hear("{who} {index}") == "" }
     }
@@ -887,7 +847,7 @@ test "of many connections that come at once, each feed keeps its newest eight" {
 }
 
 test "a connection whose first line comes late isn't dropped for being its feed's oldest" {
-  with_heat(scene: _ => {
+  with_heat(usual, _ => {
     close("ann")
     expect hear("late") == ""
     for number in 1..=8 { expect say("ann {number}", "judge ann") == "ok\n" }
@@ -897,7 +857,7 @@ test "a connection whose first line comes late isn't dropped for being its feed'
 }
 
 test "a first line that's refused costs no feed a connection" {
-  with_heat(scene: _ => {
+  with_heat(usual, _ => {
     for number in 2..=8 { expect say("ann {number}", "judge ann") == "ok\n" }
     expect say("stray", "judge ann r1").starts_with("refused: ")
     expect not is_dropped("ann")
@@ -905,7 +865,7 @@ test "a first line that's refused costs no feed a connection" {
 }
 
 test "a feed that leaks connections loses its own, and locks nobody out" {
-  with_heat(scene: _ => {
+  with_heat(usual, _ => {
     greeting = each("", "judge bo\n")
     for index in 0..600 { _ = send("leak {index}", greeting) }
     expect say("timekeeper", "wave kai 1") == "ok\n"
@@ -916,8 +876,7 @@ test "a feed that leaks connections loses its own, and locks nobody out" {
 
 test "the 257th connection costs whoever has the most their oldest, and no other" {
   // With the first four, these judges' seven connections each and cy's seven more make 256.
-  panel = List.filled_by(35, index => "--judge extra{index}").join(" ")
-  with_heat(panel, _ => {
+  with_heat(Setup { absent_judges: List.filled_by(35, index => "extra{index}") }, _ => {
     for index in 0..35 * 7 { _ = say("leak {index}", "judge extra{index % 35}") }
     for index in 35 * 7..256 - 4 { _ = say("leak {index}", "judge cy") }
     expect not is_dropped("cy")
@@ -928,7 +887,7 @@ test "the 257th connection costs whoever has the most their oldest, and no other
 }
 
 test "a feed that leaks refused connections in a burst keeps nobody waiting" {
-  with_heat(scene: _ => {
+  with_heat(usual, _ => {
     // None of these waits for its refusal, or hangs up.
     _ = tasks.map_index(1200, index => write_bytes("leak {index}", "judge nobody\n", 0s))
     close("ann")
@@ -938,7 +897,7 @@ test "a feed that leaks refused connections in a burst keeps nobody waiting" {
 }
 
 test "a score that's split between packets is read whole, and one that's cut off isn't read" {
-  with_heat(scene: _ => {
+  with_heat(usual, _ => {
     _ = say("timekeeper", "wave kai 1")
     expect send("ann", "score kai 1 7") == ""
     close("ann")
@@ -949,7 +908,7 @@ test "a score that's split between packets is read whole, and one that's cut off
 }
 
 test "a judge may carry on after a mistake, but not a stranger or an endless line" {
-  with_heat(scene: process => {
+  with_heat(usual, process => {
     expect say("ann", "horn\nscore kai 1 7")
       == "refused: expected `score SURFER NUMBER POINTS` or `correct SURFER NUMBER POINTS K`\n"
         + "ok held\n"
@@ -973,8 +932,7 @@ test "the last heat's horn doesn't end this heat, which keeps its name through a
     }
 
     expect say("timekeeper 2", "timekeeper r2\nwave kai 1") == "ok\nok\n"
-    first.signal(:int)
-    expect first.wait_for_exit(1s) == 130
+    expect stop(first, :int) == 130
 
     saved = read_file_bytes("heat/heat.saved")
     for other in ["--heat r3", ""] { expect_failure("{command} {other}", "--heat r2") }
@@ -990,27 +948,20 @@ test "the last heat's horn doesn't end this heat, which keeps its name through a
 }
 
 test "a line may have 4,096 bytes with its ending, and no more" {
-  with_heat(scene: _ => {
+  with_heat(usual, _ => {
     expect say("ann", "score kai 1 7".pad_end(4095)) == "ok held\n"
     expect say("ann", "score kai 2 7".pad_end(4096)) == "refused: the line is too long\n"
   })
 }
 
-fn restart(options: Str = "--grace 1m") -> HostProcess {
-  for who in ["timekeeper", "ann", "bo", "cy"] { close(who) }
-  process = start_collector(options)
-  connect_everyone()
-  process
-}
-
 test "after a power cut the heat carries on, with its scores, its horn and its deadline" {
-  with_heat(scene: _ => {
+  with_heat(usual, _ => {
     expect say("ann", "score kai 1 7") == "ok held\n"
     expect say("timekeeper", "wave kai 1\nhorn") == "ok\nok\n"
     power_loss()
     wait(40s)
 
-    process = restart()
+    process = usual.restart()
     expect say("ann", "score kai 1 7") == "ok repeated\n"
     expect say("timekeeper", "wave lea 1").starts_with("refused: ")
     expect say("bo", "score kai 1 8") == "ok\n"
@@ -1022,19 +973,19 @@ test "after a power cut the heat carries on, with its scores, its horn and its d
 }
 
 test "after the horn, a restart with another grace period doesn't move the deadline" {
-  with_heat(scene: _ => {
+  with_heat(usual, _ => {
     expect say("timekeeper", "wave kai 1\nhorn") == "ok\nok\n"
     power_loss()
     wait(20s)
 
-    process = restart("--grace {each("0s", "30s", "10m")} --remind-every 1h")
+    process = Setup { grace: each(0s, 30s, 10m), remind_every: 1h }.restart()
     expect say("timekeeper", "horn") == "ok repeated\n"
     expect_results_in(process, 39s)
   })
 }
 
 test "a date that's set during a run doesn't move the deadline at a restart" {
-  with_heat(scene: _ => {
+  with_heat(usual, _ => {
     move_clock(each(1h, -1h))
     expect say("timekeeper", "wave kai 1\nhorn") == "ok\nok\n"
     wait(10s)
@@ -1062,14 +1013,13 @@ fn suffer(upset: Upset, edit process: HostProcess) {
     :power_cut(seconds) => {
       power_loss()
       wait(1s * seconds)
-      process = restart("--grace 1m --remind-every 1h")
+      process = Setup { remind_every: 1h }.restart()
     }
     :interrupted(minutes, seconds) => {
       move_clock(1m * minutes)
-      process.signal(:int)
-      expect process.wait_for_exit(1s) == 130
+      expect stop(process, :int) == 130
       wait(1s * seconds)
-      process = restart("--grace 1m --remind-every 1h")
+      process = Setup { remind_every: 1h }.restart()
     }
   }
 }
@@ -1078,7 +1028,7 @@ test "the judges get one whole grace period and no more, through any restarts an
   before_horn: Upsets,
   after_horn: Upsets,
 ) {
-  with_heat("--remind-every 1h", first => {
+  with_heat(Setup { remind_every: 1h }, first => {
     var process = first
     expect say("timekeeper", "wave kai 1") == "ok\n"
     for upset in before_horn { suffer(upset, edit process) }
@@ -1090,32 +1040,26 @@ test "the judges get one whole grace period and no more, through any restarts an
   })
 }
 
-fn stop_with_ann(process: HostProcess, signal: unix.SignalKind) {
-  process.signal(signal)
-  expect process.wait_for_exit(1s) is not none and process.stdout() == ""
-  for who in ["timekeeper", "ann"] { close(who) }
-}
-
 test "putting right a date that was an hour behind doesn't end the grace period" {
   with_machine(() => {
-    options = "--surfer lea --grace 2m --remind-every 1h"
-    var process = start_with_ann(options)
+    setup = Setup { judges: ["ann"], grace: 2m, remind_every: 1h }
+    var process = setup.start()
     expect say("timekeeper", "wave kai 1\nwave lea 1") == "ok\nok\n"
     expect say("ann", "score lea 1 6") == "ok\n"
     sounded = scenarios.now()
     expect say("timekeeper", "horn") == "ok\n"
 
     is_killed = each(true, false)
-    if is_killed { stop_with_ann(process, :kill) }
+    if is_killed { _ = stop(process, :kill) }
     wait_until(sounded, 10s)
     move_clock(-1h)
-    if is_killed { process = start_with_ann(options) }
+    if is_killed { process = setup.restart() }
     wait_until(sounded, 20s)
-    stop_with_ann(process, :term)
+    _ = stop(process, :term)
 
     move_clock(1h)
     wait_until(sounded, 30s)
-    process = start_with_ann(options)
+    process = setup.restart()
     wait_until(sounded, 115s)
     if each(true, false) {
       expect say("ann", "score kai 1 9") == "ok\n" + """
@@ -1148,8 +1092,8 @@ test "however the date goes wrong after the horn, once it's mended the judges ge
   is_killed: Bool,
 ) {
   with_machine(() => {
-    options = "--grace 2m --remind-every 1h"
-    var process = start_with_ann(options), wrong_by = 0s
+    setup = Setup { ..kai_and_ann, grace: 2m, remind_every: 1h }
+    var process = setup.start(), wrong_by = 0s
     move_clock(1s * before_horn)
     sounded = scenarios.now()
     expect say("timekeeper", "wave kai 1\nhorn") == "ok\nok\n"
@@ -1167,13 +1111,13 @@ test "however the date goes wrong after the horn, once it's mended the judges ge
 
       is_stopped = fault is not :set_in_a_run(_)
       if is_stopped {
-        stop_with_ann(process, if is_killed { :kill } else { :term })
+        _ = stop(process, if is_killed { :kill } else { :term })
       }
 
       move_clock(shift)
       wrong_by += shift
       wait(1s * seconds)
-      if is_stopped { process = start_with_ann(options) }
+      if is_stopped { process = setup.restart() }
     }
 
     started = scenarios.now()
@@ -1185,11 +1129,11 @@ test "however the date goes wrong after the horn, once it's mended the judges ge
 }
 
 test "a restart keeps each wave's turns, and doesn't make up for those that it missed" {
-  with_heat(scene: _ => {
+  with_heat(usual, _ => {
     _ = say("timekeeper", "wave kai 1")
     power_loss()
     wait(24s)
-    _ = restart("--remind-every 10s")
+    _ = Setup { remind_every: 10s }.restart()
     wait(4s)
     expect hear("bo") == ""
     wait(2s)
@@ -1198,20 +1142,18 @@ test "a restart keeps each wave's turns, and doesn't make up for those that it m
 }
 
 test "a date that goes back between runs doesn't hold up the reminders" {
-  with_heat(scene: _ => {
+  with_heat(usual, _ => {
     _ = say("timekeeper", "wave kai 1")
     power_loss()
     move_clock(-24h)
-    _ = restart("--remind-every 10s")
+    _ = Setup { remind_every: 10s }.restart()
     wait(10s)
     expect hear("bo") == "remind kai 1\n"
   })
 }
 
 test "by default, reminders come every 15 seconds and the grace period is two minutes" {
-  with_machine(() => {
-    process = start_collector()
-    connect_everyone()
+  with_heat(Setup { grace: none, remind_every: none }, process => {
     _ = say("timekeeper", "wave kai 1\nhorn")
     wait(14s)
     expect hear("bo") == ""
@@ -1222,11 +1164,11 @@ test "by default, reminders come every 15 seconds and the grace period is two mi
 }
 
 test "before the horn, a restart's grace period takes the place of the first" {
-  with_heat(scene: _ => {
+  with_heat(usual, _ => {
     _ = say("timekeeper", "wave kai 1")
     power_loss()
     grace = each(10s, 2m)
-    process = restart("--grace {grace} --remind-every 1h")
+    process = Setup { grace, remind_every: 1h }.restart()
     wait(30s)
     expect say("timekeeper", "horn") == "ok\n"
     expect_results_in(process, grace)
@@ -1234,7 +1176,7 @@ test "before the horn, a restart's grace period takes the place of the first" {
 }
 
 test "a restart after the deadline publishes at once" {
-  with_heat(scene: _ => {
+  with_heat(usual, _ => {
     _ = say("timekeeper", "wave kai 1\nhorn")
     power_loss()
     wait(1m)
@@ -1254,7 +1196,7 @@ test "an overdue heat publishes while the next heat has its port, and one that i
     expect say("timekeeper", "timekeeper r1\nwave kai 1") == "ok\nok\n"
     expect say("ann", "judge ann r1\nscore kai 1 7") == "ok\nok\n"
     expect say("timekeeper", "horn") == "ok\n"
-    first.signal(:kill)
+    _ = stop(first, :kill)
 
     _ = start_command("--folder b --heat r2 {panel}")
     wait(2s)
@@ -1275,7 +1217,7 @@ test "an overdue heat publishes while the next heat has its port, and one that i
 }
 
 test "a slow save of the horn doesn't delay the results" {
-  with_heat("--remind-every 1h", process => {
+  with_heat(Setup { remind_every: 1h }, process => {
     _ = say("timekeeper", "wave kai 1")
     set_disk_fault(:slow(5s))
     expect say("timekeeper", "horn") == ""
@@ -1286,7 +1228,7 @@ test "a slow save of the horn doesn't delay the results" {
 }
 
 test "a score that's read after the deadline is refused, even if it was sent in time" {
-  with_heat("--remind-every 1h", process => {
+  with_heat(Setup { remind_every: 1h }, process => {
     _ = say("timekeeper", "wave kai 1\nhorn")
     wait(58s)
 
@@ -1302,23 +1244,22 @@ test "a score that's read after the deadline is refused, even if it was sent in 
 }
 
 test "a signal stops the collector without results, and the next run carries on" {
-  with_heat(scene: process => {
+  with_heat(usual, process => {
     _ = say("timekeeper", "wave kai 1\nhorn")
     for judge in ["ann", "bo"] { _ = say(judge, "score kai 1 7") }
     stops: [(unix.SignalKind, Int)] = [(:hup, 129), (:int, 130), (:term, 143)]
     (signal, exit_code) = each(stops)
-    process.signal(signal)
-    expect process.wait_for_exit(1s) == exit_code
+    expect stop(process, signal) == exit_code
     expect process.stdout() == "" and process.stderr().contains("stopped mid-heat")
     expect read_file("heat/results.txt") is none
 
-    _ = restart()
+    _ = usual.restart()
     expect say("cy", "score kai 1 4").starts_with("ok\nresults complete\nplace 1 kai 6.00")
   })
 }
 
 test "a signal that comes while the last change is being saved doesn't stop the results" {
-  with_heat(scene: process => {
+  with_heat(usual, process => {
     set_disk_fault(:slow(500ms))
     expect say("timekeeper", "horn") == ""
     process.signal(:term)
@@ -1329,33 +1270,33 @@ test "a signal that comes while the last change is being saved doesn't stop the 
 }
 
 test "a date that goes back between runs delays the results by one grace period at most" {
-  with_heat(scene: _ => {
+  with_heat(usual, _ => {
     _ = say("timekeeper", "wave kai 1")
     wait(each(0s, 5m))
     _ = say("timekeeper", "horn")
     power_loss()
     move_clock(-24h)
-    process = restart()
+    process = usual.restart()
     wait(1m)
     expect process.stdout().starts_with("results ") and process.wait_for_exit(5s) == 0
   })
 }
 
 test "a date that went back before the horn doesn't begin the grace period again at a restart" {
-  with_heat(scene: _ => {
+  with_heat(usual, _ => {
     _ = say("timekeeper", "wave kai 1")
     power_loss()
     move_clock(-24h)
-    _ = restart()
+    _ = usual.restart()
     _ = say("timekeeper", "horn")
     power_loss()
     wait(20s)
-    expect_results_in(restart(), 39.5s)
+    expect_results_in(usual.restart(), 39.5s)
   })
 }
 
 test "the results aren't announced unless their file is saved, and the next run announces them" {
-  with_heat(scene: process => {
+  with_heat(usual, process => {
     _ = say("timekeeper", "wave kai 1\nhorn")
     set_disk_fault(:full)
     expect process.wait_for_exit(61s) == 1 and process.stdout() == ""
@@ -1368,20 +1309,20 @@ test "the results aren't announced unless their file is saved, and the next run 
 }
 
 test "a score that can't be saved gets no ok, and stops the collector" {
-  with_heat(scene: process => {
+  with_heat(usual, process => {
     _ = say("timekeeper", "wave kai 1")
     set_disk_fault(:full)
     expect say("ann", "score kai 1 7") == ""
     expect process.wait_for_exit(1s) == 1
 
     set_disk_fault(:ok)
-    _ = restart()
+    _ = usual.restart()
     expect say("ann", "score kai 1 7") == "ok\n"
   })
 }
 
 test "a folder is refused if it's in use, holds another heat or is damaged" {
-  with_heat(scene: _ => {
+  with_heat(usual, _ => {
     expect_failure("{place} {lineup}", "another collector is using")
     power_loss()
     for extra in ["--judge di", "--surfer mo"] {
@@ -1442,7 +1383,7 @@ test "a heat stays in its own folder when the next heat is given that folder's n
     expect read_file("heat/results.txt") is none and read_file("heat1/results.txt") == results
     expect_failure("--folder heat1 {r1}", "already")
 
-    second.signal(:kill)
+    _ = stop(second, :kill)
     _ = start_command(r2)
     wait(100ms)
     expect say("timekeeper 3", "timekeeper r2\nhorn")
@@ -1451,7 +1392,7 @@ test "a heat stays in its own folder when the next heat is given that folder's n
 }
 
 test "once its folder is deleted, a run saves nothing, even if a new folder has the name" {
-  with_heat("--remind-every 1h", process => {
+  with_heat(Setup { remind_every: 1h }, process => {
     _ = say("timekeeper", "wave kai 1\nhorn")
     change_disk(:delete("heat"))
     if each(false, true) { write_file("heat/notes.txt", "round two") }
@@ -1494,7 +1435,7 @@ fn expect_damaged(saved: [u8]) {
 }
 
 test "one altered bit doesn't change a score or a surfer" {
-  with_heat(scene: _ => {
+  with_heat(usual, _ => {
     var saved = save_a_score()
     seven = saved.find_bytes(u16(700).le_bytes()) else panic("the score is there")
     kai = saved.find_bytes("kai") else panic("the surfer is there")
@@ -1504,7 +1445,7 @@ test "one altered bit doesn't change a score or a surfer" {
 }
 
 test "a saved heat that's altered or cut short anywhere is refused, and left as it is" {
-  with_heat(scene: _ => {
+  with_heat(usual, _ => {
     saved = save_a_score()
     for at in 0..saved.size {
       var altered = copy saved
@@ -1549,7 +1490,7 @@ test "a heat from before corrections carries on without --drop-high-low, and can
 test "a heat from before next carries on, and takes next scores" {
   with_machine(() => {
     write_file("heat/heat.saved", samples.heat_before_next())
-    process = start_with_ann()
+    process = kai_and_ann.start()
     expect say("ann", "score kai next 7\nscore kai next 8") == went_to(1).repeat(2)
     expect say("ann", "score kai next 6") == "ok wave 3\n"
     expect say("timekeeper", "horn") == "ok\n" + process.stdout()
@@ -1579,7 +1520,7 @@ test "a stranger's score in an unchecked heat is listed, and doesn't stop the re
 }
 
 test "the feeds and the file get the results even if standard output is closed" {
-  with_heat(scene: process => {
+  with_heat(usual, process => {
     process.close_output()
     expect say("timekeeper", "horn").starts_with("ok\nresults complete\n")
     expect process.wait_for_exit(5s) == 1
