@@ -21,12 +21,6 @@ with scenarios
 const place = "--folder heat --listen 127.0.0.1:8090"
 const lineup = "--surfer kai --surfer lea --judge ann --judge bo --judge cy"
 
-fn start_collector(options: Str = "") -> HostProcess {
-  process = start_command("{place} {lineup} {options}")
-  wait(100ms)
-  process
-}
-
 test "the results go out as soon as the last wave begun before the horn is fully scored" {
   with_heat(usual, process => {
     expect say("timekeeper", "wave lea 1") == "ok\n"
@@ -51,7 +45,7 @@ test "the results go out as soon as the last wave begun before the horn is fully
     for who in ["timekeeper", "ann", "bo"] { expect hear(who) == results }
     expect process.wait_for_exit(5s) == 0 and process.stdout() == results
     expect read_file("heat/results.txt") == results
-    expect_failure("{place} {lineup}", "already out")
+    expect_failure(usual.command(), "already out")
   })
 }
 
@@ -586,7 +580,7 @@ type Departure = stays | hangs_up | crowded_out
 
 test "the horn doesn't overtake a wave when the timekeeper reconnects between them" {
   with_machine(() => {
-    process = start_collector("--grace 1m")
+    process = usual.start_without_feeds()
     departure = each(Departure.all)
     passers_by = if departure is :crowded_out { 256 - 5 } else { 1 }  // Five feeds follow them.
     for index in 0..passers_by { expect hear("passer-by {index}") == "" }
@@ -729,9 +723,9 @@ test "whatever feeds send, each has five seconds to take the results, and no lon
 
 test "results of over 4 MB reach a feed whose last reply hasn't left yet" {
   // Each wave's line names all of these judges as missing.
-  panel = List.filled_by(22, index => "--judge " + "{index}".pad_end(200, 'n')).join(" ")
+  panel = List.filled_by(22, index => "{index}".pad_end(200, 'n'))
   with_machine(() => {
-    process = start_collector("--grace 0s {panel}")
+    process = Setup { absent_judges: panel, grace: 0s }.start_without_feeds()
     waves = List.filled_by(999, index => "wave kai {index + 1}").join("\n")
     expect say("timekeeper", "timekeeper\n{waves}") == "ok\n".repeat(1000)
 
@@ -743,8 +737,7 @@ test "results of over 4 MB reach a feed whose last reply hasn't left yet" {
 
 test "a judge's ninth connection costs that judge their oldest, and no other" {
   with_machine(() => {
-    _ = start_command("{place} --surfer kai --judge ann --judge bo")
-    wait(100ms)
+    _ = Setup { surfers: ["kai"], judges: ["ann", "bo"] }.start_without_feeds()
     expect say("bo", "judge bo") == "ok\n"
     for number in 1..=9 { expect say("ann {number}", "judge ann") == "ok\n" }
     for number in 1..=9 { expect is_dropped("ann {number}") == (number == 1) }
@@ -795,7 +788,7 @@ fn Census.greet(edit self, at: Int, feeder: Feeder) {
 
 test "no feed ever has over eight connections, and none loses one to another" (traffic: Traffics) {
   with_machine(() => {
-    _ = start_collector()
+    _ = usual.start_without_feeds()
     var census = Census {}
     for step in traffic {
       match step {
@@ -922,9 +915,8 @@ test "a judge may carry on after a mistake, but not a stranger or an endless lin
 
 test "the last heat's horn doesn't end this heat, which keeps its name through a restart" {
   with_machine(() => {
-    command = "{place} --surfer kai --judge ann"
-    first = start_command("{command} --heat r2")
-    wait(100ms)
+    setup = Setup { ..kai_and_ann, heat_name: "r2" }
+    first = setup.start_without_feeds()
     for greeting in ["timekeeper r1", "timekeeper"] {
       stray = write_bytes(greeting, "{greeting}\nhorn\n", 1s)
       expect stray.body.starts_with("refused: ") and stray.body.contains("r2")
@@ -935,11 +927,13 @@ test "the last heat's horn doesn't end this heat, which keeps its name through a
     expect stop(first, :int) == 130
 
     saved = read_file_bytes("heat/heat.saved")
-    for other in ["--heat r3", ""] { expect_failure("{command} {other}", "--heat r2") }
+    for other in ["--heat r3", ""] {
+      expect_failure("{kai_and_ann.command()} {other}", "--heat r2")
+    }
+
     expect read_file_bytes("heat/heat.saved") == saved
 
-    second = start_command("{command} --heat r2")
-    wait(100ms)
+    second = setup.start_without_feeds()
     expect say("ann", "judge ann r2\nscore kai 1 7") == "ok\nok\n"
     results = "results complete\nplace 1 kai 7.00 from 7.00\nwave kai 1 7.00\nend\n"
     expect say("timekeeper 3", "timekeeper r2\nhorn") == "ok\nok\n" + results
@@ -992,7 +986,7 @@ test "a date that's set during a run doesn't move the deadline at a restart" {
     power_loss()
     wait(10s)
 
-    process = start_collector()
+    process = usual.start_without_feeds()
     expect process.stdout() == ""
     expect say("ann 2", "judge ann\nscore kai 1 7") == "ok\nok\n"
     expect_results_in(process, 39.5s)
@@ -1180,7 +1174,7 @@ test "a restart after the deadline publishes at once" {
     _ = say("timekeeper", "wave kai 1\nhorn")
     power_loss()
     wait(1m)
-    process = start_collector("--grace 10m")
+    process = Setup { grace: 10m }.start_without_feeds()
     expect process.wait_for_exit(1s) == 0
     expect process.stdout().starts_with("results missing ann bo cy\n")
   })
@@ -1188,26 +1182,24 @@ test "a restart after the deadline publishes at once" {
 
 test "an overdue heat publishes while the next heat has its port, and one that isn't due fails" {
   with_machine(() => {
-    panel = "--listen 127.0.0.1:8090 --surfer kai --judge ann --judge bo"
     grace = each(1s, 2m)
-    r1 = "--folder a --heat r1 {panel} --grace {grace}"
-    first = start_command(r1)
-    wait(100ms)
-    expect say("timekeeper", "timekeeper r1\nwave kai 1") == "ok\nok\n"
-    expect say("ann", "judge ann r1\nscore kai 1 7") == "ok\nok\n"
+    r1 = Setup { folder: "a", heat_name: "r1", surfers: ["kai"], judges: ["ann", "bo"], grace }
+    first = r1.start()
+    expect say("timekeeper", "wave kai 1") == "ok\n"
+    expect say("ann", "score kai 1 7") == "ok\n"
     expect say("timekeeper", "horn") == "ok\n"
     _ = stop(first, :kill)
 
-    _ = start_command("--folder b --heat r2 {panel}")
+    _ = Setup { ..r1, folder: "b", heat_name: "r2" }.start_without_feeds()
     wait(2s)
     if grace == 1s {
       results = "results missing bo\nplace 1 kai 7.00 from 7.00\nwave kai 1 7.00 missing bo\nend\n"
-      outcome = run_command(r1)
+      outcome = run_command(r1.command())
       expect outcome.exit_code == 0 and outcome.stdout == results
       expect read_file("a/results.txt") == results
-      expect_failure(r1, "already out")
+      expect_failure(r1.command(), "already out")
     } else {
-      expect_failure(r1, "in use")
+      expect_failure(r1.command(), "in use")
       expect read_file("a/results.txt") is none
     }
 
@@ -1303,7 +1295,7 @@ test "the results aren't announced unless their file is saved, and the next run 
     expect not hear("ann").contains("results") and read_file("heat/results.txt") is none
 
     set_disk_fault(:ok)
-    second = start_collector()
+    second = usual.start_without_feeds()
     expect second.wait_for_exit(1s) == 0 and second.stdout().starts_with("results missing ")
   })
 }
@@ -1323,18 +1315,18 @@ test "a score that can't be saved gets no ok, and stops the collector" {
 
 test "a folder is refused if it's in use, holds another heat or is damaged" {
   with_heat(usual, _ => {
-    expect_failure("{place} {lineup}", "another collector is using")
+    expect_failure(usual.command(), "another collector is using")
     power_loss()
     for extra in ["--judge di", "--surfer mo"] {
-      expect_failure("{place} {lineup} {extra}", "other surfers or judges")
+      expect_failure("{usual.command()} {extra}", "other surfers or judges")
     }
 
-    expect_failure("{place} {lineup} --heat r2", "started with no --heat")
+    expect_failure("{usual.command()} --heat r2", "started with no --heat")
 
     write_file("heat/heat.saved", "")
-    expect_failure("{place} {lineup} --heat r2", "is damaged")
+    expect_failure("{usual.command()} --heat r2", "is damaged")
     write_file("heat/heat.saved", "nonsense")
-    expect_failure("{place} {lineup}", "is damaged")
+    expect_failure(usual.command(), "is damaged")
     expect read_file_bytes("heat/heat.saved") == "nonsense".bytes
   })
 }
@@ -1362,17 +1354,15 @@ fn change_disk(change: DiskChange) {
 
 test "a heat stays in its own folder when the next heat is given that folder's name" {
   with_machine(() => {
-    r1 = "--listen 127.0.0.1:8090 --heat r1 --surfer kai --judge ann --grace 3s"
-    r2 = "--folder heat --listen 127.0.0.1:7701 --heat r2 --surfer lea --judge ann"
+    r1 = Setup { ..kai_and_ann, heat_name: "r1", grace: 3s }
+    r2 = Setup { port: 7701, heat_name: "r2", surfers: ["lea"], judges: ["ann"] }
     is_link = each(false, true)
     if is_link { change_disk(:link("heat", "heat1")) }
-    first = start_command("--folder heat {r1}")
-    wait(100ms)
+    first = r1.start_without_feeds()
     expect say("timekeeper", "timekeeper r1\nwave kai 1\nhorn") == "ok\nok\nok\n"
     change_disk(if is_link { :link("heat", "heat2") } else { :rename("heat", "heat1") })
 
-    second = start_command(r2)
-    wait(100ms)
+    second = r2.start_without_feeds()
     for who in ["timekeeper 2", "ann 2", "timekeeper 3"] { connect_to(who, 7701) }
     expect say("timekeeper 2", "timekeeper r2\nwave lea 1") == "ok\nok\n"
     expect say("ann 2", "judge ann r2\nscore lea 1 8") == "ok\nok\n"
@@ -1381,11 +1371,10 @@ test "a heat stays in its own folder when the next heat is given that folder's n
     expect say("ann", "judge ann r1\nscore kai 1 5") == "ok\nok\n" + results
     expect first.wait_for_exit(5s) == 0
     expect read_file("heat/results.txt") is none and read_file("heat1/results.txt") == results
-    expect_failure("--folder heat1 {r1}", "already")
+    expect_failure(Setup { ..r1, folder: "heat1" }.command(), "already")
 
     _ = stop(second, :kill)
-    _ = start_command(r2)
-    wait(100ms)
+    _ = r2.start_without_feeds()
     expect say("timekeeper 3", "timekeeper r2\nhorn")
       == "ok\nok\nresults complete\nplace 1 lea 8.00 from 8.00\nwave lea 1 8.00\nend\n"
   })
@@ -1430,7 +1419,7 @@ fn save_a_score() -> List<u8> {
 
 fn expect_damaged(saved: [u8]) {
   write_file("heat/heat.saved", saved)
-  expect_failure("{place} {lineup}", "is damaged")
+  expect_failure(usual.command(), "is damaged")
   expect read_file_bytes("heat/heat.saved") == saved and read_file("heat/results.txt") is none
 }
 
@@ -1458,11 +1447,9 @@ test "a saved heat that's altered or cut short anywhere is refused, and left as 
 
 test "a heat that an earlier build saved carries on, and is checked from then on" {
   with_machine(() => {
-    command = "{place} --surfer kai --judge ann"
     write_file("heat/heat.saved", samples.unchecked_heat())
-    expect_failure("{command} --heat r2", "started with no --heat")
-    _ = start_command(command)
-    wait(100ms)
+    expect_failure("{kai_and_ann.command()} --heat r2", "started with no --heat")
+    _ = kai_and_ann.start_without_feeds()
     expect say("ann", "judge ann\nscore kai 1 7") == "ok\nok repeated\n"
     power_loss()
 
@@ -1473,13 +1460,12 @@ test "a heat that an earlier build saved carries on, and is checked from then on
 
 test "a heat from before corrections carries on without --drop-high-low, and can be changed" {
   with_machine(() => {
-    command = "{place} --surfer kai --judge ann --judge bo --judge cy --judge di --grace 0s"
+    setup = Setup { surfers: ["kai"], judges: ["ann", "bo", "cy", "di"], grace: 0s }
     write_file("heat/heat.saved", samples.heat_before_corrections())
-    expect_failure("{command} --drop-high-low", "started without --drop-high-low")
+    expect_failure("{setup.command()} --drop-high-low", "started without --drop-high-low")
     expect read_file_bytes("heat/heat.saved") == samples.heat_before_corrections()
 
-    process = start_command(command)
-    wait(100ms)
+    process = setup.start_without_feeds()
     _ = say("ann", "judge ann\ncorrect kai 1 8 1")
     _ = say("timekeeper", "timekeeper\nwithdraw kai 1 1\nhorn")
     expect process.stdout()
@@ -1512,8 +1498,7 @@ test "a stranger's score in an unchecked heat is listed, and doesn't stop the re
     var saved = samples.unchecked_heat()
     saved[saved.find_last('k') else panic("the score names kai")] = 'j'
     write_file("heat/heat.saved", saved)
-    process = start_command("{place} --surfer kai --judge ann --grace 0s")
-    wait(100ms)
+    process = Setup { ..kai_and_ann, grace: 0s }.start_without_feeds()
     _ = say("timekeeper", "timekeeper\nhorn")
     expect process.stdout().ends_with("missing ann\nuncounted jai 1 scored by ann\nend\n")
   })
@@ -1569,7 +1554,7 @@ fn play_scripts(played: [(Str, Str)]) -> List<Text> {
 
 test "feeds that race each other get the same ranking in any order" {
   with_machine(() => {
-    process = start_collector()
+    process = Setup { grace: 2m }.start_without_feeds()
     heard = simulate(only: [], () => play_scripts(scripts))
     expect process.wait_for_exit(5s) == 0
     expect judges.all(judge => was_held(judge, heard) is not none)
@@ -1581,12 +1566,12 @@ test "feeds that race each other get the same ranking in any order" {
 test "whatever fails, nothing that got an ok is lost, and the results go out once" {
   with_machine(() => {
     // No fault lasts as long as this grace period.
-    first = start_collector("--grace 24h")
+    first = Setup { grace: 24h }.start_without_feeds()
     heard = simulate(() => play_scripts(scripts))
     power_loss()
 
     // Only a feed that didn't get all of its replies sends its script again.
-    second = start_collector("--grace 24h")
+    second = Setup { grace: 24h }.start_without_feeds()
     for index, (who, script) in scripts {
       if heard[index].count("\n") < script.count("\n") { _ = send(who, script) }
     }
@@ -1613,12 +1598,12 @@ const changing_scripts: [(Str, Str)] = [
 
 test "whatever fails while feeds race to make changes, resending makes each change just once" {
   with_machine(() => {
-    _ = start_collector("--remind-every 24h")
+    _ = Setup { remind_every: 24h }.start_without_feeds()
     heard = simulate(() => play_scripts(changing_scripts))
     power_loss()
 
     // Each feed resends what was answered, last first, and then the rest in its first order.
-    process = start_collector("--remind-every 24h")
+    process = Setup { remind_every: 24h }.start_without_feeds()
     for index, (who, script) in changing_scripts {
       lines = script.lines()
       expect say(who, lines[0]) == "ok\n"
@@ -1655,15 +1640,15 @@ const next_scripts: [(Str, Str)] = [
 
 test "whatever fails while judges race to score by next, resending counts each score once" {
   with_machine(() => {
-    options = "--remind-every 24h --grace 0s"
-    _ = start_collector(options)
+    setup = Setup { grace: 0s, remind_every: 24h }
+    _ = setup.start_without_feeds()
     expect say("timekeeper", "timekeeper\nwave kai 3\nwave kai 2\nwave kai 1") == "ok\n".repeat(4)
     close("timekeeper")
     heard = simulate(() => play_scripts(next_scripts))
     power_loss()
 
     // Each feed resends all of its lines. Those that were answered have been saved.
-    process = start_collector(options)
+    process = setup.start_without_feeds()
     for index, (who, script) in next_scripts {
       for number, line in script.lines() {
         reply = say(who, line)

@@ -11,6 +11,9 @@ pub const longest_name: Text = "n".repeat(200)
 
 // A run's command line. A scene only gives what differs from the usual.
 pub data Setup {
+  folder: Text = "heat",
+  port: Int = 8090,  // Connections go to 8090, unless `connect_to` gives them another port.
+  heat_name: Text? = none,
   surfers: List<Text> = ["kai", "lea"],
   judges: List<Text> = judges,
   absent_judges: List<Text> = [],  // also on the panel, but `start` doesn't connect them
@@ -23,7 +26,8 @@ pub const usual = Setup {}
 pub const kai_and_ann = Setup { surfers: ["kai"], judges: ["ann"] }
 
 pub fn Setup.command(self) -> Text {
-  var command = "--folder heat --listen 127.0.0.1:8090"
+  var command = "--folder {@folder} --listen 127.0.0.1:{@port}"
+  if @heat_name is some(name) { command.add(" --heat {name}") }
   for surfer in @surfers { command.add(" --surfer {surfer}") }
   for judge in @judges + @absent_judges { command.add(" --judge {judge}") }
   if @grace is some(grace) { command.add(" --grace {grace}") }
@@ -47,8 +51,9 @@ pub fn Setup.start(self) -> HostProcess {
 }
 
 pub fn Setup.connect_feeds(self) {
-  expect say("timekeeper", "timekeeper") == "ok\n"
-  for judge in @judges { expect say(judge, "judge {judge}") == "ok\n" }
+  heat = @heat_name.map(name => " {name}") else ""
+  expect say("timekeeper", "timekeeper{heat}") == "ok\n"
+  for judge in @judges { expect say(judge, "judge {judge}{heat}") == "ok\n" }
 }
 
 // Closes the feeds' connections to a run that has ended, and starts the next.
