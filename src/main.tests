@@ -1,19 +1,18 @@
-// These tests run the real main on a simulated machine and clock, and play the timekeeper and the
-// judges. Each connection is named after whoever makes it.
+// Tests of the whole program. There are more in scenes/, by subject.
 import file_details
 import io
 import system { FakeDisk }
 import tasks
 import unix
 import server/scenarios {
-  HostProcess, power_loss, read_file, read_file_bytes, set_disk_fault, write_bytes_until,
-  write_file, close, move_clock, run_command, start_command, wait, write_bytes, connect_to,
-  main_host,
+  HostProcess, close, connect_to, main_host, move_clock, power_loss, read_file, read_file_bytes,
+  run_command, set_disk_fault, wait, write_bytes, write_bytes_until, write_file,
 }
+import ./heat
 import ./samples
 import ./scenes/stage {
-  Setup, judges, kai_and_ann, stop, usual, with_heat, already_gave, expect_failure,
-  expect_results_in, hear, is_dropped, longest_name, say, send, wait_until, went_to, with_machine,
+  Feeder, Setup, already_gave, expect_failure, expect_results_in, hear, is_dropped, judges,
+  kai_and_ann, longest_name, say, send, stop, usual, wait_until, went_to, with_heat, with_machine,
 }
 
 with scenarios
@@ -21,286 +20,178 @@ with scenarios
 const place = "--folder heat --listen 127.0.0.1:8090"
 const lineup = "--surfer kai --surfer lea --judge ann --judge bo --judge cy"
 
-test "the results go out as soon as the last wave begun before the horn is fully scored" {
-  with_heat(usual, process => {
-    expect say("timekeeper", "wave lea 1") == "ok\n"
-    for judge in judges { expect say(judge, "score lea 1 6") == "ok\n" }
-    expect say("timekeeper", "wave kai 1\nhorn\nwave lea 2")
-      == "ok\nok\nrefused: that wave wasn't begun before the horn\n"
-    expect say("ann", "score lea 2 10") == "refused: that wave wasn't begun before the horn\n"
-    expect say("ann", "score kai 1 7\nscore kai 1 7") == "ok\nok repeated\n"
-    expect say("bo", "score kai 1 8") == "ok\n"
-    expect process.stdout() == ""
+const no_next_wave =
+  "refused: no wave of that surfer is waiting for your score, so give the wave's number\n"
 
-    results = """
-      results complete
-      place 1 kai 7.67 from 7.67
-      place 2 lea 6.00 from 6.00
-      wave lea 1 6.00
-      wave kai 1 7.67
-      end
+type Departure = stays | hangs_up | crowded_out
 
-      """
-    expect say("cy", "score kai 1 8") == "ok\n" + results
-    for who in ["timekeeper", "ann", "bo"] { expect hear(who) == results }
-    expect process.wait_for_exit(5s) == 0 and process.stdout() == results
-    expect read_file("heat/results.txt") == results
-    expect_failure(usual.command(), "already out")
-  })
+// Begins waves whose reminders come to some 200 KB a turn, which is more than the network holds.
+fn begin_long_waves(count: Size = 999) {
+  _ = say(
+    "timekeeper",
+    List.filled_by(count, index => "wave {longest_name} {index + 1}").join("\n"),
+  )
 }
 
-test "at the deadline the results name the missing judge, whatever the date or a second horn says" {
-  with_heat(usual, process => {
-    _ = say("timekeeper", "wave kai 1")
-    for judge in ["ann", "cy"] { _ = say(judge, "score kai 1 5") }
-    _ = say("timekeeper", "horn")
-    move_clock(each(-1h, 1h))
-    wait(30s)
-    expect say("timekeeper", "horn") == "ok repeated\n"
-    wait(29s)
-    expect hear("ann") == ""
-    wait(1s)
-    expect hear("ann").starts_with("results missing bo\nplace 1 kai 5.00 from 5.00\n")
-    expect process.wait_for_exit(5s) == 0
-  })
+// Half seconds after the results go out.
+type Beat = Int where 1 <= it <= 9
+
+// When a feed sends lines, and when, if ever, it reads the results and hangs up.
+data Farewell { sends: List<Beat>, reads: Beat? }
+
+type Burst = Int where 1 <= it <= 10
+
+type Traffic =
+  | connects(Feeder, Burst)
+  | connects_silently
+  | greets_late(Feeder)  // on the oldest silent connection
+  | hangs_up(u8)
+
+type Traffics = List<Traffic> where it.size <= 8
+
+// The connections that should be open, oldest first, and whose each is.
+data Census { open: List<(Text, Feeder?)> = [], dropped: List<Text> = [], made: Int = 0 }
+
+fn Census.connect(edit self) {
+  @made += 1
+  @open.push(("connection {@made}", none))
+  expect hear("connection {@made}") == ""
 }
 
-test "at the deadline, scores from half of the panel are enough" {
-  with_heat(Setup { absent_judges: ["di"] }, process => {
-    _ = say("timekeeper", "wave kai 1\nwave lea 1\nhorn")
-    _ = say("ann", "score kai 1 7\nscore lea 1 9")
-    _ = say("bo", "score kai 1 7.25")
-    expect_results_in(process, 59.7s)
-    expect process.stdout() == """
-      results missing bo cy di
-      place 1 kai 7.13 from 7.13
-      place 2 lea 0.00
-      wave kai 1 7.13 missing cy di
-      wave lea 1 unscored missing bo cy di
-      end
-
-      """
-  })
+fn Census.greet(edit self, at: Int, feeder: Feeder) {
+  expect say(@open[at].0, feeder.greeting) == "ok\n"
+  own = @open.filter(((_, owner)) => owner == feeder)
+  @open[at].1 = feeder
+  if own.size == 8 {
+    @dropped.push(own[0].0)
+    @open.retain(connection => connection != own[0])
+  }
 }
 
-test "waves that were scored but never reported are listed, and change nothing else" {
-  with_heat(Setup { surfers: ["lea", "kai"], remind_every: 10s }, process => {
-    expect say("timekeeper", "wave lea 1") == "ok\n"
-    for judge in ["bo", "cy"] { expect say(judge, "score lea 1 6") == "ok\n" }
-    expect say("cy", "score kai 10 9") == "ok held\n"
-    for judge in ["cy", "bo", "ann"] { expect say(judge, "score kai 2 9") == "ok held\n" }
-    expect say("bo", "score lea 2 9") == "ok held\n"
+type DateChange = Int where -1440 <= it <= 1440  // minutes
+type Downtime = Int where 0 <= it <= 10          // seconds
+type Upset = date_set(DateChange) | power_cut(Downtime) | interrupted(DateChange, Downtime)
+type Upsets = List<Upset> where it.size <= 4
 
-    too_late = "refused: that wave wasn't begun before the horn\n"
-    expect say("timekeeper", "horn\nwave kai 10") == "ok\n" + too_late
-    expect say("ann", "score kai 3 5") == too_late
-    wait(10s)
-    expect judges.map(hear) == ["remind lea 1\n", "", ""]
-
-    results = """
-      results complete
-      place 1 lea 6.00 from 6.00
-      place 2 kai 0.00
-      wave lea 1 6.00
-      uncounted lea 2 scored by bo
-      uncounted kai 2 scored by ann bo cy
-      uncounted kai 10 scored by cy
-      end
-
-      """
-    expect say("ann", "score lea 1 6") == "ok\n" + results
-    expect process.wait_for_exit(5s) == 0 and process.stdout() == results
-  })
-}
-
-fn next_is(number: Int) -> Text {
-  "refused: your next change to that wave is number {number}\n"
-}
-
-test "a judge corrects a slip, and resending after a crash neither undoes nor repeats it" {
-  with_heat(usual, first => {
-    expect say("timekeeper", "wave kai 1\nwave lea 1") == "ok\nok\n"
-    for judge in ["ann", "bo"] { expect say(judge, "score kai 1 7.5") == "ok\n" }
-    for judge in judges { expect say(judge, "score lea 1 6.5") == "ok\n" }
-    expect say("cy", "correct kai 1 7.5 1") == "refused: you haven't scored that wave\n"
-    expect say("cy", "score kai 1 0.75") == "ok\n"
-    expect say("cy", "score kai 1 7.5") == already_gave("0.75")
-    expect say("cy", "correct kai 1 7.5 2") == next_is(1)
-    expect say("cy", "correct kai 1 7 1") == "ok\n"
-    expect say("cy", "correct kai 1 7.5 2") == "ok\n"
-
-    _ = stop(first, :kill)
-    process = usual.restart()
-    expect say("cy", "correct kai 1 7.00 1") == "ok repeated\n"
-    expect say("cy", "score kai 1 0.75") == "ok repeated\n"
-    expect say("cy", "correct kai 1 8 1") == next_is(3)
-    expect say("cy", "score kai 1 {each("9", "7.5")}") == already_gave("7.50")
-    expect say("timekeeper", "horn") == "ok\n" + process.stdout()
-    expect process.stdout() == """
-      results complete
-      place 1 kai 7.50 from 7.50
-      place 2 lea 6.50 from 6.50
-      wave kai 1 7.50
-      wave lea 1 6.50
-      corrected kai 1 by cy from 0.75 to 7.00
-      corrected kai 1 by cy from 7.00 to 7.50
-      end
-
-      """
-  })
-}
-
-const results_due = "refused: the results are already due\n"
-
-test "the last score can't be corrected, even by a line that arrives with it" {
-  with_heat(usual, _ => {
-    _ = say("timekeeper", "wave kai 1\nhorn")
-    expect say("ann", "score kai 1 1\ncorrect kai 1 7 1") == "ok\nok\n"
-    _ = say("bo", "score kai 1 7")
-    expect say("cy", "score kai 1 1\ncorrect kai 1 7 1") == "ok\n{results_due}" + """
-      results complete
-      place 1 kai 5.00 from 5.00
-      place 2 lea 0.00
-      wave kai 1 5.00
-      corrected kai 1 by ann from 1.00 to 7.00
-      end
-
-      """
-  })
-}
-
-test "withdrawing the last wave that lacks a score sends the results at once" {
-  with_heat(Setup { surfers: ["lea", "kai"], judges: ["ann", "bo"] }, process => {
-    _ = say("timekeeper", "wave kai 1\nwave kai 2\nwave lea 1\nwave lea 2")
-    for judge in ["ann", "bo"] {
-      expect say(judge, "score kai 1 6\nscore lea 1 5") == "ok\nok\n"
+fn suffer(upset: Upset, edit process: HostProcess) {
+  match upset {
+    :date_set(minutes) => {
+      move_clock(1m * minutes)
+      wait(1.1s)  // If the power went at once, no program could tell this from time spent stopped.
     }
-
-    expect say("ann", "score kai 2 9") == "ok\n"
-    expect say("timekeeper", "horn\nwithdraw kai 2 1\nwave kai 2") == "ok\nok\nok repeated\n"
-    expect say("ann", "score kai 2 9") == "ok repeated\n"
-
-    expect say("timekeeper", "withdraw lea 3 1") == "refused: that wave doesn't count\n"
-    expect say("timekeeper", "restore kai 2 2")
-      == "refused: a wave can't be restored after the horn\n"
-    expect say("bo", "score kai 2 9") == "refused: that wave has been withdrawn\n"
-    expect say("bo", "withdraw lea 2 1").starts_with("refused: expected ")
-    expect say("ann", "correct kai 2 8 1") == "refused: that wave has been withdrawn\n"
-
-    expect say("timekeeper", "withdraw lea 2 1") == "ok\n" + process.stdout()
-    expect process.stdout() == """
-      results complete
-      place 1 kai 6.00 from 6.00
-      place 2 lea 5.00 from 5.00
-      wave kai 1 6.00
-      wave lea 1 5.00
-      uncounted kai 2 scored by ann
-      withdrawn lea 2
-      withdrawn kai 2
-      end
-
-      """
-  })
+    :power_cut(seconds) => {
+      power_loss()
+      wait(1s * seconds)
+      process = Setup { remind_every: 1h }.restart()
+    }
+    :interrupted(minutes, seconds) => {
+      move_clock(1m * minutes)
+      expect stop(process, :int) == 130
+      wait(1s * seconds)
+      process = Setup { remind_every: 1h }.restart()
+    }
+  }
 }
 
-test "a restored wave counts from that moment, with the scores that were held" {
-  with_heat(Setup { judges: ["ann", "bo"], remind_every: 10s }, process => {
-    expect say("timekeeper", "wave kai 1\nwithdraw kai 1 1\nwave lea 1") == "ok\nok\nok\n"
-    for judge in ["ann", "bo"] { expect say(judge, "score lea 1 6") == "ok\n" }
-    expect say("ann", "score kai 1 4\ncorrect kai 1 8 1") == "ok held\nok held\n"
-    wait(24.6s)
-    expect say("timekeeper", "restore kai 1 2\nwithdraw kai 1 1") == "ok\nok repeated\n"
-    wait(9.5s)
-    expect hear("bo") == ""
-    wait(500ms)
-    expect hear("bo") == "remind kai 1\n"
-    wait(4.7s)
-    expect say("bo", "score kai 1 7") == "ok\n" and hear("ann") == ""
+// These are in seconds. A run that started on a date beyond the deadline would be the one to
+// publish, so a date that's set between runs is never far ahead.
+type Shift = Int where -7200 <= it <= 7200
+type ShiftBetweenRuns = Int where -7200 <= it <= 10
 
-    expect say("timekeeper", "horn") == "ok\n" + process.stdout()
-    expect process.stdout() == """
-      results complete
-      place 1 kai 7.50 from 7.50
-      place 2 lea 6.00 from 6.00
-      wave lea 1 6.00
-      wave kai 1 7.50
-      corrected kai 1 by ann from 4.00 to 8.00
-      end
+type DateFault = set_in_a_run(Shift) | set_between_runs(ShiftBetweenRuns) | mended_between_runs
+type DateFaults = List<(DateFault, Downtime)> where it.size <= 5
 
-      """
-  })
-}
+type DiskChange = rename(from: Path, to: Path) | link(at: Path, folder: Path) | delete(Path)
 
-test "no wave is withdrawn once the results are due, even by a line that arrives with the last" {
-  with_heat(usual, process => {
-    _ = say("timekeeper", "wave kai 1")
-    for judge in judges { _ = say(judge, "score kai 1 7") }
-    last = each("horn", "wave lea 1\nhorn\nwithdraw lea 1 1")
-    expect say("timekeeper", "{last}\nwithdraw kai 1 1")
-      == "ok\n".repeat(last.lines().size) + results_due + process.stdout()
-    expect process.stdout().starts_with("results complete\nplace 1 kai 7.00 ")
-  })
-}
-
-test "changes after the horn survive a power cut, and don't move the deadline" {
-  with_heat(Setup { remind_every: 1h }, _ => {
-    _ = say("timekeeper", "wave kai 1\nwave lea 1\nhorn")
-    wait(30s)
-    expect say("ann", "score kai 1 1\ncorrect kai 1 7 1") == "ok\nok\n"
-    expect say("timekeeper", "withdraw lea 1 1") == "ok\n"
-    power_loss()
-
-    process = usual.restart()
-    expect_results_in(process, 29.2s)
-    expect process.stdout()
-      .ends_with("\nwithdrawn lea 1\ncorrected kai 1 by ann from 1.00 to 7.00\nend\n")
-  })
-}
-
-test "the highest and lowest of four or more scores are dropped, and a later run has to agree" {
-  with_machine(() => {
-    setup = Setup { absent_judges: ["di", "ed"], drop_high_low: true }
-    first = setup.start_without_feeds()
-    waves: [Str] = ["kai 1", "kai 2", "lea 1", "lea 2"]
-    _ = say("timekeeper", "timekeeper\nwave " + waves.join("\nwave "))
-    for row in [
-      "ann 7.5 5 4 8", "bo 7.5 6 5 7", "cy 0.75 6.25 9 7.5", "di 7.5 9 - 9", "ed 7.5 - - 1",
-    ] {
-      cells = row.words().list()
-      _ = say(cells[0], "judge {cells[0]}")
-      for index, points in cells[1..] {
-        if points != "-" {
-          expect say(cells[0], "score {waves[index]} {points}") == "ok\n"
-        }
+// Does what someone might do in a shell on the collector's machine.
+fn change_disk(change: DiskChange) {
+  // File calls may wait, which `edit_disk` doesn't allow, so the disk is taken out meanwhile.
+  var disk = main_host().edit_disk(own => replace(edit own, FakeDisk.new()))
+  with Fs, Disk, FileInfo, FileControl = edit disk {
+    match change {
+      :rename(from, to) => io.rename(from, to)
+      :link(at, folder) => {
+        io.make_folders(folder)
+        io.remove(at)
+        file_details.make_symlink(folder, at)
       }
+      :delete(path) => io.remove_tree(path)
     }
+  }
 
-    expect stop(first, :int) == 130
-    saved = read_file_bytes("heat/heat.saved")
-    expect_failure(
-      Setup { ..setup, drop_high_low: false }.command(),
-      "started with --drop-high-low",
-    )
-    expect read_file_bytes("heat/heat.saved") == saved
+  main_host().edit_disk(own => swap(edit own, edit disk))
+}
 
-    process = setup.restart()
-    expect say("timekeeper", "horn") == "ok\n"
-    expect say("ed 2", "judge ed\ncorrect lea 2 10 1") == "ok\nok\n"
-    expect_results_in(process, 59.8s)
-    expect process.stdout() == """
-      results missing di ed
-      place 1 lea 14.17 from 8.17 6.00
-      place 2 kai 13.63 from 7.50 6.13
-      wave kai 1 7.50
-      wave kai 2 6.13 missing ed
-      wave lea 1 6.00 missing di ed
-      wave lea 2 8.17
-      corrected lea 2 by ed from 1.00 to 10.00
-      end
+// Returns what's saved once ann has given kai's first wave 7, and stops the collector.
+fn save_a_score() -> List<u8> {
+  expect say("timekeeper", "wave kai 1") == "ok\n" and say("ann", "score kai 1 7") == "ok\n"
+  power_loss()
+  read_file_bytes("heat/heat.saved") else panic("the heat was saved")
+}
 
-      """
+fn expect_damaged(saved: [u8]) {
+  write_file("heat/heat.saved", saved)
+  expect_failure(usual.command(), "is damaged")
+  expect read_file_bytes("heat/heat.saved") == saved and read_file("heat/results.txt") is none
+}
+
+const scripts: [(Str, Str)] = [
+  ("timekeeper", "timekeeper\nwave kai 1\nhorn\nwave lea 1\n"),
+  ("ann", "judge ann\nscore kai 1 6\nscore lea 1 9\nscore kai 1 6\n"),
+  ("bo", "judge bo\nscore kai 1 7\nscore kai 1 7\n"),
+  ("cy", "judge cy\nscore lea 1 9\nscore kai 1 9.5\n"),
+]
+
+// Whether this judge's score for lea beat the horn, or none if they heard nothing after sending it.
+fn was_held(judge: Str, heard: [Text]) -> Bool? {
+  index = scripts.find_where(((who, _)) => who == judge) else panic("each judge has a script")
+  at = scripts[index].1.lines().find("score lea 1 9") else return false
+  replies = heard[index].lines().filter(line => not line.starts_with("remind "))
+  replies.get(at)?.starts_with("ok")
+}
+
+// Expects the scripts' results, in which lea's wave is listed with the scores that were held.
+fn expect_scripted_results(results: Str, heard: [Text]) {
+  // A score that got no reply may or may not have been saved.
+  scorers = judges.filter(judge => was_held(judge, heard) else results.words().has(judge))
+  uncounted = if scorers.is_empty() {
+    ""
+  } else {
+    "uncounted lea 1 scored by {scorers.join(" ")}\n"
+  }
+
+  expect results
+    == "results complete\nplace 1 kai 7.50 from 7.50\nplace 2 lea 0.00\nwave kai 1 7.50\n{uncounted}end\n"
+}
+
+// Has every feed connect and send its whole script at the same time, and returns what each heard.
+fn play_scripts(played: [(Str, Str)]) -> List<Text> {
+  tasks.map(played, ((who, script)) => {
+    // A reply waits for its save, and a simulation's disk can take over a second for those.
+    heard = write_bytes(who, script, 30s).body
+    close(who)
+    heard
   })
 }
+
+// Each feed takes back some of its own changes, so a resend that was taken as new would show.
+const changing_scripts: [(Str, Str)] = [
+  (
+    "timekeeper",
+    "timekeeper\nwave kai 1\nwave lea 1\nwithdraw kai 1 1\nrestore kai 1 2\nwithdraw lea 1 1\n",
+  ),
+  ("ann", "judge ann\nscore kai 1 1\ncorrect kai 1 2 1\ncorrect kai 1 6 2\n"),
+  ("bo", "judge bo\nscore kai 1 7\ncorrect kai 1 1 1\ncorrect kai 1 7 2\nscore lea 1 9\n"),
+  ("cy", "judge cy\nscore kai 1 9.5\n"),
+]
+
+// ann sends the same lines on two connections. A resend that was taken as new would score wave 3.
+const next_scripts: [(Str, Str)] = [
+  ("ann", "judge ann\nscore kai next 9\nscore kai next 3\n"),
+  ("ann 2", "judge ann\nscore kai next 9\nscore kai next 3\n"),
+  ("bo", "judge bo\nscore kai next 8\nscore kai next 2\n"),
+  ("cy", "judge cy\nscore kai 1 7\nscore kai next 1\n"),
+]
 
 test "--drop-high-low needs four judges, whatever the folder holds" {
   with_machine(() => {
@@ -343,9 +234,6 @@ test "each judge has their own next wave, and a next score can send the results 
       """
   })
 }
-
-const no_next_wave =
-  "refused: no wave of that surfer is waiting for your score, so give the wave's number\n"
 
 test "a next score with no wave to take it is refused, and never held" {
   with_heat(Setup { surfers: ["kai", "next"], judges: ["ann"] }, process => {
@@ -576,8 +464,6 @@ test "a judge who has reconnected is reminded, and told the results, on every co
   })
 }
 
-type Departure = stays | hangs_up | crowded_out
-
 test "the horn doesn't overtake a wave when the timekeeper reconnects between them" {
   with_machine(() => {
     process = usual.start_without_feeds()
@@ -624,14 +510,6 @@ test "a judge who never reads holds up neither the others nor the results" {
   })
 }
 
-// Begins waves whose reminders come to some 200 KB a turn, which is more than the network holds.
-fn begin_long_waves(count: Size = 999) {
-  _ = say(
-    "timekeeper",
-    List.filled_by(count, index => "wave {longest_name} {index + 1}").join("\n"),
-  )
-}
-
 test "a connection is dropped once it leaves 4 MB unread, and can connect again" {
   with_heat(Setup { surfers: ["kai", "lea", longest_name], remind_every: 1s }, _ => {
     for judge in ["ann", "cy"] { close(judge) }
@@ -672,12 +550,6 @@ test "feeds get five seconds to take the results, and nobody else waits for them
     expect process.wait_for_exit(1.5s) == 0
   })
 }
-
-// Half seconds after the results go out.
-type Beat = Int where 1 <= it <= 9
-
-// When a feed sends lines, and when, if ever, it reads the results and hangs up.
-data Farewell { sends: List<Beat>, reads: Beat? }
 
 test "whatever feeds send, each has five seconds to take the results, and no longer than it needs" (
   farewells: [Farewell; 3],
@@ -749,41 +621,6 @@ test "a judge's ninth connection costs that judge their oldest, and no other" {
     expect hear("bo") == results
     for number in 2..=9 { expect hear("ann {number}") == results }
   })
-}
-
-table Feeder | greeting: Str {
-  timekeeper | "timekeeper"
-  ann        | "judge ann"
-  bo         | "judge bo"
-}
-
-type Burst = Int where 1 <= it <= 10
-
-type Traffic =
-  | connects(Feeder, Burst)
-  | connects_silently
-  | greets_late(Feeder)  // on the oldest silent connection
-  | hangs_up(u8)
-
-type Traffics = List<Traffic> where it.size <= 8
-
-// The connections that should be open, oldest first, and whose each is.
-data Census { open: List<(Text, Feeder?)> = [], dropped: List<Text> = [], made: Int = 0 }
-
-fn Census.connect(edit self) {
-  @made += 1
-  @open.push(("connection {@made}", none))
-  expect hear("connection {@made}") == ""
-}
-
-fn Census.greet(edit self, at: Int, feeder: Feeder) {
-  expect say(@open[at].0, feeder.greeting) == "ok\n"
-  own = @open.filter(((_, owner)) => owner == feeder)
-  @open[at].1 = feeder
-  if own.size == 8 {
-    @dropped.push(own[0].0)
-    @open.retain(connection => connection != own[0])
-  }
 }
 
 test "no feed ever has over eight connections, and none loses one to another" (traffic: Traffics) {
@@ -993,31 +830,6 @@ test "a date that's set during a run doesn't move the deadline at a restart" {
   })
 }
 
-type DateChange = Int where -1440 <= it <= 1440  // minutes
-type Downtime = Int where 0 <= it <= 10          // seconds
-type Upset = date_set(DateChange) | power_cut(Downtime) | interrupted(DateChange, Downtime)
-type Upsets = List<Upset> where it.size <= 4
-
-fn suffer(upset: Upset, edit process: HostProcess) {
-  match upset {
-    :date_set(minutes) => {
-      move_clock(1m * minutes)
-      wait(1.1s)  // If the power went at once, no program could tell this from time spent stopped.
-    }
-    :power_cut(seconds) => {
-      power_loss()
-      wait(1s * seconds)
-      process = Setup { remind_every: 1h }.restart()
-    }
-    :interrupted(minutes, seconds) => {
-      move_clock(1m * minutes)
-      expect stop(process, :int) == 130
-      wait(1s * seconds)
-      process = Setup { remind_every: 1h }.restart()
-    }
-  }
-}
-
 test "the judges get one whole grace period and no more, through any restarts and changes of date" (
   before_horn: Upsets,
   after_horn: Upsets,
@@ -1071,14 +883,6 @@ test "putting right a date that was an hour behind doesn't end the grace period"
     }
   })
 }
-
-// These are in seconds. A run that started on a date beyond the deadline would be the one to
-// publish, so a date that's set between runs is never far ahead.
-type Shift = Int where -7200 <= it <= 7200
-type ShiftBetweenRuns = Int where -7200 <= it <= 10
-
-type DateFault = set_in_a_run(Shift) | set_between_runs(ShiftBetweenRuns) | mended_between_runs
-type DateFaults = List<(DateFault, Downtime)> where it.size <= 5
 
 test "however the date goes wrong after the horn, once it's mended the judges get their whole time" (
   before_horn: Shift,
@@ -1208,33 +1012,6 @@ test "an overdue heat publishes while the next heat has its port, and one that i
   })
 }
 
-test "a slow save of the horn doesn't delay the results" {
-  with_heat(Setup { remind_every: 1h }, process => {
-    _ = say("timekeeper", "wave kai 1")
-    set_disk_fault(:slow(5s))
-    expect say("timekeeper", "horn") == ""
-    wait(20s)
-    set_disk_fault(:ok)
-    expect_results_in(process, 40s)
-  })
-}
-
-test "a score that's read after the deadline is refused, even if it was sent in time" {
-  with_heat(Setup { remind_every: 1h }, process => {
-    _ = say("timekeeper", "wave kai 1\nhorn")
-    wait(58s)
-
-    // The deadline passes while ann's score is being saved.
-    set_disk_fault(:slow(2s))
-    expect say("ann", "score kai 1 7") == ""
-    expect say("bo", "score kai 1 9") == ""
-    wait(5s)
-    expect process.wait_for_exit(20s) == 0
-    expect hear("bo") == "refused: the deadline has passed\n" + process.stdout()
-    expect process.stdout().starts_with("results missing bo cy\n")
-  })
-}
-
 test "a signal stops the collector without results, and the next run carries on" {
   with_heat(usual, process => {
     _ = say("timekeeper", "wave kai 1\nhorn")
@@ -1287,19 +1064,6 @@ test "a date that went back before the horn doesn't begin the grace period again
   })
 }
 
-test "the results aren't announced unless their file is saved, and the next run announces them" {
-  with_heat(usual, process => {
-    _ = say("timekeeper", "wave kai 1\nhorn")
-    set_disk_fault(:full)
-    expect process.wait_for_exit(61s) == 1 and process.stdout() == ""
-    expect not hear("ann").contains("results") and read_file("heat/results.txt") is none
-
-    set_disk_fault(:ok)
-    second = usual.start_without_feeds()
-    expect second.wait_for_exit(1s) == 0 and second.stdout().starts_with("results missing ")
-  })
-}
-
 test "a score that can't be saved gets no ok, and stops the collector" {
   with_heat(usual, process => {
     _ = say("timekeeper", "wave kai 1")
@@ -1329,27 +1093,6 @@ test "a folder is refused if it's in use, holds another heat or is damaged" {
     expect_failure(usual.command(), "is damaged")
     expect read_file_bytes("heat/heat.saved") == "nonsense".bytes
   })
-}
-
-type DiskChange = rename(from: Path, to: Path) | link(at: Path, folder: Path) | delete(Path)
-
-// Does what someone might do in a shell on the collector's machine.
-fn change_disk(change: DiskChange) {
-  // File calls may wait, which `edit_disk` doesn't allow, so the disk is taken out meanwhile.
-  var disk = main_host().edit_disk(own => replace(edit own, FakeDisk.new()))
-  with Fs, Disk, FileInfo, FileControl = edit disk {
-    match change {
-      :rename(from, to) => io.rename(from, to)
-      :link(at, folder) => {
-        io.make_folders(folder)
-        io.remove(at)
-        file_details.make_symlink(folder, at)
-      }
-      :delete(path) => io.remove_tree(path)
-    }
-  }
-
-  main_host().edit_disk(own => swap(edit own, edit disk))
 }
 
 test "a heat stays in its own folder when the next heat is given that folder's name" {
@@ -1408,19 +1151,6 @@ test "a folder is found however its path is spelled, and a file won't do" {
     expect_failure("--folder h {rest}", "folder")
     expect_failure("--folder 'day one/heat' {rest}", "already")
   })
-}
-
-// Returns what's saved once ann has given kai's first wave 7, and stops the collector.
-fn save_a_score() -> List<u8> {
-  expect say("timekeeper", "wave kai 1") == "ok\n" and say("ann", "score kai 1 7") == "ok\n"
-  power_loss()
-  read_file_bytes("heat/heat.saved") else panic("the heat was saved")
-}
-
-fn expect_damaged(saved: [u8]) {
-  write_file("heat/heat.saved", saved)
-  expect_failure(usual.command(), "is damaged")
-  expect read_file_bytes("heat/heat.saved") == saved and read_file("heat/results.txt") is none
 }
 
 test "one altered bit doesn't change a score or a surfer" {
@@ -1504,54 +1234,6 @@ test "a stranger's score in an unchecked heat is listed, and doesn't stop the re
   })
 }
 
-test "the feeds and the file get the results even if standard output is closed" {
-  with_heat(usual, process => {
-    process.close_output()
-    expect say("timekeeper", "horn").starts_with("ok\nresults complete\n")
-    expect process.wait_for_exit(5s) == 1
-    expect read_file("heat/results.txt") is not none
-  })
-}
-
-const scripts: [(Str, Str)] = [
-  ("timekeeper", "timekeeper\nwave kai 1\nhorn\nwave lea 1\n"),
-  ("ann", "judge ann\nscore kai 1 6\nscore lea 1 9\nscore kai 1 6\n"),
-  ("bo", "judge bo\nscore kai 1 7\nscore kai 1 7\n"),
-  ("cy", "judge cy\nscore lea 1 9\nscore kai 1 9.5\n"),
-]
-
-// Whether this judge's score for lea beat the horn, or none if they heard nothing after sending it.
-fn was_held(judge: Str, heard: [Text]) -> Bool? {
-  index = scripts.find_where(((who, _)) => who == judge) else panic("each judge has a script")
-  at = scripts[index].1.lines().find("score lea 1 9") else return false
-  replies = heard[index].lines().filter(line => not line.starts_with("remind "))
-  replies.get(at)?.starts_with("ok")
-}
-
-// Expects the scripts' results, in which lea's wave is listed with the scores that were held.
-fn expect_scripted_results(results: Str, heard: [Text]) {
-  // A score that got no reply may or may not have been saved.
-  scorers = judges.filter(judge => was_held(judge, heard) else results.words().has(judge))
-  uncounted = if scorers.is_empty() {
-    ""
-  } else {
-    "uncounted lea 1 scored by {scorers.join(" ")}\n"
-  }
-
-  expect results
-    == "results complete\nplace 1 kai 7.50 from 7.50\nplace 2 lea 0.00\nwave kai 1 7.50\n{uncounted}end\n"
-}
-
-// Has every feed connect and send its whole script at the same time, and returns what each heard.
-fn play_scripts(played: [(Str, Str)]) -> List<Text> {
-  tasks.map(played, ((who, script)) => {
-    // A reply waits for its save, and a simulation's disk can take over a second for those.
-    heard = write_bytes(who, script, 30s).body
-    close(who)
-    heard
-  })
-}
-
 test "feeds that race each other get the same ranking in any order" {
   with_machine(() => {
     process = Setup { grace: 2m }.start_without_feeds()
@@ -1584,17 +1266,6 @@ test "whatever fails, nothing that got an ok is lost, and the results go out onc
     if heard.any(text => text.contains("results")) { expect second.stdout() == "" }
   })
 }
-
-// Each feed takes back some of its own changes, so a resend that was taken as new would show.
-const changing_scripts: [(Str, Str)] = [
-  (
-    "timekeeper",
-    "timekeeper\nwave kai 1\nwave lea 1\nwithdraw kai 1 1\nrestore kai 1 2\nwithdraw lea 1 1\n",
-  ),
-  ("ann", "judge ann\nscore kai 1 1\ncorrect kai 1 2 1\ncorrect kai 1 6 2\n"),
-  ("bo", "judge bo\nscore kai 1 7\ncorrect kai 1 1 1\ncorrect kai 1 7 2\nscore lea 1 9\n"),
-  ("cy", "judge cy\nscore kai 1 9.5\n"),
-]
 
 test "whatever fails while feeds race to make changes, resending makes each change just once" {
   with_machine(() => {
@@ -1629,14 +1300,6 @@ test "whatever fails while feeds race to make changes, resending makes each chan
       """
   })
 }
-
-// ann sends the same lines on two connections. A resend that was taken as new would score wave 3.
-const next_scripts: [(Str, Str)] = [
-  ("ann", "judge ann\nscore kai next 9\nscore kai next 3\n"),
-  ("ann 2", "judge ann\nscore kai next 9\nscore kai next 3\n"),
-  ("bo", "judge bo\nscore kai next 8\nscore kai next 2\n"),
-  ("cy", "judge cy\nscore kai 1 7\nscore kai next 1\n"),
-]
 
 test "whatever fails while judges race to score by next, resending counts each score once" {
   with_machine(() => {

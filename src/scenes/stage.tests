@@ -85,6 +85,12 @@ pub fn expect_failure(arguments: Str, message: Str) {
 
 // ---- Playing a feed ----
 
+pub table Feeder | greeting: Str {
+  timekeeper     | "timekeeper"
+  ann            | "judge ann"
+  bo             | "judge bo"
+}
+
 // Sends these bytes, and returns what has come back. That takes about 100 ms.
 pub fn send(who: Str, bytes: [u8]) -> Text { write_bytes(who, bytes, 100ms).body }
 pub fn say(who: Str, line: Str) -> Text { send(who, "{line}\n") }
