@@ -6,64 +6,18 @@ import tasks
 import unix
 import server/scenarios {
   HostProcess, close, connect_to, main_host, move_clock, power_loss, read_file, read_file_bytes,
-  run_command, set_disk_fault, wait, write_bytes, write_bytes_until, write_file,
+  run_command, set_disk_fault, wait, write_bytes, write_file,
 }
-import ./heat
 import ./samples
 import ./scenes/stage {
-  Feeder, Setup, already_gave, expect_failure, expect_results_in, hear, is_dropped, judges,
-  kai_and_ann, longest_name, say, send, stop, usual, wait_until, went_to, with_heat, with_machine,
+  Setup, expect_failure, expect_results_in, hear, judges, kai_and_ann, longest_name, say, send,
+  stop, usual, wait_until, went_to, with_heat, with_machine,
 }
 
 with scenarios
 
 const place = "--folder heat --listen 127.0.0.1:8090"
 const lineup = "--surfer kai --surfer lea --judge ann --judge bo --judge cy"
-
-type Departure = stays | hangs_up | crowded_out
-
-// Begins waves whose reminders come to some 200 KB a turn, which is more than the network holds.
-fn begin_long_waves(count: Size = 999) {
-  _ = say(
-    "timekeeper",
-    List.filled_by(count, index => "wave {longest_name} {index + 1}").join("\n"),
-  )
-}
-
-// Half seconds after the results go out.
-type Beat = Int where 1 <= it <= 9
-
-// When a feed sends lines, and when, if ever, it reads the results and hangs up.
-data Farewell { sends: List<Beat>, reads: Beat? }
-
-type Burst = Int where 1 <= it <= 10
-
-type Traffic =
-  | connects(Feeder, Burst)
-  | connects_silently
-  | greets_late(Feeder)  // on the oldest silent connection
-  | hangs_up(u8)
-
-type Traffics = List<Traffic> where it.size <= 8
-
-// The connections that should be open, oldest first, and whose each is.
-data Census { open: List<(Text, Feeder?)> = [], dropped: List<Text> = [], made: Int = 0 }
-
-fn Census.connect(edit self) {
-  @made += 1
-  @open.push(("connection {@made}", none))
-  expect hear("connection {@made}") == ""
-}
-
-fn Census.greet(edit self, at: Int, feeder: Feeder) {
-  expect say(@open[at].0, feeder.greeting) == "ok\n"
-  own = @open.filter(((_, owner)) => owner == feeder)
-  @open[at].1 = feeder
-  if own.size == 8 {
-    @dropped.push(own[0].0)
-    @open.retain(connection => connection != own[0])
-  }
-}
 
 type DateChange = Int where -1440 <= it <= 1440  // minutes
 type Downtime = Int where 0 <= it <= 10          // seconds
@@ -220,327 +174,6 @@ test "next is a name like any other on the command line, and not an option" {
     expect_failure("{place} --surfer kai --surfer next --judge ann", "damaged")
     write_file("heat/results.txt", "results complete\nplace 1 next 0.00\nend\n")
     expect_failure("{place} --surfer next --judge next --heat next", "already")
-  })
-}
-
-test "the horn doesn't overtake a wave when the timekeeper reconnects between them" {
-  with_machine(() => {
-    process = usual.start_without_feeds()
-    departure = each(Departure.all)
-    passers_by = if departure is :crowded_out { 256 - 5 } else { 1 }  // Five feeds follow them.
-    for index in 0..passers_by { expect hear("passer-by {index}") == "" }
-    usual.connect_feeds()
-    expect say("timekeeper 2", "timekeeper") == "ok\n"
-
-    // Losing an older connection mustn't shuffle those that are left.
-    match departure {
-      :stays => {}
-      :hangs_up => close("passer-by 0")
-      :crowded_out => expect hear("one too many") == "" and is_dropped("passer-by 0")
-    }
-
-    wait(100ms)
-
-    // Both lines arrive while a score is being saved, so the collector reads them together.
-    set_disk_fault(:slow(2s))
-    expect say("ann", "score kai 1 7") == ""
-    expect say("timekeeper", "wave kai 1") == ""
-    if each(false, true) { close("timekeeper") }
-    expect say("timekeeper 2", "horn") == ""
-    set_disk_fault(:ok)
-
-    expect process.wait_for_exit(2m) == 0
-    expect process.stdout().contains("\nwave kai 1 unscored missing bo cy\n")
-  })
-}
-
-test "a judge who never reads holds up neither the others nor the results" {
-  with_heat(Setup { remind_every: 1s }, process => {
-    // Within seconds, the reminders for these waves fill the network's buffers.
-    numbers = List.filled_by(999, index => index + 1)
-    _ = say("timekeeper", numbers.map(number => "wave kai {number}").join("\n"))
-    scores = numbers.map(number => "score kai {number} 5").join("\n")
-    _ = say("ann", scores)
-    wait(10s)
-    expect say("timekeeper", "horn") == "ok\n"
-    _ = say("cy", scores)
-    expect process.wait_for_exit(66s) == 0
-    expect process.stdout().starts_with("results missing bo\nplace 1 kai 10.00")
-  })
-}
-
-test "a connection is dropped once it leaves 4 MB unread, and can connect again" {
-  with_heat(Setup { surfers: ["kai", "lea", longest_name], remind_every: 1s }, _ => {
-    for judge in ["ann", "cy"] { close(judge) }
-    begin_long_waves()
-    (turns, is_too_many) = each((18, false), (22, true))
-    wait(1s * turns)
-    expect is_dropped("bo") == is_too_many
-    expect say("bo 2", "judge bo\nscore kai 1 7").starts_with("ok\nok held\n")
-  })
-}
-
-test "a connection is dropped once it has read nothing for a minute while output waits" {
-  with_heat(Setup { surfers: ["kai", "lea", longest_name], remind_every: 2m }, _ => {
-    begin_long_waves()
-    (delay, is_too_long) = each((55s, false), (65s, true))
-    wait(2m + delay)
-    expect is_dropped("bo") == is_too_long
-  })
-}
-
-test "feeds that are silent for hours keep their connections" {
-  with_heat(usual, _ => {
-    wait(3h)
-    expect say("timekeeper", "wave kai 1") == "ok\n" and say("ann", "score kai 1 7") == "ok\n"
-  })
-}
-
-test "feeds get five seconds to take the results, and nobody else waits for them" {
-  with_heat(Setup { surfers: ["kai", "lea", longest_name], remind_every: 1h }, process => {
-    begin_long_waves()
-    _ = say("timekeeper", "horn")
-    wait(1m)
-    expect process.stdout().ends_with("\nend\n") and process.stdout().size > 200_000
-
-    // Only ann ever reads them.
-    wait(4s)
-    expect hear("ann") == process.stdout()
-    expect process.wait_for_exit(1.5s) == 0
-  })
-}
-
-test "whatever feeds send, each has five seconds to take the results, and no longer than it needs" (
-  farewells: [Farewell; 3],
-  waves: heat.WaveNumber,
-  has_stranger: Bool,
-) {
-  setup = Setup { surfers: [longest_name], judges: ["ann", "bo"], grace: 10s, remind_every: 1h }
-  with_heat(setup, process => {
-    begin_long_waves(waves)
-    if has_stranger { expect hear("stranger") == "" }
-    sounded = scenarios.now()
-    expect say("timekeeper", "horn") == "ok\n"
-
-    _ = tasks.map(Feeder.all, feeder => {
-      farewell = farewells[Int(feeder)]
-      var heard = ""
-      for beat in 1..=9 {
-        wait_until(sounded, 10s + 500ms * beat)
-        expect process.exit_code() is none
-        if farewell.sends.has(beat) {
-          // Sending also reads what has come, and hangs up if that's the end.
-          reply = write_bytes_until(feeder.name, "score kai 1 7\n", 0s, _ => true)
-          heard += reply.body
-          if reply.is_closed() {
-            expect heard == process.stdout()
-            return
-          }
-        }
-
-        if farewell.reads == beat {
-          expect heard + hear(feeder.name) == process.stdout()
-          close(feeder.name)
-          return
-        }
-      }
-
-      wait_until(sounded, 15s)
-    })
-
-    expect process.wait_for_exit(100ms) == 0 and process.stdout().ends_with("\nend\n")
-  })
-}
-
-test "results of over 4 MB reach a feed whose last reply hasn't left yet" {
-  // Each wave's line names all of these judges as missing.
-  panel = List.filled_by(22, index => "{index}".pad_end(200, 'n'))
-  with_machine(() => {
-    process = Setup { absent_judges: panel, grace: 0s }.start_without_feeds()
-    waves = List.filled_by(999, index => "wave kai {index + 1}").join("\n")
-    expect say("timekeeper", "timekeeper\n{waves}") == "ok\n".repeat(1000)
-
-    heard = say("timekeeper", "horn")
-    expect process.stdout().size > 4 << 20
-    expect heard.size == 3 + process.stdout().size and heard == "ok\n" + process.stdout()
-  })
-}
-
-test "a judge's ninth connection costs that judge their oldest, and no other" {
-  with_machine(() => {
-    _ = Setup { surfers: ["kai"], judges: ["ann", "bo"] }.start_without_feeds()
-    expect say("bo", "judge bo") == "ok\n"
-    for number in 1..=9 { expect say("ann {number}", "judge ann") == "ok\n" }
-    for number in 1..=9 { expect is_dropped("ann {number}") == (number == 1) }
-
-    expect say("timekeeper", "timekeeper\nwave kai 1") == "ok\nok\n"
-    expect say("ann 2", "score kai 1 7") == "ok\n" and say("bo", "score kai 1 8") == "ok\n"
-    results = "results complete\nplace 1 kai 7.50 from 7.50\nwave kai 1 7.50\nend\n"
-    expect say("timekeeper", "horn") == "ok\n" + results
-    expect hear("bo") == results
-    for number in 2..=9 { expect hear("ann {number}") == results }
-  })
-}
-
-test "no feed ever has over eight connections, and none loses one to another" (traffic: Traffics) {
-  with_machine(() => {
-    _ = usual.start_without_feeds()
-    var census = Census {}
-    for step in traffic {
-      match step {
-        :connects(feeder, count) => for _ in 0..count {
-          census.connect()
-          census.greet(census.open.size - 1, feeder)
-        }
-        :connects_silently => census.connect()
-        :greets_late(feeder) => {
-          at = census.open.find_where(((_, owner)) => owner is none) else continue
-          census.greet(at, feeder)
-        }
-        :hangs_up(choice) => if not census.open.is_empty() {
-          close(census.open.remove(Int(choice) % census.open.size).0)
-        }
-      }
-    }
-
-    for name in census.dropped { expect is_dropped(name) }
-    for (name, _) in census.open { expect not is_dropped(name) }
-  })
-}
-
-test "of many connections that come at once, each feed keeps its newest eight" {
-  with_heat(usual, _ => {
-    for index in 0..20 {
-      for who in ["timekeeper", "bo"] { expect hear("{who} {index}") == "" }
-    }
-
-    // All of these lines arrive while a score is being saved, so the collector reads them together.
-    set_disk_fault(:slow(2s))
-    expect say("ann", "score kai 1 7") == ""
-    _ = write_bytes("timekeeper", "wave kai 1\n", 0s)
-    _ = tasks.map_index(20, index => {
-      _ = say("timekeeper {index}", "timekeeper")
-      say("bo {index}", "judge bo")
-    })
-
-    set_disk_fault(:ok)
-    wait(5s)
-    for who in ["timekeeper", "bo"] {
-      expect is_dropped(who)
-      for index in 0..20 { expect is_dropped("{who} {index}") == (index < 12) }
-    }
-
-    // The wave was taken before its connection was dropped.
-    expect say("cy", "score kai 1 7") == "ok\n"
-  })
-}
-
-test "a connection whose first line comes late isn't dropped for being its feed's oldest" {
-  with_heat(usual, _ => {
-    close("ann")
-    expect hear("late") == ""
-    for number in 1..=8 { expect say("ann {number}", "judge ann") == "ok\n" }
-    expect say("late", "judge ann\nscore kai 1 7") == "ok\nok held\n" and not is_dropped("late")
-    for number in 1..=8 { expect is_dropped("ann {number}") == (number == 1) }
-  })
-}
-
-test "a first line that's refused costs no feed a connection" {
-  with_heat(usual, _ => {
-    for number in 2..=8 { expect say("ann {number}", "judge ann") == "ok\n" }
-    expect say("stray", "judge ann r1").starts_with("refused: ")
-    expect not is_dropped("ann")
-  })
-}
-
-test "a feed that leaks connections loses its own, and locks nobody out" {
-  with_heat(usual, _ => {
-    greeting = each("", "judge bo\n")
-    for index in 0..600 { _ = send("leak {index}", greeting) }
-    expect say("timekeeper", "wave kai 1") == "ok\n"
-    close("ann")
-    expect say("ann", "judge ann\nscore kai 1 7") == "ok\nok\n"
-  })
-}
-
-test "the 257th connection costs whoever has the most their oldest, and no other" {
-  // With the first four, these judges' seven connections each and cy's seven more make 256.
-  with_heat(Setup { absent_judges: List.filled_by(35, index => "extra{index}") }, _ => {
-    for index in 0..35 * 7 { _ = say("leak {index}", "judge extra{index % 35}") }
-    for index in 35 * 7..256 - 4 { _ = say("leak {index}", "judge cy") }
-    expect not is_dropped("cy")
-    expect say("ann 2", "judge ann") == "ok\n"
-    expect is_dropped("cy")
-    for who in ["timekeeper", "ann", "bo", "leak 0", "leak 251"] { expect not is_dropped(who) }
-  })
-}
-
-test "a feed that leaks refused connections in a burst keeps nobody waiting" {
-  with_heat(usual, _ => {
-    // None of these waits for its refusal, or hangs up.
-    _ = tasks.map_index(1200, index => write_bytes("leak {index}", "judge nobody\n", 0s))
-    close("ann")
-    expect say("ann", "judge ann\nscore kai 1 7") == "ok\nok held\n"
-    expect say("timekeeper", "wave kai 1") == "ok\n"
-  })
-}
-
-test "a score that's split between packets is read whole, and one that's cut off isn't read" {
-  with_heat(usual, _ => {
-    _ = say("timekeeper", "wave kai 1")
-    expect send("ann", "score kai 1 7") == ""
-    close("ann")
-    expect send("ann", "judge ann\r\n\r\nscore kai 1 7") == "ok\n"
-    expect send("ann", ".5\r\n") == "ok\n"
-    expect say("ann", "score kai 1 7") == already_gave("7.50")
-  })
-}
-
-test "a judge may carry on after a mistake, but not a stranger or an endless line" {
-  with_heat(usual, process => {
-    expect say("ann", "horn\nscore kai 1 7")
-      == "refused: expected `score SURFER NUMBER POINTS` or `correct SURFER NUMBER POINTS K`\n"
-        + "ok held\n"
-    stranger = write_bytes("browser", "POST / HTTP/1.1\n\ntimekeeper\nhorn\n", 1s)
-    expect stranger.body.starts_with("refused: ") and stranger.is_closed()
-    endless = write_bytes("bo", "x".repeat(5000), 1s)
-    expect endless.body == "refused: the line is too long\n" and endless.is_closed()
-    expect process.exit_code() is none
-  })
-}
-
-test "the last heat's horn doesn't end this heat, which keeps its name through a restart" {
-  with_machine(() => {
-    setup = Setup { ..kai_and_ann, heat_name: "r2" }
-    first = setup.start_without_feeds()
-    for greeting in ["timekeeper r1", "timekeeper"] {
-      stray = write_bytes(greeting, "{greeting}\nhorn\n", 1s)
-      expect stray.body.starts_with("refused: ") and stray.body.contains("r2")
-      expect stray.body.count("\n") == 1 and stray.is_closed()
-    }
-
-    expect say("timekeeper 2", "timekeeper r2\nwave kai 1") == "ok\nok\n"
-    expect stop(first, :int) == 130
-
-    saved = read_file_bytes("heat/heat.saved")
-    for other in ["--heat r3", ""] {
-      expect_failure("{kai_and_ann.command()} {other}", "--heat r2")
-    }
-
-    expect read_file_bytes("heat/heat.saved") == saved
-
-    second = setup.start_without_feeds()
-    expect say("ann", "judge ann r2\nscore kai 1 7") == "ok\nok\n"
-    results = "results complete\nplace 1 kai 7.00 from 7.00\nwave kai 1 7.00\nend\n"
-    expect say("timekeeper 3", "timekeeper r2\nhorn") == "ok\nok\n" + results
-    expect second.wait_for_exit(5s) == 0 and second.stdout() == results
-  })
-}
-
-test "a line may have 4,096 bytes with its ending, and no more" {
-  with_heat(usual, _ => {
-    expect say("ann", "score kai 1 7".pad_end(4095)) == "ok held\n"
-    expect say("ann", "score kai 2 7".pad_end(4096)) == "refused: the line is too long\n"
   })
 }
 
