@@ -48,7 +48,7 @@ test "a date that's set during a run doesn't move the deadline at a restart" {
     power_loss()
     wait(10s)
 
-    process = usual.start_without_feeds()
+    process = Setup { grace: 2m }.start_without_feeds()
     expect process.stdout() == ""
     expect say("ann 2", "judge ann\nscore kai 1 7") == "ok\nok\n"
     expect_results_in(process, 39.5s)

@@ -178,7 +178,7 @@ test "the results aren't announced unless their file is saved, and the next run 
     expect not hear("ann").contains("results") and read_file("heat/results.txt") is none
 
     set_disk_fault(:ok)
-    second = usual.start_without_feeds()
+    second = Setup { grace: 2m }.start_without_feeds()
     expect second.wait_for_exit(1s) == 0 and second.stdout().starts_with("results missing ")
   })
 }
