@@ -13,13 +13,13 @@ pub data Timing { grace: Duration, remind_every: reminders.Interval }
 const date_check_interval = 1s
 
 // Tells the time by the steady clock, so that setting the machine's date can't move the deadline.
-type HeatClock { started: Moment, started_tick: MonotonicTime }
+pub type HeatClock { started: Moment, started_tick: MonotonicTime }
 
-fn HeatClock.start(heat: Heat) -> HeatClock {
+pub fn HeatClock.start(heat: Heat) -> HeatClock {
   HeatClock { started: heat.resume_time(Clock.now()), started_tick: Clock.monotonic() }
 }
 
-fn HeatClock.now(self) -> Moment { @started + (Clock.monotonic() - @started_tick) }
+pub fn HeatClock.now(self) -> Moment { @started + (Clock.monotonic() - @started_tick) }
 
 // Returns when there's next something to do if no feed says anything.
 fn next_alarm(heat: Heat, timing: Timing, now: Moment) -> Moment? {
@@ -50,7 +50,13 @@ fn wait_for_feeds(heat: Heat, edit feeds: Feeds, timing: Timing, clock: HeatCloc
 }
 
 // Returns the heat once its results are due, or none if the task is canceled first.
-pub fn collect(take heat: Heat, edit feeds: Feeds, folder: Folder, timing: Timing) -> Heat? {
+pub fn collect(
+  take heat: Heat,
+  edit feeds: Feeds,
+  folder: Folder,
+  timing: Timing,
+  clock: HeatClock,
+) -> Heat? {
   // The results are only worked out from a heat that has been saved.
   claim if succeeds and result is some(finished) {
     last Folder.save(_, saved) returned _ and identical(saved, finished)
@@ -84,7 +90,6 @@ pub fn collect(take heat: Heat, edit feeds: Feeds, folder: Folder, timing: Timin
   }
 
   spec loaded = heat
-  clock = HeatClock.start(heat)
   _ = heat.note_date(clock.now(), Clock.now())
 
   // The last run may have died partway through a save, and "ok repeated" promises that it's safe.

@@ -31,20 +31,24 @@ type Peer {
 
 pub type Feeds {
   lineup: Lineup,
-  listener: net.Conn,
+  listener: net.Conn?,  // none if this run couldn't listen
   connections: Conns<Int>,
   peers: Map<Int, Peer> = Map(),  // in the order that they connected
   closing: List<Int> = [],  // those that we've ended and that may not have gone yet, oldest first
   next_id: Int = 0,
 }
 
-pub fn Feeds.new(take listener: net.Conn, lineup: Lineup) -> Feeds {
+pub fn Feeds.new(take listener: net.Conn?, lineup: Lineup) -> Feeds {
   Feeds { lineup, listener, connections: Conns<Int>.new(limits) }
 }
 
 // Sends what's queued, until there's news from some peer or the time is up.
 pub fn Feeds.wait(edit self, limit: Duration) {
-  tasks.limit_waits(limit, () => @connections.wait_and_accept([@listener.id()]))
+  tasks.limit_waits(limit, () => match @listener {
+    some(listener) => @connections.wait_and_accept([listener.id()])
+    none => @connections.wait()
+  })
+
   while @connections.next() is some(event) {
     match take event {
       :accepted(connection, _) => @admit(take connection)

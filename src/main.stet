@@ -6,7 +6,7 @@ import io
 import net
 import sockets
 import tasks
-import ./collector
+import ./collector { HeatClock }
 import ./feeds { Feeds }
 import ./folder { Folder }
 import ./heat { Heat, Lineup }
@@ -84,7 +84,7 @@ fn is_name(text: Str) -> Bool {
   1 <= text.size <= 200 and not text.char_list().any(c => c.is_space() or c.is_unsafe_to_print())
 }
 
-fn publish(heat: Heat, folder: Folder, take feeds: Feeds?) {
+fn publish(heat: Heat, folder: Folder, take feeds: Feeds) {
   text = results.text(heat)
 
   // A signal that comes now is too late to stop the results.
@@ -93,8 +93,7 @@ fn publish(heat: Heat, folder: Folder, take feeds: Feeds?) {
     folder.publish(text)
 
     // Neither the feeds nor standard output can hold up or cancel the other.
-    (_, problem) =
-      tasks.all(() => if edit feeds is some(open) { open.finish(text) }, () => print(text))
+    (_, problem) = tasks.all(() => feeds.finish(text), () => print(text))
     if problem is some(e) { fail e }
   })
 }
@@ -104,9 +103,16 @@ fn print(text: Str) -> io.Error? {
   none
 }
 
+fn listen(address: net.Address) -> net.Conn {
+  listener = net.listen(address.host, address.port)
+  port = net.LocalPort.of_conn(listener) else panic("a TCP listener has a port")
+  Log.line("listening on {address.line_with_port(port)}")
+  listener
+}
+
 fn run(options: Options) {
   // It carries on with the heat that it loaded, and with the grace period that it was given.
-  claim before collector.collect(resumed, _, _, used) {
+  claim before collector.collect(resumed, _, _, used, _) {
     last Folder.load returned loaded and identical(resumed, loaded) and used.grace == options.grace
   }
 
@@ -131,20 +137,16 @@ fn run(options: Options) {
 
   folder = Folder.open(options.folder.path())
   heat = folder.load(lineup)
-  listener = net.listen(options.listen.host, options.listen.port) catch e {
-    // Results that are due need no feed.
-    if not heat.are_results_due(heat.resume_time(Clock.now())) { fail e }
-    folder.save(heat)
-    publish(heat, folder, none)
-    return
+  clock = HeatClock.start(heat)
+  listener: net.Conn? = listen(options.listen) catch e {
+    // Results that are due need no feed, and `collect` returns them without waiting for one.
+    if not heat.are_results_due(clock.now()) { fail e }
+    none
   }
-
-  port = net.LocalPort.of_conn(listener) else panic("a TCP listener has a port")
-  Log.line("listening on {options.listen.line_with_port(port)}")
 
   var feeds = Feeds.new(listener, lineup)
   timing = collector.Timing { grace: options.grace, remind_every: options.remind_every }
-  finished = collector.collect(heat, edit feeds, folder, timing) else {
+  finished = collector.collect(heat, edit feeds, folder, timing, clock) else {
     Log.line("stopped mid-heat. Run the same command again to carry on")
     return
   }
