@@ -30,6 +30,8 @@ pub fn Folder.open(path: Path) -> Folder {
 fn follow_link(path: Path, opened: io.Folder, name: Str) -> Text {
   if opened.stat(name)?.kind != :link { return name }
   file_details.resolve_inside_text(path, name, :follow) catch io.Error { reason: :missing, .. } {
+    // The link's file is yet to be made, so it can't be resolved. The first save makes it, under
+    // the name that the link holds.
     system.decode_file_name(file_details.link_target_in(opened, name))
   }
 }

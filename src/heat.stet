@@ -51,8 +51,10 @@ pub data Lineup {
 pub data Horn {
   sounded: Moment,
   deadline: Moment,
-  date_offset: Duration = 0s,  // the heat's, when the horn sounded
+  offset_when_sounded: Duration = 0s,  // what the heat's `date_offset` was then
 }
+
+pub Horn is Bytes { offset_when_sounded as "date_offset" }
 
 pub type Heat {
   pub readonly lineup: Lineup,
@@ -68,7 +70,8 @@ pub type Heat {
   // The scores that have replaced a card's first, in order.
   pub readonly corrections: Map<Card, List<Score>> = Map(),
   pub readonly horn: Horn? = none,
-  // How far the machine's date is ahead of the clock that the times above were read from.
+  // The moments above are in the heat's own time, which doesn't jump when the machine's date is
+  // set. This is how far the date was ahead of that time, when it was last noted.
   pub readonly date_offset: Duration = 0s,
 }
   // Whatever has been accepted is kept, and only a new change takes a wave out.
@@ -218,14 +221,14 @@ pub spec fn Heat.is_reported(self, wave: Wave) -> Bool { @waves.has(wave) or @is
 
 pub fn Heat.sound_horn(edit self, now: Moment, grace: Duration) -> Answer {
   claim if old @horn is none {
-    @horn == Horn { sounded: now, deadline: now + grace, date_offset: @date_offset }
+    @horn == Horn { sounded: now, deadline: now + grace, offset_when_sounded: @date_offset }
   }
 
   claim identical(self, Heat { ..old self, horn: @horn })
   claim result is :recorded or identical(self, old self)
 
   if @horn is not none { return :repeated }
-  @horn = Horn { sounded: now, deadline: now + grace, date_offset: @date_offset }
+  @horn = Horn { sounded: now, deadline: now + grace, offset_when_sounded: @date_offset }
   :recorded
 }
 
@@ -384,8 +387,8 @@ pub fn Heat.note_date(edit self, now: Moment, date: Moment) -> Bool {
   true
 }
 
-// Returns the time at which a run that starts on this date carries on. Between runs only the date
-// can say how much time has passed, but it can't go back before the last wave or the horn.
+// Returns the heat's own time for a run that starts on this date. Between runs only the date can
+// say how much time has passed.
 pub fn Heat.resume_time(self, date: Moment) -> Moment {
   // No run has more than one grace period to wait.
   claim if @horn is some(horn) { result >= horn.sounded }
@@ -393,10 +396,10 @@ pub fn Heat.resume_time(self, date: Moment) -> Moment {
   // From a date between the horn and the deadline, as the date stood at the horn, it has at least
   // until that deadline.
   claim if @horn is some(horn) {
-    spec sounded = horn.sounded.micros() + horn.date_offset.micros()
-    spec deadline = horn.deadline.micros() + horn.date_offset.micros()
-    if sounded <= date.micros() <= deadline {
-      horn.deadline.micros() - result.micros() >= deadline - date.micros()
+    spec horn_date = horn.sounded.micros() + horn.offset_when_sounded.micros()
+    spec deadline_date = horn.deadline.micros() + horn.offset_when_sounded.micros()
+    if horn_date <= date.micros() <= deadline_date {
+      horn.deadline.micros() - result.micros() >= deadline_date - date.micros()
     }
   }
 
@@ -404,12 +407,18 @@ pub fn Heat.resume_time(self, date: Moment) -> Moment {
 
   // The date may have gone wrong since the horn and been put right, which would look like time
   // spent stopped.
-  if @horn is some(horn) and horn.sounded <= date - horn.date_offset <= horn.deadline {
-    time = min(time, date - horn.date_offset)
-  }
+  if @horn?.time_in_grace_period(date) is some(time_by_horn) { time = min(time, time_by_horn) }
 
-  latest = @horn?.sounded else @waves.values().max()
-  max(time, latest else time)
+  // Even if the date has gone back, the heat doesn't return to before its horn or its last wave.
+  last_event_time = @horn?.sounded else @waves.values().max()
+  max(time, last_event_time else time)
+}
+
+// Returns the heat's own time on this date, going by how the date stood when the horn sounded.
+// Returns none if that's outside the grace period.
+fn Horn.time_in_grace_period(self, date: Moment) -> Moment? {
+  time = date - @offset_when_sounded
+  if @sounded <= time <= @deadline { time } else { none }
 }
 
 fn Heat.is_past_deadline(self, now: Moment) -> Bool { @horn is some(horn) and now >= horn.deadline }
