@@ -1,5 +1,6 @@
 #!/usr/bin/env python3
 # Tests the built program, $PROGRAM, with real sockets, signals and time. It runs in an empty folder.
+# Every function whose name begins with test_ is run.
 import os
 import shutil
 import signal
@@ -384,16 +385,5 @@ def test_standard_output_that_nobody_reads():
         assert process.wait(PATIENCE) == 0
 
 
-test_stopping_and_the_deadline()
-test_standard_output_that_nobody_reads()
-test_a_feed_that_never_stops_talking()
-test_a_slow_feed_that_sends_a_late_line()
-test_a_judge_on_250_connections()
-test_a_feed_that_closes_only_its_sending_side()
-test_a_folder_that_is_replaced()
-test_a_saved_heat_behind_a_link()
-test_the_most_waves()
-test_the_most_uncounted_waves()
-test_the_most_changes()
-test_the_most_next_scores()
-test_the_most_points_resent_as_next()
+for test in [value for name, value in globals().items() if name.startswith("test_")]:
+    test()
