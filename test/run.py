@@ -58,6 +58,26 @@ class Feed:
             pass
         return reply
 
+    def play(self, lines, replies):
+        """Sends all of the lines at once, and then checks their replies.
+
+        `replies` is either a list with one for each line, or the one that they all get.
+        A reply that ends with "..." only has to begin that way.
+        """
+        if isinstance(replies, str):
+            replies = [replies] * len(lines)
+        assert len(replies) == len(lines)
+
+        self.send("".join(line + "\n" for line in lines))
+        for line, reply in zip(lines, replies):
+            heard = self.hear()
+            is_right = heard.startswith(reply[:-3]) if reply.endswith("...") else heard == reply
+            assert is_right, f"{line!r} got {heard!r}, not {reply!r}"
+
+
+def went_to(number):
+    return f"refused: that score already went to wave {number}. ..."
+
 
 def results_of(process, folder):
     printed, _ = process.communicate(timeout=PATIENCE)
@@ -166,14 +186,10 @@ def test_the_most_waves():
         scripts[f"judge {judge}"] = scores * 2
 
     with collector("large", surfers, judges, "--remind-every=1h") as (process, port):
-        def play(greeting):
-            feed = Feed(port, greeting)
-            feed.send("".join(line + "\n" for line in scripts[greeting]))
-            assert all(feed.hear().startswith("ok") for _ in scripts[greeting])
-            return feed
-
-        with ThreadPoolExecutor(len(scripts)) as pool:
-            feeds = list(pool.map(play, scripts))
+        feeds = [Feed(port, greeting) for greeting in scripts]
+        with ThreadPoolExecutor(len(feeds)) as pool:
+            # A score may be held, if it overtakes its wave.
+            list(pool.map(lambda feed, lines: feed.play(lines, "ok..."), feeds, scripts.values()))
 
         # The judges neither read the results nor hang up.
         assert feeds[0].say("horn") == "ok"
@@ -194,8 +210,7 @@ def test_the_most_uncounted_waves():
     with collector(*heat) as (process, port):
         for judge in reversed(judges):
             feed = Feed(port, f"judge {judge} {name}")
-            feed.send("".join(f"score {wave} 9\n" for wave in reversed(waves)))
-            assert all(feed.hear() == "ok held" for _ in waves)
+            feed.play([f"score {wave} 9" for wave in reversed(waves)], "ok held")
 
     with collector(*heat) as (process, port):
         timekeeper = Feed(port, f"timekeeper {name}")
@@ -217,12 +232,6 @@ def test_the_most_changes():
     waves = [f"{surfer} {number}" for surfer in surfers for number in range(1, 1000)]
     options = ("--drop-high-low", "--remind-every=1h", f"--grace={PATIENCE}s")
     with collector("changed", surfers, judges, *options) as (process, port):
-        def play(greeting, lines):
-            feed = Feed(port, greeting)
-            feed.send("".join(line + "\n" for line in lines))
-            assert all(feed.hear() == "ok" for _ in lines)
-            return feed
-
         # A ninth of each surfer's waves are left for a last withdrawal, after the horn.
         kept = [wave for index, wave in enumerate(waves) if index % 9]
         spare = waves[::9]
@@ -230,17 +239,19 @@ def test_the_most_changes():
             f"{'withdraw' if k % 2 else 'restore'} {wave} {k}"
             for some, count in [(kept, 10), (spare, 8)] for wave in some for k in range(1, count + 1)
         ]
-        timekeeper = play("timekeeper", [f"wave {wave}" for wave in waves] + changes + ["horn"])
+        timekeeper = Feed(port, "timekeeper")
+        timekeeper.play([f"wave {wave}" for wave in waves] + changes + ["horn"], "ok")
 
         # The last judge leaves a longer and longer run of fully scored waves before any that isn't.
         for judge in judges:
             lines = []
             for wave in kept + spare[:-1]:
                 lines += [f"score {wave} 0", *(f"correct {wave} {k} {k}" for k in range(1, 11))]
-            play(f"judge {judge}", lines).socket.shutdown(socket.SHUT_WR)
+            feed = Feed(port, f"judge {judge}")
+            feed.play(lines, "ok")
+            feed.socket.shutdown(socket.SHUT_WR)
 
-        timekeeper.send("".join(f"withdraw {wave} 9\n" for wave in spare))
-        assert all(timekeeper.hear() == "ok" for _ in spare)
+        timekeeper.play([f"withdraw {wave} 9" for wave in spare], "ok")
         announced = timekeeper.take_results()
         assert results_of(process, "changed") == announced
         assert announced.splitlines() == [
@@ -262,24 +273,22 @@ def test_the_most_next_scores():
     surfers = [f"surfer{index}" for index in range(6)]
     judges = [f"judge{index}" for index in range(7)]
     waves = [(surfer, number) for surfer in surfers for number in range(1, 1000)]
-    scores = "".join(f"score {surfer} next {number / 100}\n" for surfer, number in waves)
+    scores = [f"score {surfer} next {number / 100}" for surfer, number in waves]
     heat = ("next", surfers, judges, "--remind-every=1h")
     with collector(*heat) as (process, port):
         timekeeper = Feed(port, "timekeeper")
-        timekeeper.send("".join(f"wave {surfer} {number}\n" for surfer, number in reversed(waves)))
-        assert all(timekeeper.hear() == "ok" for _ in waves)
+        timekeeper.play([f"wave {surfer} {number}" for surfer, number in reversed(waves)], "ok")
         for judge in judges:
             feed = Feed(port, f"judge {judge}")
-            feed.send(scores)
-            assert all(feed.hear() == f"ok wave {number}" for _, number in waves)
+            feed.play(scores, [f"ok wave {number}" for _, number in waves])
 
     with collector(*heat) as (process, port):
         for judge in judges:
             feed = Feed(port, f"judge {judge}")
-            feed.send(scores + "score surfer0 next 10\n" * len(waves))
-            for _, number in waves:
-                assert feed.hear().startswith(f"refused: that score already went to wave {number}.")
-            assert all(feed.hear().startswith("refused: no wave ") for _ in waves)
+            feed.play(
+                scores + ["score surfer0 next 10"] * len(waves),
+                [went_to(number) for _, number in waves] + ["refused: no wave ..."] * len(waves),
+            )
             feed.socket.shutdown(socket.SHUT_WR)
 
         timekeeper = Feed(port, "timekeeper")
@@ -300,18 +309,13 @@ def test_the_most_points_resent_as_next():
     with collector("both", surfers, ["ann"]) as (process, port):
         ann = Feed(port, "judge ann")
         for surfer in surfers:
-            numbers = range(999, 0, -1)
-            lines = []
-            for number in numbers:
+            lines, replies = [], []
+            for number in range(999, 0, -1):
                 lines += [f"score {surfer} {number} 0", f"score {surfer} next 0"]
                 for k in range(1, 11):
                     lines += [f"correct {surfer} {number} {k} {k}", f"score {surfer} next {k}"]
-
-            ann.send("".join(line + "\n" for line in lines))
-            for number in numbers:
-                for _ in range(11):
-                    assert ann.hear() == "ok held"
-                    assert ann.hear().startswith(f"refused: that score already went to wave {number}.")
+                replies += ["ok held", went_to(number)] * 11
+            ann.play(lines, replies)
 
 
 def test_a_judge_on_250_connections():
@@ -354,8 +358,7 @@ def test_a_slow_feed_that_sends_a_late_line():
             ann = Feed(port, "judge ann")
             timekeeper = Feed(port, "timekeeper")
             lines = [f"wave {surfer} {number}" for surfer in lineup[0] for number in range(1, 1000)] + ["horn"]
-            timekeeper.send("".join(line + "\n" for line in lines))
-            assert all(timekeeper.hear() == "ok" for _ in lines)
+            timekeeper.play(lines, "ok")
             timekeeper.hang_up()
 
             time.sleep(2.5)
