@@ -13,6 +13,16 @@ from pathlib import Path
 
 PATIENCE = 60  # seconds
 
+# The largest heat that's tried, in which each surfer has every wave that they may.
+SURFERS = [f"surfer{index}" for index in range(6)]
+JUDGES = [f"judge{index}" for index in range(7)]
+NUMBERS = range(1, 1000)
+
+
+def all_waves(surfers=SURFERS):
+    """Returns each wave as a line names it, such as "surfer0 1", by surfer and then by number."""
+    return [f"{surfer} {number}" for surfer in surfers for number in NUMBERS]
+
 
 @contextmanager
 def collector(folder, surfers, judges, *options, stdout=subprocess.PIPE):
@@ -177,15 +187,13 @@ def test_a_saved_heat_behind_a_link():
 
 def test_the_most_waves():
     """Seven judges score every wave that six surfers may have, twice, while the waves are reported."""
-    surfers = [f"surfer{index}" for index in range(6)]
-    judges = [f"judge{index}" for index in range(7)]
-    waves = [(index, number) for number in range(1, 1000) for index in range(len(surfers))]
+    waves = [(index, number) for number in NUMBERS for index in range(len(SURFERS))]
     scripts = {"timekeeper": [f"wave surfer{index} {number}" for index, number in waves]}
-    for judge in judges:
+    for judge in JUDGES:
         scores = [f"score surfer{index} {number} {index + number // 10 / 100:.2f}" for index, number in waves]
         scripts[f"judge {judge}"] = scores * 2
 
-    with collector("large", surfers, judges, "--remind-every=1h") as (process, port):
+    with collector("large", SURFERS, JUDGES, "--remind-every=1h") as (process, port):
         feeds = [Feed(port, greeting) for greeting in scripts]
         with ThreadPoolExecutor(len(feeds)) as pool:
             # A score may be held, if it overtakes its wave.
@@ -197,18 +205,17 @@ def test_the_most_waves():
         assert results_of(process, "large") == announced
         lines = announced.splitlines()
         assert lines[:2] == ["results complete", "place 1 surfer5 11.98 from 5.99 5.99"]
-        assert len(lines) == 2 + len(surfers) + len(waves)
+        assert len(lines) == 2 + len(SURFERS) + len(waves)
 
 
 def test_the_most_uncounted_waves():
     """Seven judges score every wave that six surfers may have, last first, and none is reported."""
     name = "r" * 200
-    surfers = [f"surfer{index}" for index in reversed(range(6))]
-    judges = [f"judge{index}" for index in range(7)]
-    waves = [f"{surfer} {number}" for surfer in surfers for number in range(1, 1000)]
-    heat = ("held", surfers, judges, f"--heat={name}")
+    surfers = SURFERS[::-1]  # The results go by this order, and not by name.
+    waves = all_waves(surfers)
+    heat = ("held", surfers, JUDGES, f"--heat={name}")
     with collector(*heat) as (process, port):
-        for judge in reversed(judges):
+        for judge in reversed(JUDGES):
             feed = Feed(port, f"judge {judge} {name}")
             feed.play([f"score {wave} 9" for wave in reversed(waves)], "ok held")
 
@@ -220,18 +227,16 @@ def test_the_most_uncounted_waves():
         assert announced.splitlines() == [
             "results complete",
             *(f"place 1 {surfer} 0.00" for surfer in surfers),
-            *(f"uncounted {wave} scored by {' '.join(judges)}" for wave in waves),
+            *(f"uncounted {wave} scored by {' '.join(JUDGES)}" for wave in waves),
             "end",
         ]
 
 
 def test_the_most_changes():
     """Every wave that six surfers may have gets all the changes that each feed may make."""
-    surfers = [f"surfer{index}" for index in range(6)]
-    judges = [f"judge{index}" for index in range(7)]
-    waves = [f"{surfer} {number}" for surfer in surfers for number in range(1, 1000)]
+    waves = all_waves()
     options = ("--drop-high-low", "--remind-every=1h", f"--grace={PATIENCE}s")
-    with collector("changed", surfers, judges, *options) as (process, port):
+    with collector("changed", SURFERS, JUDGES, *options) as (process, port):
         # A ninth of each surfer's waves are left for a last withdrawal, after the horn.
         kept = [wave for index, wave in enumerate(waves) if index % 9]
         spare = waves[::9]
@@ -243,7 +248,7 @@ def test_the_most_changes():
         timekeeper.play([f"wave {wave}" for wave in waves] + changes + ["horn"], "ok")
 
         # The last judge leaves a longer and longer run of fully scored waves before any that isn't.
-        for judge in judges:
+        for judge in JUDGES:
             lines = []
             for wave in kept + spare[:-1]:
                 lines += [f"score {wave} 0", *(f"correct {wave} {k} {k}" for k in range(1, 11))]
@@ -256,13 +261,13 @@ def test_the_most_changes():
         assert results_of(process, "changed") == announced
         assert announced.splitlines() == [
             "results complete",
-            *(f"place 1 {surfer} 20.00 from 10.00 10.00" for surfer in surfers),
+            *(f"place 1 {surfer} 20.00 from 10.00 10.00" for surfer in SURFERS),
             *(f"wave {wave} 10.00" for wave in kept),
-            *(f"uncounted {wave} scored by {' '.join(judges)}" for wave in spare[:-1]),
+            *(f"uncounted {wave} scored by {' '.join(JUDGES)}" for wave in spare[:-1]),
             *(f"withdrawn {wave}" for wave in spare),
             *(
                 f"corrected {wave} by {judge} from {k - 1}.00 to {k}.00"
-                for wave in waves if wave != spare[-1] for judge in judges for k in range(1, 11)
+                for wave in waves if wave != spare[-1] for judge in JUDGES for k in range(1, 11)
             ),
             "end",
         ]
@@ -270,20 +275,18 @@ def test_the_most_changes():
 
 def test_the_most_next_scores():
     """Seven judges score every wave that six surfers may have by `next`, and resend it all later."""
-    surfers = [f"surfer{index}" for index in range(6)]
-    judges = [f"judge{index}" for index in range(7)]
-    waves = [(surfer, number) for surfer in surfers for number in range(1, 1000)]
+    waves = [(surfer, number) for surfer in SURFERS for number in NUMBERS]
     scores = [f"score {surfer} next {number / 100}" for surfer, number in waves]
-    heat = ("next", surfers, judges, "--remind-every=1h")
+    heat = ("next", SURFERS, JUDGES, "--remind-every=1h")
     with collector(*heat) as (process, port):
         timekeeper = Feed(port, "timekeeper")
         timekeeper.play([f"wave {surfer} {number}" for surfer, number in reversed(waves)], "ok")
-        for judge in judges:
+        for judge in JUDGES:
             feed = Feed(port, f"judge {judge}")
             feed.play(scores, [f"ok wave {number}" for _, number in waves])
 
     with collector(*heat) as (process, port):
-        for judge in judges:
+        for judge in JUDGES:
             feed = Feed(port, f"judge {judge}")
             feed.play(
                 scores + ["score surfer0 next 10"] * len(waves),
@@ -297,7 +300,7 @@ def test_the_most_next_scores():
         assert results_of(process, "next") == announced
         assert announced.splitlines() == [
             "results complete",
-            *(f"place 1 {surfer} 19.97 from 9.99 9.98" for surfer in surfers),
+            *(f"place 1 {surfer} 19.97 from 9.99 9.98" for surfer in SURFERS),
             *(f"wave {surfer} {number} {number / 100:.2f}" for surfer, number in reversed(waves)),
             "end",
         ]
@@ -305,12 +308,11 @@ def test_the_most_next_scores():
 
 def test_the_most_points_resent_as_next():
     """A judge scores and corrects every wave that they may, and follows each line with a `next`."""
-    surfers = [f"surfer{index}" for index in range(6)]
-    with collector("both", surfers, ["ann"]) as (process, port):
+    with collector("both", SURFERS, ["ann"]) as (process, port):
         ann = Feed(port, "judge ann")
-        for surfer in surfers:
+        for surfer in SURFERS:
             lines, replies = [], []
-            for number in range(999, 0, -1):
+            for number in reversed(NUMBERS):
                 lines += [f"score {surfer} {number} 0", f"score {surfer} next 0"]
                 for k in range(1, 11):
                     lines += [f"correct {surfer} {number} {k} {k}", f"score {surfer} next {k}"]
@@ -357,8 +359,7 @@ def test_a_slow_feed_that_sends_a_late_line():
             printed = pool.submit(results_of, process, "slow")
             ann = Feed(port, "judge ann")
             timekeeper = Feed(port, "timekeeper")
-            lines = [f"wave {surfer} {number}" for surfer in lineup[0] for number in range(1, 1000)] + ["horn"]
-            timekeeper.play(lines, "ok")
+            timekeeper.play([f"wave {wave}" for wave in all_waves(lineup[0])] + ["horn"], "ok")
             timekeeper.hang_up()
 
             time.sleep(2.5)
