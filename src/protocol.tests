@@ -90,6 +90,29 @@ test "a line that isn't UTF-8 is refused" {
   expect read_request(:judge("ann"), concat(["score ", [u8(0xff)], " 1 7"])) fails Mistake.judge
 }
 
+test "each mistake has its own reason, and only a greeting's gives the heat's name" {
+  unnamed = copy new_heat().lineup
+  named = Lineup { ..unnamed, heat_name: "r2" }
+  expect Mistake.greeting.line(unnamed)
+    == "refused: expected `timekeeper`, or `judge NAME` with one of this heat's judges\n"
+  expect Mistake.greeting.line(named)
+    == "refused: expected `timekeeper r2`, or `judge NAME r2` with one of this heat's judges\n"
+
+  (mistake, reason): (Mistake, Str) = each(
+    (
+      :timekeeper,
+      "expected `wave SURFER NUMBER`, `horn`, or `withdraw` or `restore` with `SURFER NUMBER K`",
+    ),
+    (:judge, "expected `score SURFER NUMBER POINTS` or `correct SURFER NUMBER POINTS K`"),
+    (:number, "a wave's number is from 1 to 999"),
+    (:points, "a score is from 0 to 10, with at most two decimal places"),
+    (:change_number, "a change's number is from 1 to 10"),
+    (:too_long, "the line is too long"),
+    (:unfinished, "the line has no end"),
+  )
+  for lineup in [unnamed, named] { expect mistake.line(lineup) == "refused: {reason}\n" }
+}
+
 test answer_line {
   :recorded                      => "ok\n"
   :recorded_for(12)              => "ok wave 12\n"
