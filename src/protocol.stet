@@ -1,6 +1,6 @@
 // The lines that a feed sends, and those that it gets back.
 import ./heat {
-  Answer, Card, ChangeNumber, Lineup, Award, Points, Refusal, Score, Wave, WaveChange, WaveNumber,
+  Answer, Award, Card, ChangeNumber, Lineup, Points, Refusal, Score, Wave, WaveChange, WaveNumber,
 }
 
 // Who is at the other end of a connection, as its first line says.
@@ -15,16 +15,15 @@ pub type Request =
   | correct(Card, Score, ChangeNumber)
 
 // Why a line couldn't be read.
-pub table Mistake | message: Str {
-  greeting        | "expected `timekeeper`, or `judge NAME` with one of this heat's judges"
-  timekeeper      | "expected `wave SURFER NUMBER`, `horn`, or `withdraw` or `restore` with `SURFER NUMBER K`"
-  judge           | "expected `score SURFER NUMBER POINTS` or `correct SURFER NUMBER POINTS K`"
-  number          | "a wave's number is from 1 to 999"
-  points          | "a score is from 0 to 10, with at most two decimal places"
-  change_number   | "a change's number is from 1 to 10"
-  too_long        | "the line is too long"
-  unfinished      | "the line has no end"
-}
+pub type Mistake =
+  | greeting
+  | timekeeper
+  | judge
+  | number
+  | points
+  | change_number
+  | too_long
+  | unfinished
 
 pub fn read_greeting(line: [u8], lineup: Lineup) -> Role {
   // Nothing follows who it is but this heat's name, which has to if there is one.
@@ -114,17 +113,26 @@ pub fn answer_line(answer: Answer) -> Text {
 
 pub fn reminder_line(wave: Wave) -> Text { "remind {wave.surfer} {wave.number}\n" }
 
-pub fn Mistake.line(self, lineup: Lineup) -> Text {
-  if self is :greeting and lineup.heat_name is some(name) {
-    return refusal_line(
-      "expected `timekeeper {name}`, or `judge NAME {name}` with one of this heat's judges"
-    )
-  }
-
-  refusal_line(@message)
-}
+pub fn Mistake.line(self, lineup: Lineup) -> Text { refusal_line(@reason(lineup)) }
 
 fn refusal_line(reason: Str) -> Text { "refused: {reason}\n" }
+
+fn Mistake.reason(self, lineup: Lineup) -> Text {
+  match self {
+    :greeting => {
+      heat = lineup.heat_name.map(name => " {name}") else ""
+      "expected `timekeeper{heat}`, or `judge NAME{heat}` with one of this heat's judges"
+    }
+    :timekeeper =>
+      "expected `wave SURFER NUMBER`, `horn`, or `withdraw` or `restore` with `SURFER NUMBER K`"
+    :judge => "expected `score SURFER NUMBER POINTS` or `correct SURFER NUMBER POINTS K`"
+    :number => "a wave's number is from 1 to 999"
+    :points => "a score is from 0 to 10, with at most two decimal places"
+    :change_number => "a change's number is from 1 to 10"
+    :too_long => "the line is too long"
+    :unfinished => "the line has no end"
+  }
+}
 
 fn explain(refusal: Refusal) -> Text {
   match refusal {
