@@ -188,13 +188,3 @@ proof fn another_wave(heat: Heat, waves: [Wave], surfer: Str, score: Score, know
 proof fn one_is_ahead(a: Tally, b: Tally) {
   claim a.averages == b.averages or a.is_ahead_of(b) or b.is_ahead_of(a)
 }
-
-// Whoever beats `a` beats `b` too, and so does `a`.
-proof fn winner_places_better(standings: [Standing], a: Standing, b: Standing) {
-  claim if a.tally.is_ahead_of(b.tally) {
-    standings.count(other => beats(other.tally, a.tally)) + Int(standings.has(a))
-      <= standings.count(other => beats(other.tally, b.tally))
-  }
-
-  if standings.last() is some(last) { winner_places_better(standings[..standings.size - 1], a, b) }
-}

@@ -125,16 +125,14 @@ fn Tally.place_among(self, tallies: [Tally]) -> Int {
   1 + tallies.count(other => other.is_ahead_of(self))
 }
 
-// Whoever is ahead of `a` is ahead of `b` too, and so is `a`.
-proof fn higher_total_places_better(tallies: [Tally], a: Tally, b: Tally) {
-  claim if a.total > b.total {
-    tallies.count(other => other.is_ahead_of(a)) + Int(tallies.has(a))
-      <= tallies.count(other => other.is_ahead_of(b))
+// Whoever beats `a` beats `b` too, and so does `a`.
+proof fn winner_places_better(standings: [Standing], a: Standing, b: Standing) {
+  claim if a.tally.is_ahead_of(b.tally) {
+    standings.count(other => beats(other.tally, a.tally)) + Int(standings.has(a))
+      <= standings.count(other => beats(other.tally, b.tally))
   }
 
-  if tallies.size > 0 {
-    higher_total_places_better(tallies[..tallies.size - 1], a, b)
-  }
+  if standings.last() is some(last) { winner_places_better(standings[..standings.size - 1], a, b) }
 }
 
 proof fn count_by_standings(tallies: [Tally], standings: [Standing], tally: Tally) {
@@ -173,18 +171,18 @@ pub fn rank(heat: Heat) -> List<Standing> {
 
   tallies = heat.lineup.surfers.keys().map(surfer => tally(surfer, averages_of(heat, surfer)))
   standings = tallies.map(each => Standing { place: each.place_among(tallies), tally: each })
+  prove every each in standings {
+    each.place == 1 + standings.count(other => beats(other.tally, each.tally))
+  } by {
+    count_by_standings(tallies, standings, each.tally)
+  }
+
   prove every a in standings {
     every b in standings {
       if a.tally.total > b.tally.total { a.place < b.place }
     }
   } by {
-    higher_total_places_better(tallies, a.tally, b.tally)
-  }
-
-  prove every each in standings {
-    each.place == 1 + standings.count(other => beats(other.tally, each.tally))
-  } by {
-    count_by_standings(tallies, standings, each.tally)
+    winner_places_better(standings, a, b)
   }
 
   standings.sorted_by(each => each.place)
