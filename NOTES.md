@@ -75,8 +75,7 @@
   heat's first run.
 - `heat.saved` may be a symbolic link, but only to somewhere inside the heat's folder. If its file
   is yet to be made, the link has to hold a plain relative name, such as `kept/r1`.
-- `results.txt` is what marks a heat as published. A crash just after it's written can leave the
-  feeds and standard output without the results, and a later run won't send them.
+- `results.txt` is what marks a heat as published.
 
 ### Connections
 - Each of a feed's connections gets its reminders and the results. A judge who isn't connected

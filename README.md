@@ -89,6 +89,9 @@ its first order. Resending a line that was accepted changes nothing, but one tha
 taken the second time. **Give each heat a name of its own,** or a `horn` that's resent to the next
 heat on the same port ends that heat.
 
+A feed that closes only its sending side gets its replies, and is then hung up on. It gets no more
+reminders, and no results.
+
 The timekeeper and each judge may have eight connections, and a ninth costs them their oldest. Lines
 on different connections may be taken out of order. A timekeeper with two connections has to wait
 for a line's reply before it sends on the other, or a wave may land on the wrong side of the horn.
@@ -106,6 +109,8 @@ period. **Check the date before you restart,** since the rule has a limit: any o
 between runs counts as time spent stopped, and can send the results out at once. That includes a
 date that's still wrong, and putting right one that was already behind at the horn.
 
+A machine's sleep doesn't use up the grace period.
+
 Use a new folder for each heat. A run keeps to the folder that it started in, even if that's
 renamed, or a link to it is pointed elsewhere. If the folder is deleted, the next save fails, and
 its line gets no `ok`.
@@ -113,7 +118,8 @@ its line gets no `ok`.
 The exit code is 0 once the results are out, and 2 for a bad command line. It's 1 for any other
 failure, such as a full disk, a damaged `heat.saved`, or a folder whose results are already out. A
 signal or a closed standard output can give another code even though the results are out, so go by
-`results.txt`.
+`results.txt`. A crash just after that file is written, or a disk error at its last sync, can leave
+the feeds and standard output without the results, and a later run won't send them.
 
 It can have over 500 files open. If `ulimit -Hn` allows fewer, a feed that leaks connections may
 stop it.
