@@ -26,7 +26,8 @@
     the range of the others' scores.
 13. A `next` score only goes to a wave of that surfer that counts, and never replaces a score.
     `ok wave N` names the wave that took it.
-14. A run never writes to any folder but the one that it started in.
+14. A run never writes to any folder but the one that it started in, even if that's renamed, or a
+    link to it is pointed elsewhere. If it's deleted, the next save fails, and its line gets no `ok`.
 15. Nothing moves the deadline. A wrong date can lengthen the wait for it, but no run waits more
     than one grace period after the horn. A date that goes wrong after the horn, and is mended
     before the run that publishes, never shortens the grace period.
@@ -50,7 +51,7 @@
 - A change's K is looked at before anything else about it. So a repeat always gets `ok repeated`,
   and a wrong K is always told the next number, if one is left. A refused line uses no number.
 - A name, whether a surfer's, a judge's or the heat's, is one word of at most 200 bytes, and is
-  matched exactly. The results don't show the heat's.
+  matched exactly. The results don't show the heat's, but a wrong first line's refusal does.
 - Blank lines get no reply, and a line with no line ending is refused. A line of over 4,096 bytes
   (counting its ending) ends the connection.
 
@@ -71,8 +72,9 @@
   listen, it says nothing of that.
 - A date that's set during a run isn't taken for time spent stopped, unless the run crashes before
   it has saved the change, which takes about a second. A change of under a tenth of a second isn't
-  noticed. For a horn that an earlier build saved, the date is taken to have stood as it did in the
-  heat's first run.
+  noticed. A run that starts between the horn and the deadline, as the date stood when the horn
+  sounded, waits for missing scores at least until that deadline. For a horn that an earlier build
+  saved, the date is taken to have stood as it did in the heat's first run.
 - `heat.saved` may be a symbolic link, but only to somewhere inside the heat's folder. If its file
   is yet to be made, the link has to hold a plain relative name, such as `kept/r1`.
 - `results.txt` is what marks a heat as published.

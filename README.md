@@ -1,24 +1,30 @@
 # heat-buzzer
 
-Collects the judges' scores during one surfing heat. It listens to the timekeeper and every judge at
-once, reminds slow judges, publishes a ranking by each surfer's best two waves, and exits.
+heat-buzzer collects the judges' scores during one heat of a surfing contest. It listens to the
+timekeeper and to every judge at once, and reminds any judge who is slow. After the horn, it
+publishes a ranking by each surfer's best two waves, and exits.
 
-## Running it
-Build it with `stet release -o out/heat-buzzer`, and start it before the heat:
+A wave counts if it was begun before the horn, even if its scores come later. The results go out as
+soon as the horn has sounded and every score is in. If some are still missing when a grace period
+ends, the results go out then, and name the missing judges.
 
+## Running a heat
+Build the collector, and start it before the heat begins:
+
+    stet release -o out/heat-buzzer
     out/heat-buzzer --folder heat1 --heat r1 --listen 127.0.0.1:7700 \
       --surfer kai --surfer lea --judge ann --judge bo --judge cy --grace 20s
 
-`--grace` is how long it waits for scores after the horn (2m by default), and `--remind-every` is
-how often it asks for a missing score (15s). To play a short heat, in bash in another terminal:
+Then play the timekeeper and the judges, in bash in another terminal. Every line gets `ok`.
 
     feed() { { printf '%s\n' "$@" >&3; head -n $# <&3; } 3<> /dev/tcp/127.0.0.1/7700; }
-    feed 'timekeeper r1' 'wave kai 1' 'wave lea 1' horn
+    feed 'timekeeper r1' 'wave kai 1' 'wave lea 1'
     feed 'judge ann r1' 'score kai 1 7' 'score lea 1 6'
     feed 'judge bo r1' 'score kai 1 8' 'score lea 1 6.5'
     feed 'judge cy r1' 'score kai 1 8'
+    feed 'timekeeper r1' horn
 
-Twenty seconds after the horn, it gives up on cy:
+Twenty seconds after the horn, the collector gives up on cy's score for lea, and prints the results:
 
     results missing cy
     place 1 kai 7.67 from 7.67
@@ -27,13 +33,29 @@ Twenty seconds after the horn, it gives up on cy:
     wave lea 1 6.25 missing cy
     end
 
-Had every score come, the results would have gone out at once, beginning `results complete`. At the
-deadline a wave needs scores from at least half of the judges, or it's listed as `unscored` and
-earns nothing. The results go to `results.txt` in the folder, and then to standard output and every
-connected feed. The collector exits when the feeds have all hung up, or after five seconds.
+| Option | What it does |
+|-|-|
+| `--folder` | The heat is saved here. Use a new folder for each heat. |
+| `--listen` | The timekeeper and the judges connect here. |
+| `--surfer`, `--judge` | Give one of these for each surfer and each judge. |
+| `--heat` | This names the heat, and every feed then has to give the name. |
+| `--grace` | It waits this long for scores after the horn. The default is 2m. |
+| `--remind-every` | It asks this often for a missing score. The default is 15s. |
+| `--drop-high-low` | A wave with four or more scores leaves one highest and one lowest out of its average. This needs at least four judges. |
 
-With `--drop-high-low`, which needs at least four judges, a wave that has four or more scores leaves
-one highest and one lowest out of its average.
+**Nothing checks who a feed really is,** so only listen on a network that you trust.
+
+**Give each heat a name of its own,** or a `horn` that's resent to the next heat on the same port
+ends that heat.
+
+## The results
+The results go to `results.txt` in the folder, and then to standard output and every connected feed.
+They begin with `results complete` if no score is missing. The collector exits when the feeds have
+all hung up, or after five seconds.
+
+A wave's score is the average of the judges' scores. It needs them from at least half of the judges,
+or it's listed as `unscored` and earns nothing. Equal totals are split by the best wave, then the
+next best, and so on. Surfers who are still level share a place.
 
 A wave that was scored doesn't count if the timekeeper didn't report it before the horn, or withdrew
 it. It gets a line before `end`, so that someone can look into it. So does each wave that's still
@@ -44,85 +66,79 @@ withdrawn, and each correction:
     corrected kai 1 by cy from 0.75 to 7.50
 
 ## Feeds
-A feed is a TCP connection that sends lines. The first says who it is, and which heat it's for.
-**Nothing checks who it is,** so only listen on a network that you trust.
+A feed is a TCP connection that sends lines. The first says who it is, and ends with the heat's name
+if it has one. If that line is wrong, it's refused, the connection ends, and nothing on it counts.
 
 | First line | Then | Meaning |
 |-|-|-|
-| `timekeeper HEAT` | `wave SURFER N` | This surfer has begun their Nth wave (1 to 999) |
-| | `withdraw SURFER N K` | Treat that wave as never reported |
-| | `restore SURFER N K` | Count it again, as if reported now (before the horn only) |
-| | `horn` | The heat is over |
-| `judge NAME HEAT` | `score SURFER N POINTS` | 0 to 10, with up to two decimal places |
-| | `score SURFER next POINTS` | The same, for the lowest-numbered wave that awaits this judge |
-| | `correct SURFER N POINTS K` | Replace this judge's own score for that wave |
+| `timekeeper HEAT` | `wave SURFER N` | This surfer has begun their Nth wave, from 1 to 999. |
+| | `withdraw SURFER N K` | Treat that wave as never reported. |
+| | `restore SURFER N K` | Count it again, as if reported now. This only works before the horn. |
+| | `horn` | The heat is over. |
+| `judge NAME HEAT` | `score SURFER N POINTS` | Give that wave 0 to 10 points, with up to two decimal places. |
+| | `score SURFER next POINTS` | Give them to the next wave that awaits this judge. |
+| | `correct SURFER N POINTS K` | Replace this judge's own score for that wave. |
 
 K numbers one feed's changes to one wave, from 1 to 10, so that they're safe to resend. Each judge
 has their own count, and the timekeeper's covers withdrawing and restoring together. The results go
-out the moment they're due, so after the horn, the last score can't be corrected.
+out the moment they're due, so **after the horn, the last score can't be corrected.**
 
-With `next`, the collector does the counting. It picks that surfer's lowest-numbered wave that
-counts and that this judge hasn't scored, and answers `ok wave N`. It's then as if the judge had
-typed N. If there's no such wave, the line is refused, and never held.
+Each line is answered in order, with `ok`, `ok wave N`, `ok repeated`, `ok held` or
+`refused: REASON`. A score or a correction is held if its wave doesn't count just now. Between
+replies, a judge may get `remind SURFER N`.
+
+After a lost connection, connect again and resend what wasn't answered, in its first order.
+Resending a line that was accepted changes nothing, but one that was refused may be taken the second
+time. Keep both sides of a connection open, since a feed that closes only its sending side gets its
+replies and is then hung up on, with no more reminders and no results.
+
+### Scoring with `next`
+With `next`, the collector picks that surfer's lowest-numbered wave that counts and that this judge
+hasn't scored, and answers `ok wave N`. It's then as if the judge had typed N. If there's no such
+wave, the line is refused, and never held.
+
+**Judges should check the N in `ok wave N`.** `next` passes over a withdrawn wave, and judges aren't
+told of a withdrawal. So a slower judge's `next` score for that ride goes to the following wave.
 
 **A judge can't use `next` for points that they've already given that surfer,** whether by `next`,
-by number or by `correct`. Such a line looks just like a resend, which mustn't count twice, so it's
-refused. If the refusal names the wave that you meant, that wave got those points. If not, give your
-wave's number before using `next` for that surfer again:
+by number or by `correct`, since such a line looks just like a resend. If the refusal names the wave
+that you meant, that wave got those points. If not, give your wave's number before you use `next`
+for that surfer again:
 
     score kai next 7      ok wave 1
     score kai next 8.5    ok wave 2
     score kai next 7      refused: that score already went to wave 1. If this one is for ...
     score kai 3 7         ok
 
-**Judges should check the N in `ok wave N`.** `next` passes over a withdrawn wave, and judges aren't
-told of a withdrawal. So a slower judge's `next` score for that ride goes to the following wave.
-
-HEAT is the name given by `--heat`, and is left out if there's none. A first line that gets it wrong
-is refused, with a reason that gives the heat's name if it has one. That connection ends, and
-nothing that it sent counts.
-
-Each line is answered in order, with `ok`, `ok wave N`, `ok repeated`, `ok held` (a score or a
-correction for a wave that doesn't count just now) or `refused: REASON`. Between them, a judge may
-get `remind SURFER N`. After a lost connection, connect again and resend what wasn't answered, in
-its first order. Resending a line that was accepted changes nothing, but one that was refused may be
-taken the second time. **Give each heat a name of its own,** or a `horn` that's resent to the next
-heat on the same port ends that heat.
-
-A feed that closes only its sending side gets its replies, and is then hung up on. It gets no more
-reminders, and no results.
-
-The timekeeper and each judge may have eight connections, and a ninth costs them their oldest. Lines
-on different connections may be taken out of order. A timekeeper with two connections has to wait
-for a line's reply before it sends on the other, or a wave may land on the wrong side of the horn.
-
-## Stopping
+## Stopping and carrying on
 Everything is saved in the folder before it gets an `ok`. After Ctrl-C, a crash or a power cut, run
-the same command to carry on. If the results are due by then, they go to `results.txt` and standard
-output even if the run can't listen, as when the next heat has its port.
+the same command to carry on. If the results are due by then, they go out at once, even if the next
+heat has taken the port.
 
-Time spent stopped uses up the grace period, and only the date can tell how long that was. In case
-the date went wrong and was put right, the collector keeps the horn and the deadline as the date
-stood when the horn sounded. A run that starts on a date between those two waits for missing scores
-at least until that deadline. That may lengthen the wait, but a run never waits more than one grace
-period. **Check the date before you restart,** since the rule has a limit: any other jump forward
-between runs counts as time spent stopped, and can send the results out at once. That includes a
-date that's still wrong, and putting right one that was already behind at the horn.
-
-A machine's sleep doesn't use up the grace period.
-
-Use a new folder for each heat. A run keeps to the folder that it started in, even if that's
-renamed, or a link to it is pointed elsewhere. If the folder is deleted, the next save fails, and
-its line gets no `ok`.
+Time spent stopped uses up the grace period, but a machine's sleep doesn't. **Check the date before
+you restart,** since only the date can tell how long the collector was stopped. If it has jumped
+forward, the results can go out at once.
 
 The exit code is 0 once the results are out, and 2 for a bad command line. It's 1 for any other
-failure, such as a full disk, a damaged `heat.saved`, or a folder whose results are already out. A
-signal or a closed standard output can give another code even though the results are out, so go by
-`results.txt`. A crash just after that file is written, or a disk error at its last sync, can leave
-the feeds and standard output without the results, and a later run won't send them.
+failure, such as a full disk, a damaged `heat.saved`, or a folder whose results are already out.
 
-It can have over 500 files open. If `ulimit -Hn` allows fewer, a feed that leaks connections may
-stop it.
+## Rare cases
+- **If in doubt, go by `results.txt`.** A signal or a closed standard output can give another exit
+  code even though the results are out. A crash just after that file is written, or a disk error at
+  its last sync, can leave the feeds and standard output without them, and a later run won't send
+  them.
+- A date that goes wrong after the horn costs the judges no time, if it's put right before you
+  restart. Any other jump forward between runs counts as time spent stopped. That includes a date
+  that's still wrong, and putting right one that was already behind at the horn.
+- The timekeeper and each judge may have eight connections, and a ninth costs them their oldest.
+  Lines on different connections may be taken out of order. So a timekeeper with two has to wait for
+  a line's reply before it sends on the other, or a wave may land on the wrong side of the horn.
+- The collector can have over 500 files open. If `ulimit -Hn` allows fewer, a feed that leaks
+  connections may stop it.
+- A heat that an earlier build saved without a checksum still opens, so damage to it may go
+  unnoticed.
+
+NOTES.md has the rules that must always hold, and the finer points.
 
 ## What's proved
 The proofs cover what's done with a line once it has been read, and take Stet's own library on
@@ -215,5 +231,4 @@ standard output, and 999 waves for each of six surfers, whether unreported, repo
 `next`, or changed as often as each feed may.
 
 The ranges of scores, wave numbers, K and options are checked as they're read, and so is a saved
-heat's lineup. A heat that an earlier build saved without a checksum still opens, so an altered byte
-in one of those may go unnoticed.
+heat's lineup.
