@@ -27,7 +27,8 @@
 13. A `next` score only goes to a wave of that surfer that counts, and never replaces a score.
     `ok wave N` names the wave that took it.
 14. A run never writes to any folder but the one that it started in, even if that's renamed, or a
-    link to it is pointed elsewhere. If it's deleted, the next save fails, and its line gets no `ok`.
+    link to it is pointed elsewhere. If it's deleted, the next save fails, and its line gets no
+    `ok`.
 15. Nothing moves the deadline. A wrong date can lengthen the wait for it, but no run waits more
     than one grace period after the horn. A date that goes wrong after the horn, and is mended
     before the run that publishes, never shortens the grace period.
@@ -42,8 +43,9 @@
   refused, with the score now standing.
 - For `next`, a wave with a held score counts as scored. Points count as already given (7 and 7.0
   are the same) if any accepted line had them: held or not, in any run, even if that score has since
-  been corrected or its wave withdrawn. That refusal comes before any other. The line gets no `ok`,
-  since it may be a new score that wasn't taken.
+  been corrected or its wave withdrawn. That refusal comes before any other. It names the wave that
+  took those points by `next`, or else the lowest that got them. The line gets no `ok`, since it may
+  be a new score that wasn't taken.
 - A correction needs the judge's score to be in, and is refused whenever a first score for that wave
   would be. One that gives the score already standing is taken, and listed, like any other.
 - Reporting a withdrawn wave again gets `ok repeated`. Once restored, it counts as if first reported
@@ -56,9 +58,10 @@
   (counting its ending) ends the connection.
 
 ### Results
-- Scores that `--drop-high-low` leaves out still count toward half of the panel. In an average, a
-  half rounds up, and totals add the rounded averages. In splitting equal totals, any scored wave
-  beats none.
+- Scores that `--drop-high-low` leaves out still count toward half of the panel. An average is
+  rounded to the nearest hundredth, with a half going up, and totals add the rounded averages. In
+  splitting equal totals, any scored wave beats none. A place is one more than the number of surfers
+  ahead.
 - `uncounted` lines are ordered by surfer, as the surfers were given to the heat's first run, and
   then by number. They name judges in the order that `missing` does. A refused score adds nothing to
   them. Their waves never delay the results, and change no other line. `withdrawn` lines follow in
@@ -81,7 +84,7 @@
 
 ### Connections
 - Each of a feed's connections gets its reminders and the results. A judge who isn't connected
-  misses that turn of reminders.
+  misses that turn of reminders, and several turns that fall due together make one.
 - When the first line of a feed's ninth connection is accepted, whichever of the other eight
   connected first is dropped, and may miss its last replies. A connection that has sent only blank
   lines belongs to no feed yet, so a flood of those is only held to the next limit, and can delay

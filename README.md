@@ -141,94 +141,69 @@ failure, such as a full disk, a damaged `heat.saved`, or a folder whose results 
 NOTES.md has the rules that must always hold, and the finer points.
 
 ## What's proved
-The proofs cover what's done with a line once it has been read, and take Stet's own library on
-trust. It's only tested that every line reaches these rules, with the right time and the right
-sender, and that their answer is sent back in the right words.
+The proofs begin once a line has been read, and take Stet's own library on trust. src/rules.stet
+names the rules for lines.
 
 **Waves and scores**
-- A wave of a surfer in the heat counts if, and only if, it's reported before the horn and isn't
-  withdrawn. The order in which lines from several connections are taken is only tested.
-- A judge's first score for such a wave, given by number, is taken until the deadline. Only a
-  correction changes a score, only a withdrawal takes a wave out, and no line moves the deadline.
-- With the next K, a wave that counts can be withdrawn, or a score for it corrected, until the
-  results are due. From then on no line changes anything. A withdrawn wave can only be restored
-  before the horn, and counts from that moment. Its place among the `wave` lines is only tested.
-- A `next` score goes to that surfer's lowest-numbered wave that counts and that the judge hasn't
-  scored, and the answer names that wave. It never replaces a score, and is never held.
-- A `next` score is only refused if there's no such wave, the deadline has come, or the judge has
-  already given that surfer the same points.
-- Points that a judge has given a surfer's wave, in any form, only reach another of that surfer's
-  waves by a line that gives its number. A `next` line with them is refused, and told the wave that
-  took them by `next`, or else the lowest that got them.
-- Once a line has been accepted, resending it changes nothing, whatever has come since. A `next`
-  line is then refused, and any other is a repeat. This doesn't cover a line that was refused.
-- A judge's line can only score or correct, and only in that judge's name. The timekeeper's can do
-  neither.
-- A first line is only accepted if it gives this heat's name, or none for a heat that has none. No
-  line is read as anything else until then. Keeping track of that for each connection, accepting a
-  right first line, and ending the connection after a wrong one are only tested.
+- A surfer's wave that's reported before the horn counts until it's withdrawn. No wave starts to
+  count after the horn.
+- A judge's first score for a wave that counts, given by number, is taken until the deadline. Only
+  that judge's own lines can set or change it, and a judge can't report a wave or sound the horn.
+- With the next K, a wave that counts can be withdrawn, or its score corrected, until the results
+  are due. From then on no line changes anything.
+- A `next` score goes to the lowest wave that awaits it, and the answer names that wave. Points that
+  the judge has already given that surfer are refused.
+- Resending an accepted line changes nothing, whatever has come since.
+- A first line is only accepted if it gives this heat's name, or none if it has none.
 
-**The ranking.** Working it out is proved. Its `place` and `wave` lines are only tested.
-- A wave has an average if, and only if, at least half of the judges have scored it. The average
-  takes each judge's score once, as last corrected, and is rounded to the nearest hundredth.
-- With `--drop-high-low` and four or more scores, it leaves out one highest and one lowest. No one
-  judge can then pull it outside the range of the others' scores.
-- Every surfer is ranked. Their total is the sum of the best two averages among all of their own
-  waves that count, and no other wave goes into it.
-- A higher total gets a better place. Equal totals are split by the best wave, then the next best,
-  and so on. Surfers share a place exactly when their waves have the same averages, and a place is
-  one more than the number of surfers ahead.
+**The ranking**
+- A wave has an average exactly when at least half of the judges have scored it. The average takes
+  each score once, as last corrected, less any that `--drop-high-low` leaves out.
+- With that option and four or more scores, no one judge can pull an average outside the range of
+  the others' scores.
+- Every surfer's total is the sum of their own best two waves that count. A higher total gets a
+  better place, and surfers share a place exactly when their waves have the same averages.
 
-**Reminders**
-- Each missing score is due one reminder at each whole interval after its wave began to count.
-  Several that fall due together make one. None is for a score that's in, or for a wave that doesn't
-  count.
-- The time at which the collector plans to wake is never after the next reminder. That it keeps track
-  of the times correctly, wakes, and sends each reminder is only tested.
-
-**The results**
-- They're due exactly when the horn has sounded and either every counting wave is fully scored or
-  the deadline has come.
-- The first horn puts the deadline one grace period away, and a later run keeps that deadline. By
-  its own clock, the collector never sets out to wait for the feeds beyond it. That the clock tells
-  the right time, through restarts and changes of date, is only tested.
-- The time that a restart works out for its clock leaves at most one grace period. From a date
-  between the horn and the deadline, as saved with the horn, it leaves at least until that deadline.
-- A run publishes at most once, only when they're due, from the heat that it saved last, and to the
-  file first. It never takes up a heat if it finds `results.txt` there.
-- The first line says `complete` exactly when no score is missing. Otherwise it names exactly the
-  judges who lack a score for a wave that counts.
-- Every score that was taken is for a wave that counts, or else that wave has an `uncounted` line.
-  The judges who scored it are found exactly. That the line names that wave and those judges, and
-  the order of the lines, are only tested.
-- Every wave that's still withdrawn has a line, and so does every correction, made from the score
-  that it replaced and the new one. Those lines' wording and order, and that there are no others,
-  are only tested.
+**Reminders and the results**
+- A missing score is due a reminder at each whole interval after its wave began to count, and no
+  other score is. The collector never plans to wake later than that.
+- The results are due exactly when the horn has sounded and either every counting wave is fully
+  scored or the deadline has come.
+- The first horn puts the deadline one grace period away, and no line or later run moves it. By its
+  own clock, no run sets out to wait for scores beyond it.
+- A run publishes at most once, only when the results are due, and to the file first. It never takes
+  up a heat if it finds `results.txt` there.
+- The first line says `complete` if no score is missing, and otherwise names exactly the judges who
+  lack one.
+- There's a line for each wave that was scored and doesn't count, for each wave that's still
+  withdrawn, and for each correction.
 
 **Saving**
-- A run opens one folder to write in, once, and writes only through that open folder. That it's the
-  one that `--folder` named, and what happens if it's then renamed or deleted, are only tested.
 - A wave, a horn, a score or a change is only accepted if the heat then holds it, and no reply
   leaves until a synced save of that heat has succeeded.
-- A saved heat reads back as it was. A run only starts a new heat if there's no saved file, and ends
-  with every wave, score and change that it loaded. It never takes up a heat with another name, or
-  another choice of `--drop-high-low`. What a crash or a power cut leaves on the disk is only
-  tested, and so is finding the file if `heat.saved` is a link.
-- A heat that this build saved is never taken up if any one byte is altered, or if it's cut short.
-  That the run then says so and leaves the folder alone is only tested.
+- A saved heat reads back as it was, and a run keeps all that it loaded. A heat that this build
+  saved is never taken up if any one byte is altered, or if it's cut short.
+- A run opens one folder to write in, once, and writes only through that open folder.
 
 ## What's only tested
-Besides what's named above: reading lines, the wording of replies, that the results do come and on
-time, even when a run can't listen, that no feed holds up another, the limits on connections, the
-feeds' five seconds at the end, signals, and that nothing is lost or published twice across
-restarts.
+These have tests, but no proof.
 
-The tests play the feeds against the whole program on a simulated clock, with reconnections, races,
-crashes, wrong dates and disk faults. They compare the replies and results of generated heats, of up
-to four surfers and five judges, with a plain model. test/run.py uses real sockets and signals, a
-replaced folder, a slow feed, a feed that never stops talking, a judge on 250 connections, a blocked
-standard output, and 999 waves for each of six surfers, whether unreported, reported, scored by
-`next`, or changed as often as each feed may.
+- **Reading.** Options and lines are read correctly, and a right first line is accepted. Each line
+  reaches the rules in order, with the right time and the right sender.
+- **Wording.** Replies say the right thing. After their first line, the results have the right words
+  and numbers, in the right order, with no extra lines.
+- **Time.** Reminders and the results do go out, and on time, even if a restart can't listen. The
+  collector's clock tells the right time through restarts and changes of date.
+- **Connections.** No feed holds up another. A wrong first line ends its connection, the limits on
+  connections are kept, and each feed gets its five seconds at the end.
+- **Failures.** Nothing that got `ok` is lost, and nothing is published twice, through signals,
+  crashes, power cuts and disk faults. A run reports a damaged heat, and leaves its folder alone.
+- **The folder.** A run uses the folder that `--folder` named, keeps to it if it's renamed or
+  deleted, and finds a `heat.saved` that's a link.
 
-The ranges of scores, wave numbers, K and options are checked as they're read, and so is a saved
-heat's lineup.
+The tests in src/scenes/ play the feeds against the whole program, on a simulated clock, disk and
+network. src/model.tests compares generated heats, of up to four surfers and five judges, with a
+plain model. test/run.py tries the built program with real sockets and signals, with feeds that
+misbehave, and with 999 waves for each of six surfers.
+
+To check it all, run `stet prove --thorough`, and then `stet test --thorough --scripts`.
